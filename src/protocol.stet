@@ -1,0 +1,35 @@
+// The requests that clients send, and the envelope of each reply.
+import format
+import json { Json }
+import ./units { Name, PartGrams, Tolerance }
+
+pub data Request is Json { id: Name?, op: format.Flat<Op> }
+
+pub type Op = | add_part(AddPart)
+
+pub Op is Json { tag = :member("op") }
+
+pub data AddPart { part: Name, grams: PartGrams, tolerance_percent: Tolerance = 1 }
+
+// Whether a datagram is meant as a request, though it may be a bad one.
+pub fn is_request(datagram: [u8]) -> Bool {
+  document = json.parse(datagram) catch _ { return false }
+  document.at("op").as_text() is not none
+}
+
+pub fn parse(datagram: [u8]) -> Request { json.decode_strict<Request>(datagram) }
+
+data Success is Json { id: Name?, ok: Bool = true, result: json.RawJson }
+data Failure is Json { id: Name?, ok: Bool = false, error: Text, message: Text }
+
+pub fn success_reply(id: Name?, body: json.RawJson) -> Text {
+  json.encode(Success { id, result: body }) + "\n"
+}
+
+// The id is read apart from the rest, so that a client can match the reply to a bad request too.
+pub fn failure_reply(datagram: [u8], error: Str, message: Str) -> Text {
+  id = json.decode<Labeled>(datagram).id catch _ { none }
+  json.encode(Failure { id, error, message }) + "\n"
+}
+
+data Labeled is Json { id: Name? }

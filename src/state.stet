@@ -1,0 +1,12 @@
+// The state that all clients share. A change runs on a draft, so a request that's refused, or that
+// panics, leaves it as it was.
+import shared_state { SharedState }
+import ./sim/shelves { Shelves }
+
+pub shared port Shared = SharedState<State>
+
+pub data State { shelves: Shelves }
+
+pub fn State.new() -> State { State { shelves: Shelves() } }
+
+pub fn new() -> SharedState<State> { shared_state.new(State()) }
