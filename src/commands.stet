@@ -1,14 +1,20 @@
 // Carries out each request. Nothing here waits, so its tests need no network.
 import json { Json, RawJson }
 import ./protocol { Op }
+import ./sim/pile { Part }
 import ./state { State }
 
 data Done is Json {}
+data Peeked is Json { count: Int }
 
 // Returns the reply's `result`.
 pub fn run(edit state: State, op: Op) -> RawJson {
   match op {
-    :add_part(args) => state.shelves.add_part(args.part, args.grams, args.tolerance_percent)
+    :add_part(args) => state.shelves.add_part(args.part, Part(args.grams, args.tolerance_percent))
+    :add_bin(args) => state.shelves.add_bin(args.bin, args.part)
+    :put(args) => state.shelves.put_parts(args.bin, args.part, args.count)
+    :take_out(args) => state.shelves.take_parts(args.bin, args.part, args.count)
+    :peek(args) => return json.encode_raw(Peeked { count: state.shelves.peek(args.bin, args.part) })
   }
 
   json.encode_raw(Done {})

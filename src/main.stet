@@ -1,4 +1,4 @@
-// shelves --port PORT
+// shelves --port PORT [--seed N]
 //
 // A UDP server that simulates a rack of bins on scales. README.md describes its protocol.
 //
@@ -14,6 +14,7 @@ import ./talk
 
 data Options is cli.Cli {
   port: net.Port,  // where to listen, on this machine
+  seed: Int = 1,   // decides the simulation's random numbers
 }
 
 // The exit code is 2 for a bad option, and 1 for any other failure.
@@ -22,7 +23,7 @@ fn main() -> u8 {
   _serving = serving.begin()
   socket = net.listen_udp("127.0.0.1", options.port) catch e { return io.report(1, "shelves: {e}") }
   Console.line("ready")
-  with Shared = state.new() {
+  with Shared = state.new(options.seed) {
     was_told_to_stop =
       tasks.cancel_when(() => talk.serve(socket), () => { _ = Signal.wait_for_term() })
     if was_told_to_stop { 0 } else { io.report(1, "shelves: the socket failed") }

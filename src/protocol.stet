@@ -1,15 +1,21 @@
 // The requests that clients send, and the envelope of each reply.
 import format
 import json { Json }
-import ./units { Name, PartGrams, Tolerance }
+import ./units { Name, PartGrams, Quantity, Tolerance }
 
 pub data Request is Json { id: Name?, op: format.Flat<Op> }
 
-pub type Op = | add_part(AddPart)
+pub type Op = add_part(AddPart) | add_bin(AddBin) | put(Move) | take_out(Move) | peek(Peek)
 
-pub Op is Json { tag = :member("op") }
+pub Op is Json {
+  tag = :member("op")
+  take_out as "take"
+}
 
 pub data AddPart { part: Name, grams: PartGrams, tolerance_percent: Tolerance = 1 }
+pub data AddBin { bin: Name, part: Name }
+pub data Move { bin: Name, count: Quantity, part: Name? }
+pub data Peek { bin: Name, part: Name? }
 
 // Whether a datagram is meant as a request, though it may be a bad one.
 pub fn is_request(datagram: [u8]) -> Bool {

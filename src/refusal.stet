@@ -2,4 +2,9 @@
 pub table Refusal | message: Str {
   name_taken      | "that name is already in use"
   too_many_parts  | "the catalog is full"
+  no_such_part    | "there's no such part"
+  no_such_bin     | "there's no such bin"
+  too_many_bins   | "the rack is full"
+  too_heavy       | "a bin holds at most 100 kg"
+  not_enough      | "the bin doesn't hold that many"
 }

@@ -7,6 +7,6 @@ pub shared port Shared = SharedState<State>
 
 pub data State { shelves: Shelves }
 
-pub fn State.new() -> State { State { shelves: Shelves() } }
+pub fn State.new(seed: Int) -> State { State { shelves: Shelves(seed) } }
 
-pub fn new() -> SharedState<State> { shared_state.new(State()) }
+pub fn new(seed: Int) -> SharedState<State> { shared_state.new(State(seed)) }

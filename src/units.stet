@@ -9,6 +9,8 @@ fn is_name(text: Str) -> Bool {
     and text.bytes.all(c => c is 'a'..='z' | 'A'..='Z' | '0'..='9' | '.' | '-' | '_')
 }
 
+pub type Quantity = Int where 1 <= it <= 10_000_000
+
 pub type Grams = Decimal(3)
 pub type Tenths = Decimal(1)
 

@@ -1,18 +1,75 @@
 // The simulated world: what's really on the shelves.
+import random { Rng }
 import /src/refusal { Refusal }
-import /src/units { Name, PartGrams, Tolerance }
+import /src/units { Name, Quantity }
+import ./pile { Part, Pile }
 
 const max_parts = 1000
+const max_bins = 500
+const capacity_mg = 100_000_000
 
-data Part { lightest_mg: Int, heaviest_mg: Int }
+data Bin {
+  part: Name,  // the part that belongs here
+  piles: Map<Name, Pile> = Map(),
+}
 
-pub type Shelves { catalog: Map<Name, Part> = Map() }
+fn Bin.load_mg(self) -> Int { @piles.values().sum(pile => pile.mg) }
 
-pub fn Shelves.new() -> Shelves { Shelves {} }
+data CatalogEntry {
+  part: Part,
+  in_hand: Pile = Pile {},  // the latest ones to be taken, which are the first to be put back
+}
 
-pub fn Shelves.add_part(edit self, name: Name, weight: PartGrams, tolerance: Tolerance) {
+pub type Shelves {
+  catalog: Map<Name, CatalogEntry> = Map(),
+  bins: Map<Name, Bin> = Map(),
+  rng: Rng,
+}
+
+pub fn Shelves.new(seed: Int) -> Shelves { Shelves { rng: random.new(seed) } }
+
+pub fn Shelves.add_part(edit self, name: Name, part: Part) {
   if @catalog.has(name) { fail Refusal.name_taken }
   if @catalog.size >= max_parts { fail Refusal.too_many_parts }
-  spread = weight.units * tolerance.units / 1000
-  @catalog[name] = Part { lightest_mg: weight.units - spread, heaviest_mg: weight.units + spread }
+  @catalog[name] = CatalogEntry { part }
+}
+
+pub fn Shelves.add_bin(edit self, name: Name, part: Name) {
+  if @bins.has(name) { fail Refusal.name_taken }
+  if not @catalog.has(part) { fail Refusal.no_such_part }
+  if @bins.size >= max_bins { fail Refusal.too_many_bins }
+  @bins[name] = Bin { part }
+}
+
+// ## Moving parts
+// With no `part`, these move the bin's own.
+
+pub fn Shelves.put_parts(edit self, name: Name, part: Name?, count: Quantity) {
+  edit bin = @bins.get(name) else fail Refusal.no_such_bin
+  kind = part else bin.part
+  edit entry = @catalog.get(kind) else fail Refusal.no_such_part
+
+  var added = entry.in_hand.draw(min(count, entry.in_hand.count), entry.part, edit @rng)
+  added.add(entry.part.make(count - added.count, edit @rng))
+  if bin.load_mg() + added.mg > capacity_mg { fail Refusal.too_heavy }
+  bin.piles.get_or_insert(kind, Pile {}).add(added)
+}
+
+pub fn Shelves.take_parts(edit self, name: Name, part: Name?, count: Quantity) {
+  edit bin = @bins.get(name) else fail Refusal.no_such_bin
+  kind = part else bin.part
+  edit entry = @catalog.get(kind) else fail Refusal.no_such_part
+  edit source = bin.piles.get(kind) else fail Refusal.not_enough
+  if source.count < count { fail Refusal.not_enough }
+
+  entry.in_hand = source.draw(count, entry.part, edit @rng)
+  if source.count == 0 { bin.piles.swap_remove(kind) }
+}
+
+// How many of a part are really in a bin.
+pub fn Shelves.peek(self, name: Name, part: Name?) -> Int {
+  bin = @bins.get(name) else fail Refusal.no_such_bin
+  kind = part else bin.part
+  if not @catalog.has(kind) { fail Refusal.no_such_part }
+  bin.piles.get(kind)?.count else 0
 }
