@@ -11,10 +11,14 @@ data Peeked is Json { count: Int }
 pub fn run(edit state: State, op: Op) -> RawJson {
   match op {
     :add_part(args) => state.shelves.add_part(args.part, Part(args.grams, args.tolerance_percent))
-    :add_bin(args) => state.shelves.add_bin(args.bin, args.part)
+    :add_bin(args) => state.shelves.add_bin(args.bin, args.part, args.drift_mg_per_celsius)
     :put(args) => state.shelves.put_parts(args.bin, args.part, args.count)
     :take_out(args) => state.shelves.take_parts(args.bin, args.part, args.count)
     :peek(args) => return json.encode_raw(Peeked { count: state.shelves.peek(args.bin, args.part) })
+    :bump(args) => state.shelves.bump(args.bin, args.grams.units)
+    :lean(args) => state.shelves.lean(args.bin, args.grams.units, args.seconds.units)
+    :temperature(args) => state.shelves.set_temperature(args.celsius)
+    :advance(args) => for _ in 0..args.seconds.units { state.tick() }
   }
 
   json.encode_raw(Done {})

@@ -1,11 +1,20 @@
 // The requests that clients send, and the envelope of each reply.
 import format
 import json { Json }
-import ./units { Name, PartGrams, Quantity, Tolerance }
+import ./units { Celsius, DriftRate, Force, Name, PartGrams, Quantity, Seconds, Tolerance }
 
 pub data Request is Json { id: Name?, op: format.Flat<Op> }
 
-pub type Op = add_part(AddPart) | add_bin(AddBin) | put(Move) | take_out(Move) | peek(Peek)
+pub type Op =
+  | add_part(AddPart)
+  | add_bin(AddBin)
+  | put(Move)
+  | take_out(Move)
+  | peek(Peek)
+  | bump(Bump)
+  | lean(Lean)
+  | temperature(Temperature)
+  | advance(Advance)
 
 pub Op is Json {
   tag = :member("op")
@@ -13,9 +22,13 @@ pub Op is Json {
 }
 
 pub data AddPart { part: Name, grams: PartGrams, tolerance_percent: Tolerance = 1 }
-pub data AddBin { bin: Name, part: Name }
+pub data AddBin { bin: Name, part: Name, drift_mg_per_celsius: DriftRate = 300 }
 pub data Move { bin: Name, count: Quantity, part: Name? }
 pub data Peek { bin: Name, part: Name? }
+pub data Bump { bin: Name, grams: Force = 500 }
+pub data Lean { bin: Name, seconds: Seconds, grams: Force = 5000 }
+pub data Temperature { celsius: Celsius }
+pub data Advance { seconds: Seconds }
 
 // Whether a datagram is meant as a request, though it may be a bad one.
 pub fn is_request(datagram: [u8]) -> Bool {

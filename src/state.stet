@@ -10,3 +10,5 @@ pub data State { shelves: Shelves }
 pub fn State.new(seed: Int) -> State { State { shelves: Shelves(seed) } }
 
 pub fn new(seed: Int) -> SharedState<State> { shared_state.new(State(seed)) }
+
+pub fn State.tick(edit self) { _ = @shelves.tick() }

@@ -15,6 +15,12 @@ pub type Grams = Decimal(3)
 pub type Tenths = Decimal(1)
 
 pub type PartGrams = Grams where 0.01 <= it <= 100_000
+pub type Force = Grams where 10 <= it <= 100_000
+pub type Celsius = Tenths where -40 <= it <= 80
+pub type DriftRate = Int where -500 <= it <= 500  // in milligrams per °C
+
+// A tick is a tenth of a second, so `.units` counts ticks.
+pub type Seconds = Tenths where 0 <= it <= 3600
 
 // How far one part's weight may be from its nominal weight, in percent.
 pub type Tolerance = Tenths where 0 <= it <= 50

@@ -1,19 +1,23 @@
 // The simulated world: what's really on the shelves.
 import random { Rng }
 import /src/refusal { Refusal }
-import /src/units { Name, Quantity }
+import /src/units { Celsius, DriftRate, Name, Quantity }
+import ./load_cell { LoadCell }
 import ./pile { Part, Pile }
 
 const max_parts = 1000
 const max_bins = 500
 const capacity_mg = 100_000_000
 
+// The shelves follow the room at 1.2 °C a minute. At the largest DriftRate, that's the fastest
+// drift that the datasheet allows.
+const max_warming_per_tick = 2
+
 data Bin {
   part: Name,  // the part that belongs here
   piles: Map<Name, Pile> = Map(),
+  cell: LoadCell,
 }
-
-fn Bin.load_mg(self) -> Int { @piles.values().sum(pile => pile.mg) }
 
 data CatalogEntry {
   part: Part,
@@ -24,6 +28,10 @@ pub type Shelves {
   catalog: Map<Name, CatalogEntry> = Map(),
   bins: Map<Name, Bin> = Map(),
   rng: Rng,
+
+  // Both are in thousandths of a degree above 20 °C.
+  room_warmth: Int = 0,
+  warmth: Int = 0,
 }
 
 pub fn Shelves.new(seed: Int) -> Shelves { Shelves { rng: random.new(seed) } }
@@ -34,11 +42,40 @@ pub fn Shelves.add_part(edit self, name: Name, part: Part) {
   @catalog[name] = CatalogEntry { part }
 }
 
-pub fn Shelves.add_bin(edit self, name: Name, part: Name) {
+// Returns the new scale's first reading.
+pub fn Shelves.add_bin(edit self, name: Name, part: Name, drift: DriftRate) -> ignorable Int {
   if @bins.has(name) { fail Refusal.name_taken }
   if not @catalog.has(part) { fail Refusal.no_such_part }
   if @bins.size >= max_bins { fail Refusal.too_many_bins }
-  @bins[name] = Bin { part }
+  cell = LoadCell(drift, @warmth, edit @rng)
+  @bins[name] = Bin { part, cell }
+  cell.reading_mg
+}
+
+// Lets one tick pass. Returns each scale's reading, in the order that the bins were added.
+pub fn Shelves.tick(edit self) -> List<Int> {
+  @warmth += (@room_warmth - @warmth).clamp(-max_warming_per_tick, max_warming_per_tick)
+  var readings = List<Int>()
+  for _, edit bin in @bins {
+    bin.cell.tick(@warmth, edit @rng)
+    readings.push(bin.cell.reading_mg)
+  }
+
+  readings
+}
+
+// ## Disturbances
+
+pub fn Shelves.set_temperature(edit self, room: Celsius) { @room_warmth = (room.units - 200) * 100 }
+
+pub fn Shelves.bump(edit self, name: Name, mg: Int) {
+  edit bin = @bins.get(name) else fail Refusal.no_such_bin
+  bin.cell.bump(mg)
+}
+
+pub fn Shelves.lean(edit self, name: Name, mg: Int, ticks: Size) {
+  edit bin = @bins.get(name) else fail Refusal.no_such_bin
+  bin.cell.lean(mg, ticks)
 }
 
 // ## Moving parts
@@ -51,8 +88,9 @@ pub fn Shelves.put_parts(edit self, name: Name, part: Name?, count: Quantity) {
 
   var added = entry.in_hand.draw(min(count, entry.in_hand.count), entry.part, edit @rng)
   added.add(entry.part.make(count - added.count, edit @rng))
-  if bin.load_mg() + added.mg > capacity_mg { fail Refusal.too_heavy }
+  if bin.cell.load_mg + added.mg > capacity_mg { fail Refusal.too_heavy }
   bin.piles.get_or_insert(kind, Pile {}).add(added)
+  bin.cell.add_load(added.mg, edit @rng)
 }
 
 pub fn Shelves.take_parts(edit self, name: Name, part: Name?, count: Quantity) {
@@ -64,6 +102,7 @@ pub fn Shelves.take_parts(edit self, name: Name, part: Name?, count: Quantity) {
 
   entry.in_hand = source.draw(count, entry.part, edit @rng)
   if source.count == 0 { bin.piles.swap_remove(kind) }
+  bin.cell.add_load(-entry.in_hand.mg, edit @rng)
 }
 
 // How many of a part are really in a bin.

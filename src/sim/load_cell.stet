@@ -1,0 +1,53 @@
+// A simulated scale, and all that makes its readings differ from its load.
+import random { Rng }
+import /src/datasheet { max_noise_mg }
+import /src/units { DriftRate }
+
+// Nobody leans with a steady force. This is how it varies from tick to tick, in percent.
+const sway = [0, 3, 5, 4, 1, -2, -5, -3]
+
+pub type LoadCell {
+  pub readonly reading_mg: Int = 0,
+  pub readonly load_mg: Int = 0,
+  empty_mg: Int,  // the weight of the bin itself
+  drift_mg_per_celsius: DriftRate,
+  ringing_mg: Int = 0,
+  lean_mg: Int = 0,
+  lean_ticks_left: Size = 0,
+  sway_phase: Size = 0,
+}
+
+// `warmth` is how far the scale is above 20 °C, in thousandths of a degree.
+pub fn LoadCell.new(drift_mg_per_celsius: DriftRate, warmth: Int, edit rng: Rng) -> LoadCell {
+  var cell = LoadCell { empty_mg: rng.between(200_000, 400_000), drift_mg_per_celsius }
+  cell.tick(warmth, edit rng)
+  cell
+}
+
+// Takes the next reading.
+pub fn LoadCell.tick(edit self, warmth: Int, edit rng: Rng) {
+  drift = @drift_mg_per_celsius * warmth / 1000
+  noise = rng.between(-max_noise_mg, max_noise_mg)
+  @reading_mg = @empty_mg + @load_mg + drift + noise + @ringing_mg
+  @ringing_mg = -@ringing_mg / 2
+
+  if @lean_ticks_left > 0 {
+    @lean_ticks_left -= 1
+    @reading_mg += @lean_mg * (100 + sway[@sway_phase]) / 100
+    @sway_phase = (@sway_phase + 1) % sway.size
+  }
+}
+
+// Sets the scale ringing.
+pub fn LoadCell.bump(edit self, mg: Int) { @ringing_mg = max(@ringing_mg.abs(), mg) }
+
+pub fn LoadCell.lean(edit self, mg: Int, ticks: Size) {
+  @lean_mg = mg
+  @lean_ticks_left = ticks
+}
+
+// The hand that moves the parts also jostles the bin.
+pub fn LoadCell.add_load(edit self, mg: Int, edit rng: Rng) {
+  @load_mg += mg
+  @bump(rng.between(20_000, 60_000))
+}
