@@ -32,3 +32,5 @@ pub fn Bench.on(edit self, bin: Str, op: Str, fields: Str = "") -> ignorable Tex
 pub fn Bench.real_count(edit self, bin: Str) -> Int {
   json.parse(@on(bin, "peek")).at("count").int()
 }
+
+pub fn Bench.wait(edit self, seconds: Int = 5) { @send("advance", "\"seconds\":{seconds}") }

@@ -1,8 +1,10 @@
 // Carries out each request. Nothing here waits, so its tests need no network.
 import json { Json, RawJson }
 import ./protocol { Op }
+import ./rack/bin { Bin }
 import ./sim/pile { Part }
 import ./state { State }
+import ./views
 
 data Done is Json {}
 data Peeked is Json { count: Int }
@@ -11,7 +13,10 @@ data Peeked is Json { count: Int }
 pub fn run(edit state: State, op: Op) -> RawJson {
   match op {
     :add_part(args) => state.shelves.add_part(args.part, Part(args.grams, args.tolerance_percent))
-    :add_bin(args) => state.shelves.add_bin(args.bin, args.part, args.drift_mg_per_celsius)
+    :add_bin(args) => {
+      reading_mg = state.shelves.add_bin(args.bin, args.part, args.drift_mg_per_celsius)
+      state.rack.add_bin(Bin(args.bin, args.part, reading_mg))
+    }
     :put(args) => state.shelves.put_parts(args.bin, args.part, args.count)
     :take_out(args) => state.shelves.take_parts(args.bin, args.part, args.count)
     :peek(args) => return json.encode_raw(Peeked { count: state.shelves.peek(args.bin, args.part) })
@@ -19,7 +24,10 @@ pub fn run(edit state: State, op: Op) -> RawJson {
     :lean(args) => state.shelves.lean(args.bin, args.grams.units, args.seconds.units)
     :temperature(args) => state.shelves.set_temperature(args.celsius)
     :advance(args) => for _ in 0..args.seconds.units { state.tick() }
+    :bin(args) => return json.encode_raw(views.of_bin(state.rack.bin(args.bin)))
   }
 
+  // Touching a bin takes a tick, so the next request already finds it unsettled.
+  if op is :put(_) | :take_out(_) | :bump(_) | :lean(_) { state.tick() }
   json.encode_raw(Done {})
 }

@@ -24,3 +24,16 @@ test "what couldn't happen on real shelves is refused" {
   expect bench.on("A", "take", `"count":1,"part":"nut"`) fails Refusal.not_enough
   expect bench.on("A", "put", `"count":41000`) fails Refusal.too_heavy
 }
+
+// ## Weighing
+
+test "a bin is unsettled as soon as it's touched, and then shows its new weight" {
+  var bench = Bench()
+  bench.on("A", "add_bin", `"part":"screw"`)
+  bench.on("A", "put", `"count":10`)
+  expect bench.on("A", "bin") == `{"bin":"A","part":"screw","settled":false,"grams":0.000}`
+
+  bench.wait()
+  shown = json.parse(bench.on("A", "bin"))
+  expect shown.at("settled").bool() and 24.7 < shown.at("grams").float() < 25.3
+}

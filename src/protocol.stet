@@ -15,6 +15,7 @@ pub type Op =
   | lean(Lean)
   | temperature(Temperature)
   | advance(Advance)
+  | bin(OneBin)
 
 pub Op is Json {
   tag = :member("op")
@@ -29,6 +30,7 @@ pub data Bump { bin: Name, grams: Force = 500 }
 pub data Lean { bin: Name, seconds: Seconds, grams: Force = 5000 }
 pub data Temperature { celsius: Celsius }
 pub data Advance { seconds: Seconds }
+pub data OneBin { bin: Name }
 
 // Whether a datagram is meant as a request, though it may be a bad one.
 pub fn is_request(datagram: [u8]) -> Bool {

@@ -49,5 +49,5 @@ pub fn LoadCell.lean(edit self, mg: Int, ticks: Size) {
 // The hand that moves the parts also jostles the bin.
 pub fn LoadCell.add_load(edit self, mg: Int, edit rng: Rng) {
   @load_mg += mg
-  @bump(rng.between(20_000, 60_000))
+  @ringing_mg = mg.sign() * rng.between(20_000, 60_000)
 }

@@ -43,7 +43,7 @@ pub fn Shelves.add_part(edit self, name: Name, part: Part) {
 }
 
 // Returns the new scale's first reading.
-pub fn Shelves.add_bin(edit self, name: Name, part: Name, drift: DriftRate) -> ignorable Int {
+pub fn Shelves.add_bin(edit self, name: Name, part: Name, drift: DriftRate) -> Int {
   if @bins.has(name) { fail Refusal.name_taken }
   if not @catalog.has(part) { fail Refusal.no_such_part }
   if @bins.size >= max_bins { fail Refusal.too_many_bins }

@@ -1,0 +1,17 @@
+// A weight or a count that's only known to be between two bounds.
+
+pub data Estimate { low: Int, best: Int, high: Int } where low <= best <= high
+
+pub fn exactly(value: Int) -> Estimate { Estimate { low: value, best: value, high: value } }
+
+pub fn around(best: Int, margin: Int) -> Estimate {
+  require margin >= 0
+
+  Estimate { low: best - margin, best, high: best + margin }
+}
+
+pub fn Estimate.allows(self, value: Int) -> Bool { @low <= value <= @high }
+
+pub fn Estimate.plus(self, other: Estimate) -> Estimate {
+  Estimate { low: @low + other.low, best: @best + other.best, high: @high + other.high }
+}

@@ -1,0 +1,101 @@
+// Turns one scale's readings into steps in its weight.
+//
+// While the readings are calm, the gauge follows their level, which is how it ignores drift. Once
+// they jump, it waits until they're calm again, and reports the difference between the two levels.
+import /src/datasheet { max_drift_mg_per_tick, max_noise_mg }
+import ./estimate { Estimate, around, exactly }
+
+const readings_to_settle = 10
+
+// A gain waits longer, so that when parts go straight from one bin to another, the rack sees them
+// leave before it sees them arrive.
+const readings_to_settle_gain = 20
+
+const calm_band_mg = 2 * max_noise_mg + readings_to_settle_gain * max_drift_mg_per_tick
+
+// The latest readings, which are all within the calm band of each other.
+type Run { low: Int, high: Int, total: Int, size: Size }
+  claim @size >= 1 and @low * @size <= @total <= @high * @size
+
+fn Run.new(mg: Int) -> Run { Run { low: mg, high: mg, total: mg, size: 1 } }
+
+fn Run.followed_by(self, mg: Int) -> Run {
+  Run { low: min(@low, mg), high: max(@high, mg), total: @total + mg, size: @size + 1 }
+}
+
+fn Run.mean(self) -> Int {
+  claim @low <= result <= @high
+
+  @total.floor_div(@size)
+}
+
+// How far a reading that's this many ticks old may be from what the scale would show now, with the
+// same load and no noise.
+fn error_after(ticks: Size) -> Int { max_noise_mg + ticks * max_drift_mg_per_tick }
+
+pub type Gauge {
+  pub readonly is_settled: Bool = true,
+  pub readonly net_mg: Estimate = exactly(0),  // the sum of the steps since it was zeroed
+  level_mg: Int,
+  level_age: Size = 0,  // ticks since the first reading that went into the level
+  run: Run,
+}
+
+pub fn Gauge.new(reading_mg: Int) -> Gauge {
+  claim every ideal: Int {
+    if (reading_mg - ideal).abs() <= max_noise_mg { result.follows(ideal) }
+  }
+
+  Gauge { level_mg: reading_mg, run: Run(reading_mg) }
+}
+
+// Whether noise and drift alone explain all that the gauge remembers, if the scale would now show
+// `ideal` without its noise.
+spec fn Gauge.follows(self, ideal: Int) -> Bool {
+  is_explained(@level_mg - ideal, @level_age)
+    and is_explained(@run.low - ideal, @run.size)
+    and is_explained(@run.high - ideal, @run.size)
+}
+
+spec fn is_explained(difference: Int, ticks: Int) -> Bool {
+  difference.abs() <= max_noise_mg + ticks * max_drift_mg_per_tick
+}
+
+// Takes the next reading. Returns a step when the scale settles after a disturbance, even if it's
+// back where it was.
+pub fn Gauge.observe(edit self, reading_mg: Int) -> Estimate? {
+  // **Drift.** For as long as a scale only drifts, no step rules out that nothing changed.
+  claim every before: Int {
+    every now: Int {
+      if (old self).follows(before)
+          and (now - before).abs() <= max_drift_mg_per_tick
+          and (reading_mg - now).abs() <= max_noise_mg {
+        @follows(now) and (if result is some(step) { step.low <= 0 <= step.high })
+      }
+    }
+  }
+
+  @level_age += 1
+  @run = @run.followed_by(reading_mg)
+  if @run.high - @run.low > calm_band_mg {
+    @is_settled = false
+    @run = Run(reading_mg)
+  }
+
+  is_gain = not @is_settled and @run.low > @level_mg
+  if @run.size < (if is_gain { readings_to_settle_gain } else { readings_to_settle }) {
+    return none
+  }
+
+  // The scale drifted unseen while it was disturbed, so a longer disturbance has a wider margin.
+  level = @run.mean()
+  step = around(level - @level_mg, error_after(@level_age) + error_after(@run.size))
+  @level_mg = level
+  @level_age = @run.size
+  @run = Run(reading_mg)  // Runs overlap by a reading, so that a jump between two is noticed.
+  if @is_settled { return none }
+
+  @is_settled = true
+  @net_mg = @net_mg.plus(step)
+  step
+}
