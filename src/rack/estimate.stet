@@ -15,3 +15,12 @@ pub fn Estimate.allows(self, value: Int) -> Bool { @low <= value <= @high }
 pub fn Estimate.plus(self, other: Estimate) -> Estimate {
   Estimate { low: @low + other.low, best: @best + other.best, high: @high + other.high }
 }
+
+pub fn Estimate.negated(self) -> Estimate { Estimate { low: -@high, best: -@best, high: -@low } }
+
+// The estimate with these bounds whose best value is nearest to `guess`.
+pub fn between(low: Int, high: Int, guess: Int) -> Estimate {
+  require low <= high
+
+  Estimate { low, best: guess.clamp(low, high), high }
+}

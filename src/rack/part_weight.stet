@@ -1,0 +1,59 @@
+// What one part weighs, as learned from a counted sample, and how weights turn into quantities.
+import /src/units { Quantity, Tolerance }
+import ./estimate { Estimate, between, exactly }
+
+const ug_per_mg = 1000
+
+// The bounds hold for every single part, and not just for the average one.
+pub type PartWeight { pub readonly ug: Estimate } where ug.low >= 1
+
+// Returns none if the sample is too light to tell from nothing.
+pub fn learn(sample_mg: Estimate, count: Quantity, tolerance: Tolerance) -> PartWeight? {
+  // The whole sample may have been at one end of the tolerance, and the next part at the other.
+  lightest = 1000 - tolerance.units
+  heaviest = 1000 + tolerance.units
+  low = (sample_mg.low * ug_per_mg * lightest).floor_div(count * heaviest)
+  if low < 1 { return none }
+  high = (sample_mg.high * ug_per_mg * heaviest).ceil_div(count * lightest)
+  PartWeight { ug: between(low, high, sample_mg.best * ug_per_mg / count) }
+}
+
+// Whether this many parts could have a weight that `mg` allows.
+pub spec fn PartWeight.could_weigh(self, count: Int, mg: Estimate) -> Bool {
+  count >= 0 and count * @ug.low <= mg.high * 1000 and count * @ug.high >= mg.low * 1000
+}
+
+// How many parts weigh this much. Returns none if no whole number of them does.
+pub fn PartWeight.count_in(self, mg: Estimate) -> Estimate? {
+  // **Ranges.** The result has every count that could be right, and no other.
+  claim every count: Int {
+    @could_weigh(count, mg) == (result is some(range) and range.low <= count <= range.high)
+  }
+
+  fewest = @fewest_reaching(mg.low)
+  most = @most_within(mg.high)
+  if fewest <= most { between(fewest, most, @nearest_to(mg.best)) } else { none }
+}
+
+// Like `count_in`, but a weight that falls between two counts gives both.
+pub fn PartWeight.rough_count_in(self, mg: Estimate) -> Estimate {
+  if mg.high < 0 { return exactly(0) }
+  @count_in(mg) else between(@most_within(mg.high), @fewest_reaching(mg.low), @nearest_to(mg.best))
+}
+
+// How many parts a step added, or if that's negative, removed.
+pub fn PartWeight.change_for(self, step_mg: Estimate) -> Estimate {
+  if step_mg.low > 0 { return @rough_count_in(step_mg) }
+  if step_mg.high < 0 { return @rough_count_in(step_mg.negated()).negated() }
+
+  // It may be nothing but drift, though some parts could be hidden in its margin.
+  Estimate { low: -@most_within(-step_mg.low), best: 0, high: @most_within(step_mg.high) }
+}
+
+fn PartWeight.fewest_reaching(self, mg: Int) -> Int { max((mg * ug_per_mg).ceil_div(@ug.high), 0) }
+
+fn PartWeight.most_within(self, mg: Int) -> Int { (mg * ug_per_mg).floor_div(@ug.low) }
+
+fn PartWeight.nearest_to(self, mg: Int) -> Int {
+  (mg * ug_per_mg + @ug.best / 2).floor_div(@ug.best)
+}
