@@ -24,3 +24,18 @@ pub fn between(low: Int, high: Int, guess: Int) -> Estimate {
 
   Estimate { low, best: guess.clamp(low, high), high }
 }
+
+pub fn Estimate.overlaps(self, other: Estimate) -> Bool {
+  @low <= other.high and other.low <= @high
+}
+
+// Keeps this estimate's best value, but allows that the other may be the right one.
+pub fn Estimate.or_perhaps(self, other: Estimate) -> Estimate {
+  Estimate { low: min(@low, other.low), best: @best, high: max(@high, other.high) }
+}
+
+// Combines two estimates of one thing. If they contradict each other, either may be the right one.
+pub fn Estimate.checked_by(self, other: Estimate) -> Estimate {
+  if not @overlaps(other) { return @or_perhaps(other) }
+  between(max(@low, other.low), min(@high, other.high), @best)
+}

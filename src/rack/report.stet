@@ -1,0 +1,19 @@
+// What the rack has to tell about a bin.
+import ./estimate { Estimate }
+
+pub type Report =
+  | opened(Estimate)  // The bin's count began here.
+  | moved(Estimate)   // This many parts were added, or if it's negative, withdrawn.
+  | corrected(Int)    // The bin's weight showed that an uncertain count was off.
+  | recounted(Int)    // Someone counted the bin by hand.
+
+// How much this changed the bin's count.
+pub fn Report.change(self) -> Int {
+  match self {
+    :moved(parts) => parts.best
+    :corrected(change) | :recounted(change) => change
+    :opened(_) => 0
+  }
+}
+
+pub spec fn total_change(reports: [Report]) -> Int { reports.sum(report => report.change()) }

@@ -1,0 +1,37 @@
+import ./estimate { around }
+
+fn grams(amount: Int) -> Estimate { around(amount * 1000, 150) }
+
+// Ten parts of 5 g each.
+fn ten_bolts() -> Stock {
+  Stock(part_weight.learn(grams(50), 10, 1) else panic("50 g is enough"), 10)
+}
+
+test "a small step is an exact change" {
+  var stock = ten_bolts()
+  expect stock.weigh(grams(-15), grams(35)) == [:moved(exactly(-3))]
+  expect stock.count == exactly(7)
+}
+
+test "a large step makes the count a range, which narrows as the bin empties" {
+  var stock = ten_bolts()
+  _ = stock.weigh(grams(2510), grams(2560))
+  expect stock.count == Estimate { low: 501, best: 512, high: 523 }
+
+  expect stock.weigh(grams(-2542), grams(20)).map(report => report.change()) == [-508]
+  expect stock.count == exactly(4)
+}
+
+test "an estimate that turns out to be off is corrected apart from the withdrawal" {
+  var stock = ten_bolts()
+  _ = stock.weigh(grams(2500), grams(2550))
+  var other = copy stock
+  expect stock.weigh(grams(-2500), grams(40))[..] is [:moved(_), :corrected(-2)]
+  expect other.weigh(grams(-2560), grams(0))[..] is [:corrected(2), :moved(_)]
+}
+
+test "a step that may be drift widens the count, and reports nothing" {
+  var stock = ten_bolts()
+  expect stock.weigh(around(-6000, 6100), around(44_000, 6250)).is_empty()
+  expect stock.count == Estimate { low: 8, best: 10, high: 10 }
+}
