@@ -4,11 +4,11 @@ import ./commands
 import ./protocol
 import ./state { State }
 
-pub data Bench { state: State }
+pub data Bench { state: State, last_seen: Int = 0 }
 
 // The catalog has a screw, a nut that weighs no whole number of screws, and a bolt that weighs two.
 pub fn Bench.new(seed: Int = 1) -> Bench {
-  var bench = Bench { state: State(seed) }
+  var bench = Bench { state: State("test", seed) }
   bench.send("add_part", `"part":"screw","grams":2.5`)
   bench.send("add_part", `"part":"nut","grams":3.7`)
   bench.send("add_part", `"part":"bolt","grams":5`)
@@ -34,3 +34,46 @@ pub fn Bench.real_count(edit self, bin: Str) -> Int {
 }
 
 pub fn Bench.wait(edit self, seconds: Int = 5) { @send("advance", "\"seconds\":{seconds}") }
+
+// Sends a request that has a bin and a count, and waits for the scale to settle.
+pub fn Bench.act(edit self, bin: Str, op: Str, count: Int) {
+  @on(bin, op, "\"count\":{count}")
+  @wait()
+}
+
+// Adds a bin, and teaches the rack its part from a sample of `count`.
+pub fn Bench.open(edit self, bin: Str, part: Str, count: Int) {
+  @on(bin, "add_bin", "\"part\":\"{part}\",\"drift_mg_per_celsius\":500")
+  @act(bin, "put", count)
+  @act(bin, "learn", count)
+}
+
+// ## Replies, as a client reads them
+
+pub data Range { low: Int, high: Int, estimate: Int }
+
+pub data SeenBin is json.Json { settled: Bool, opening: Int?, count: Int?, range: Range? }
+
+pub fn Bench.bin(edit self, bin: Str) -> SeenBin { json.decode<SeenBin>(@on(bin, "bin")) }
+
+pub data SeenEvent { number: Int, bin: Text, kind: Text, change: Int }
+data Page is json.Json { latest: Int, events: List<SeenEvent> }
+
+// Returns the events since the last poll.
+pub fn Bench.poll(edit self) -> ignorable List<SeenEvent> {
+  var events = List<SeenEvent>()
+  loop {
+    page = json.decode<Page>(@send("events", "\"after\":{@last_seen}"))
+    @last_seen = (page.events.last() else return events).number
+    events.extend(page.events)
+  }
+}
+
+// Polls, and describes the events in one line.
+pub fn Bench.news(edit self) -> Text { @poll().map(event => event.summary()).join(", ") }
+
+fn SeenEvent.summary(self) -> Text {
+  var summary = "{@bin} {@kind}"
+  if @change != 0 { summary.add(" {@change}") }
+  summary
+}

@@ -25,6 +25,8 @@ pub fn run(edit state: State, op: Op) -> RawJson {
     :temperature(args) => state.shelves.set_temperature(args.celsius)
     :advance(args) => for _ in 0..args.seconds.units { state.tick() }
     :bin(args) => return json.encode_raw(views.of_bin(state.rack.bin(args.bin)))
+    :learn(args) => state.rack.learn(args.bin, args.count, args.tolerance_percent)
+    :events(args) => return json.encode_raw(views.events_after(state.rack, state.run, args.after))
   }
 
   // Touching a bin takes a tick, so the next request already finds it unsettled.

@@ -37,3 +37,99 @@ test "a bin is unsettled as soon as it's touched, and then shows its new weight"
   shown = json.parse(bench.on("A", "bin"))
   expect shown.at("settled").bool() and 24.7 < shown.at("grams").float() < 25.3
 }
+
+// ## Counting
+
+// Bin A has 20 screws, and there's no news.
+fn screws() -> Bench {
+  var bench = Bench()
+  bench.open("A", "screw", 20)
+  bench.poll()
+  bench
+}
+
+test "withdrawals and additions are reported with numbers" {
+  var bench = screws()
+  bench.act("A", "take", 3)
+  bench.act("A", "put", 1)
+  expect bench.poll().map(event => (event.number, event.change)) == [(2, -3), (3, 1)]
+  expect bench.bin("A").opening == 20 and bench.bin("A").count == 18
+  expect bench.send("events", `"after":2`)
+    == `{"run":"test","latest":3,"events":[{"number":3,"seconds":18.0,"bin":"A","part":"screw",`
+      + `"change":1,"kind":"addition"}]}`
+  expect bench.send("events", `"after":4`) fails Refusal.no_such_event
+}
+
+test "a long history comes in pages, with no gaps" {
+  var bench = screws()
+  for _ in 0..45 { bench.act("A", "put", 1) }
+
+  expect bench.send("events").count(`"number"`) == 20
+  expect bench.poll().map(event => event.number) == List.filled_by(45, index => index + 2)
+}
+
+test "a sample has to be there, and at rest" {
+  var bench = Bench()
+  bench.on("A", "add_bin", `"part":"screw"`)
+  expect bench.act("A", "learn", 10) fails Refusal.sample_too_light
+  bench.on("A", "put", `"count":10`)
+  expect bench.act("A", "learn", 10) fails Refusal.unsettled
+}
+
+test "a cold night is no withdrawal, and doesn't hide one" {
+  var bench = screws()
+  bench.send("temperature", `"celsius":-40`)  // The scale loses the weight of 12 screws.
+  bench.wait(1500)
+  bench.act("A", "take", 1)
+  bench.wait(3600)
+  expect bench.news() == "A withdrawal -1" and bench.bin("A").count == 19
+}
+
+test "a bump or a lean is no change, even if it weighs a whole number of parts" {
+  var bench = screws()
+  grams = each(10, 25, 100_000)
+  bench.on("A", "bump", "\"grams\":{grams}")
+  bench.wait()
+  bench.on("A", "lean", "\"grams\":{grams},\"seconds\":60")
+  bench.wait(55)
+  expect not bench.bin("A").settled
+  bench.wait(10)
+  expect bench.news() == "" and bench.bin("A").settled and bench.bin("A").count == 20
+}
+
+test "parts that are taken during a lean are counted when it ends" {
+  var bench = screws()
+  bench.on("A", "lean", `"seconds":30`)
+  bench.act("A", "take", 2)
+  expect bench.news() == ""
+  bench.wait(30)
+  expect bench.news() == "A withdrawal -2"
+}
+
+test "drift that a long lean hides makes the count a range, and isn't a withdrawal" {
+  var bench = screws()
+  bench.send("temperature", `"celsius":0`)
+  bench.on("A", "lean", `"seconds":600`)
+  bench.wait(610)
+  expect bench.news() == ""
+  expect bench.on("A", "bin").contains(`"opening":20,"range":{"low":16,"high":20,"estimate":20}`)
+}
+
+test "a large delivery is a range, and the last few parts are exact again" {
+  var bench = screws()
+  bench.act("A", "put", 500)
+  range = bench.bin("A").range else panic("expected a range")
+  expect 505 <= range.low < 520 < range.high <= 535 and bench.bin("A").count is none
+  bench.act("A", "take", 515)
+  expect bench.bin("A").count == 5
+}
+
+test "learning again mends a miscounted sample" {
+  var bench = Bench()
+  bench.on("A", "add_bin", `"part":"screw"`)
+  bench.act("A", "put", 12)
+  bench.act("A", "learn", 10)
+  bench.act("A", "learn", 12)
+  bench.act("A", "take", 6)
+  expect bench.news() == "A opened, A recount 2, A withdrawal -6" and bench.bin("A").opening == 10
+}

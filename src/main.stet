@@ -5,6 +5,7 @@
 // It listens only on this machine. Nobody signs in, and on an open network a sender's address can
 // be forged, so its replies could be used to flood someone else.
 import cli
+import codec
 import io
 import net
 import serving
@@ -23,7 +24,7 @@ fn main() -> u8 {
   _serving = serving.begin()
   socket = net.listen_udp("127.0.0.1", options.port) catch e { return io.report(1, "shelves: {e}") }
   Console.line("ready")
-  with Shared = state.new(options.seed) {
+  with Shared = state.new(codec.hex(Random.bytes(8)), options.seed) {
     was_told_to_stop =
       tasks.cancel_when(() => talk.serve(socket), () => { _ = Signal.wait_for_term() })
     if was_told_to_stop { 0 } else { io.report(1, "shelves: the socket failed") }

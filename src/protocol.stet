@@ -16,6 +16,8 @@ pub type Op =
   | temperature(Temperature)
   | advance(Advance)
   | bin(OneBin)
+  | learn(Learn)
+  | events(Events)
 
 pub Op is Json {
   tag = :member("op")
@@ -31,6 +33,8 @@ pub data Lean { bin: Name, seconds: Seconds, grams: Force = 5000 }
 pub data Temperature { celsius: Celsius }
 pub data Advance { seconds: Seconds }
 pub data OneBin { bin: Name }
+pub data Learn { bin: Name, count: Quantity, tolerance_percent: Tolerance = 1 }
+pub data Events { after: Size = 0 }
 
 // Whether a datagram is meant as a request, though it may be a bad one.
 pub fn is_request(datagram: [u8]) -> Bool {

@@ -1,10 +1,13 @@
 // Why a well-formed request was refused. The client gets the case's name and its message.
-pub table Refusal | message: Str {
-  name_taken      | "that name is already in use"
-  too_many_parts  | "the catalog is full"
-  no_such_part    | "there's no such part"
-  no_such_bin     | "there's no such bin"
-  too_many_bins   | "the rack is full"
-  too_heavy       | "a bin holds at most 100 kg"
-  not_enough      | "the bin doesn't hold that many"
+pub table Refusal  | message: Str {
+  name_taken       | "that name is already in use"
+  too_many_parts   | "the catalog is full"
+  no_such_part     | "there's no such part"
+  no_such_bin      | "there's no such bin"
+  too_many_bins    | "the rack is full"
+  too_heavy        | "a bin holds at most 100 kg"
+  not_enough       | "the bin doesn't hold that many"
+  unsettled        | "the bin's readings haven't settled yet"
+  sample_too_light | "the sample is too light to tell from an empty bin"
+  no_such_event    | "no event has that number yet, so the server may have restarted"
 }

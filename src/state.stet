@@ -1,16 +1,24 @@
 // The state that all clients share. A change runs on a draft, so a request that's refused, or that
 // panics, leaves it as it was.
-import shared_state { SharedState }
+import shared_state { SharedState, Visitor }
 import ./rack/rack { Rack }
 import ./sim/shelves { Shelves }
 
 pub shared port Shared = SharedState<State>
 
-pub data State { shelves: Shelves, rack: Rack }
+pub data State {
+  run: Text,  // differs at each start, which tells a client that event numbers have begun again
+  shelves: Shelves,
+  rack: Rack = Rack(),
+}
 
-pub fn State.new(seed: Int) -> State { State { shelves: Shelves(seed), rack: Rack() } }
+pub fn State.new(run: Str, seed: Int) -> State { State { run, shelves: Shelves(seed) } }
 
-pub fn new(seed: Int) -> SharedState<State> { shared_state.new(State(seed)) }
+fn State.visit_tables(edit self, edit visitor: Visitor) { @rack.visit_tables(edit visitor) }
+
+pub fn new(run: Str, seed: Int) -> SharedState<State> {
+  shared_state.new(State(run, seed), State.visit_tables)
+}
 
 // Readings are all that passes from the shelves to the rack.
 pub fn State.tick(edit self) { @rack.observe(@shelves.tick()) }

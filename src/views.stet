@@ -1,15 +1,116 @@
 // What clients are shown of the rack.
+import format { Flat }
 import json { Json }
 import ./rack/bin { Bin }
-import ./units { Grams, Name }
+import ./rack/estimate { Estimate }
+import ./rack/journal { Event }
+import ./rack/rack { Rack }
+import ./refusal { Refusal }
+import ./units { Grams, Name, Tenths }
 
-pub data BinView is Json { bin: Name, part: Name, settled: Bool, grams: Grams }
+const page_size = 20  // This keeps every reply under 8 KB.
+
+type FineGrams = Decimal(6)
+
+data Range { low: Int, high: Int, estimate: Int }
+
+fn range_if_uncertain(count: Estimate) -> Range? {
+  if count.low == count.high { return none }
+  Range { low: count.low, high: count.high, estimate: count.best }
+}
+
+// An uncertain count has no `count`, so that a client can't mistake it for an exact one.
+data CountView { count: Int? = none, range: Range? = none }
+
+fn of_count(count: Estimate) -> CountView {
+  // **Ranges.** A single number is shown exactly when no other is possible.
+  claim if count.low == count.high {
+    result.count == count.best and result.range is none
+  } else {
+    result.count is none
+      and result.range == Range { low: count.low, high: count.high, estimate: count.best }
+  }
+
+  range = range_if_uncertain(count) else return CountView { count: count.best }
+  CountView { range }
+}
+
+// ## Bins
+
+pub data BinView is Json {
+  bin: Name,
+  part: Name,
+  settled: Bool,
+  grams: Grams,
+  part_grams: FineGrams? = none,
+  opening: Int? = none,
+  counted: Flat<CountView> = Flat(CountView {}),
+}
 
 pub fn of_bin(bin: Bin) -> BinView {
-  BinView {
+  var view = BinView {
     bin: bin.name,
     part: bin.part,
     settled: bin.gauge.is_settled,
     grams: Grams.units(bin.gauge.net_mg.best),
   }
+
+  if bin.stock is some(stock) {
+    view.part_grams = FineGrams.units(stock.part_weight.ug.best)
+    view.opening = stock.opening
+    view.counted = Flat(of_count(stock.count))
+  }
+
+  view
+}
+
+// ## Events
+
+type Kind = opened | withdrawal | addition | correction | recount
+
+data EventView {
+  number: Int,
+  seconds: Tenths,
+  bin: Name,
+  part: Name,
+  change: Int,
+  detail: Flat<Detail>,
+}
+
+data Detail {
+  kind: Kind,
+  change_range: Range? = none,
+  counted: Flat<CountView> = Flat(CountView {}),
+}
+
+fn of_event(rack: Rack, number: Int, event: Event) -> EventView {
+  detail = match event.report {
+    :opened(count) => Detail { kind: :opened, counted: Flat(of_count(count)) }
+    :moved(parts) => Detail {
+      kind: if parts.best < 0 { :withdrawal } else { :addition },
+      change_range: range_if_uncertain(parts),
+    }
+    :corrected(_) => Detail { kind: :correction }
+    :recounted(_) => Detail { kind: :recount }
+  }
+
+  bin = rack.bins[event.bin]
+  EventView {
+    number,
+    seconds: Tenths.units(event.tick),
+    bin: bin.name,
+    part: bin.part,
+    change: event.report.change(),
+    detail: Flat(detail),
+  }
+}
+
+pub data EventPage is Json { run: Text, latest: Int, events: List<EventView> }
+
+pub fn events_after(rack: Rack, run: Str, after: Size) -> EventPage {
+  latest = rack.journal.latest()
+  if after > latest { fail Refusal.no_such_event }
+  events =
+    rack.journal.after(after, page_size).map(((number, event)) => of_event(rack, number, event))
+  EventPage { run, latest, events }
 }

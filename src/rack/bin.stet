@@ -1,11 +1,48 @@
-// What the rack believes about one bin.
-import /src/units { Name }
+// What the rack believes about one bin. Each method that changes it returns the reports to publish.
+import /src/refusal { Refusal }
+import /src/units { Name, Quantity, Tolerance }
+import ./estimate { Estimate }
 import ./gauge { Gauge }
+import ./part_weight
+import ./report { Report, total_change }
+import ./stock { Stock }
 
-pub type Bin { pub readonly name: Name, pub readonly part: Name, pub readonly gauge: Gauge }
+pub type Bin {
+  pub readonly name: Name,
+  pub readonly part: Name,
+  pub readonly gauge: Gauge,
+  pub readonly stock: Stock? = none,  // none until its part's weight has been learned
+}
 
 pub fn Bin.new(name: Name, part: Name, reading_mg: Int) -> Bin {
   Bin { name, part, gauge: Gauge(reading_mg) }
 }
 
-pub fn Bin.observe(edit self, reading_mg: Int) { _ = @gauge.observe(reading_mg) }
+// How far the count is from the opening count.
+pub spec fn Bin.change_since_opening(self) -> Int {
+  if @stock is some(stock) { stock.count.best - stock.opening } else { 0 }
+}
+
+// Takes the next reading. If that completes a step, pass it to `weigh`.
+pub fn Bin.observe(edit self, reading_mg: Int) -> Estimate? { @gauge.observe(reading_mg) }
+
+pub fn Bin.weigh(edit self, step_mg: Estimate) -> List<Report> {
+  claim @change_since_opening() == (old self).change_since_opening() + total_change(result)
+
+  edit stock = @stock else return []
+  stock.weigh(step_mg, @gauge.net_mg)
+}
+
+// Takes all that's on the scale to be `count` of the bin's parts.
+pub fn Bin.learn(edit self, count: Quantity, tolerance: Tolerance) -> List<Report> {
+  claim @change_since_opening()
+    == (old self).change_since_opening() + if succeeds { total_change(result) } else { 0 }
+
+  if not @gauge.is_settled { fail Refusal.unsettled }
+  weight = part_weight.learn(@gauge.net_mg, count, tolerance) else fail Refusal.sample_too_light
+  if edit @stock is some(stock) { return stock.relearn(weight, count) }
+
+  stock = Stock(weight, count)
+  @stock = stock
+  [:opened(stock.count)]
+}

@@ -44,3 +44,13 @@ fn changes(moved: Estimate, correction: Int) -> List<Report> {
   if correction < 0 { reports.push(:corrected(correction)) }
   reports
 }
+
+// Starts again from a new sample, which is all that the bin holds.
+pub fn Stock.relearn(edit self, part_weight: PartWeight, count: Quantity) -> List<Report> {
+  claim @count.best == old @count.best + total_change(result)
+
+  change = count - @count.best
+  @part_weight = part_weight
+  @count = exactly(count)
+  [:recounted(change)]
+}
