@@ -26,6 +26,8 @@ pub fn run(edit state: State, op: Op) -> RawJson {
     :advance(args) => for _ in 0..args.seconds.units { state.tick() }
     :bin(args) => return json.encode_raw(views.of_bin(state.rack.bin(args.bin)))
     :learn(args) => state.rack.learn(args.bin, args.count, args.tolerance_percent)
+    :recount(args) => state.rack.recount(args.bin, args.count)
+    :zero(args) => state.rack.zero(args.bin)
     :events(args) => return json.encode_raw(views.events_after(state.rack, state.run, args.after))
   }
 

@@ -133,3 +133,54 @@ test "learning again mends a miscounted sample" {
   bench.act("A", "take", 6)
   expect bench.news() == "A opened, A recount 2, A withdrawal -6" and bench.bin("A").opening == 10
 }
+
+// ## Zeroing and recounting
+
+test "zeroing keeps a liner out of the sample" {
+  var bench = Bench()
+  bench.send("add_part", `"part":"liner","grams":31`)
+  bench.on("A", "add_bin", `"part":"screw"`)
+  bench.on("A", "put", `"count":1,"part":"liner"`)
+  bench.wait()
+  bench.on("A", "zero")
+  bench.act("A", "put", 10)
+  bench.act("A", "learn", 10)
+  bench.act("A", "take", 7)
+  expect bench.news() == "A opened, A withdrawal -7"
+}
+
+test "a bin can't be zeroed until its last part is gone, or while one is landing" {
+  var bench = screws()
+  bench.act("A", "take", 19)
+  expect bench.on("A", "zero") fails Refusal.holds_stock
+  bench.act("A", "take", 1)
+  expect bench.on("A", "zero") == `{}`
+  bench.on("A", "put", `"count":1`)
+  expect bench.on("A", "zero") fails Refusal.unsettled
+}
+
+test "a bin that only may hold stock needs a recount before it's zeroed" {
+  var bench = screws()
+  bench.act("A", "take", 20)
+  bench.on("A", "lean", `"seconds":600`)
+  bench.wait(610)
+  expect bench.on("A", "zero") fails Refusal.holds_stock
+  bench.act("A", "recount", 0)
+  expect bench.on("A", "zero") == `{}`
+}
+
+test "a recount can't be used to zero a full bin" {
+  var bench = screws()
+  bench.act("A", "recount", 0) catch Refusal(_) {}
+  expect bench.on("A", "zero") fails Refusal.holds_stock
+}
+
+test "a recount makes a range exact, unless the weight rules it out" {
+  var bench = screws()
+  bench.act("A", "put", 500)
+  estimate = bench.bin("A").range?.estimate else panic("expected a range")
+  bench.poll()
+  expect bench.act("A", "recount", 600) fails Refusal.weight_disagrees
+  bench.act("A", "recount", 517)
+  expect bench.news() == "A recount {517 - estimate}" and bench.bin("A").count == 517
+}

@@ -1,7 +1,9 @@
 // The requests that clients send, and the envelope of each reply.
 import format
 import json { Json }
-import ./units { Celsius, DriftRate, Force, Name, PartGrams, Quantity, Seconds, Tolerance }
+import ./units {
+  Celsius, DriftRate, Force, HandCount, Name, PartGrams, Quantity, Seconds, Tolerance,
+}
 
 pub data Request is Json { id: Name?, op: format.Flat<Op> }
 
@@ -18,6 +20,8 @@ pub type Op =
   | bin(OneBin)
   | learn(Learn)
   | events(Events)
+  | recount(Recount)
+  | zero(OneBin)
 
 pub Op is Json {
   tag = :member("op")
@@ -35,6 +39,7 @@ pub data Advance { seconds: Seconds }
 pub data OneBin { bin: Name }
 pub data Learn { bin: Name, count: Quantity, tolerance_percent: Tolerance = 1 }
 pub data Events { after: Size = 0 }
+pub data Recount { bin: Name, count: HandCount }
 
 // Whether a datagram is meant as a request, though it may be a bad one.
 pub fn is_request(datagram: [u8]) -> Bool {

@@ -10,4 +10,7 @@ pub table Refusal  | message: Str {
   unsettled        | "the bin's readings haven't settled yet"
   sample_too_light | "the sample is too light to tell from an empty bin"
   no_such_event    | "no event has that number yet, so the server may have restarted"
+  not_learned      | "the bin's part hasn't been learned yet"
+  weight_disagrees | "the bin's weight rules out that count"
+  holds_stock      | "the bin is believed to hold stock"
 }

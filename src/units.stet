@@ -10,6 +10,7 @@ fn is_name(text: Str) -> Bool {
 }
 
 pub type Quantity = Int where 1 <= it <= 10_000_000
+pub type HandCount = Int where 0 <= it <= 10_000_000
 
 pub type Grams = Decimal(3)
 pub type Tenths = Decimal(1)

@@ -1,6 +1,6 @@
 // What the rack believes about one bin. Each method that changes it returns the reports to publish.
 import /src/refusal { Refusal }
-import /src/units { Name, Quantity, Tolerance }
+import /src/units { HandCount, Name, Quantity, Tolerance }
 import ./estimate { Estimate }
 import ./gauge { Gauge }
 import ./part_weight
@@ -45,4 +45,25 @@ pub fn Bin.learn(edit self, count: Quantity, tolerance: Tolerance) -> List<Repor
   stock = Stock(weight, count)
   @stock = stock
   [:opened(stock.count)]
+}
+
+pub fn Bin.recount(edit self, count: HandCount) -> List<Report> {
+  claim @change_since_opening()
+    == (old self).change_since_opening() + if succeeds { total_change(result) } else { 0 }
+
+  if not @gauge.is_settled { fail Refusal.unsettled }
+  edit stock = @stock else fail Refusal.not_learned
+  stock.recount(count, @gauge.net_mg)
+}
+
+pub fn Bin.zero(edit self) {
+  // **Zeroing.** It's refused if the bin may hold even one part. A settled bin that can't is
+  // zeroed.
+  spec may_hold_stock = old @stock is some(held) and held.count.high > 0
+  claim succeeds == (old @gauge.is_settled and not may_hold_stock)
+  claim if fails { self == old self } else { @gauge.net_mg.best == 0 }
+
+  if @stock is some(stock) and stock.count.high > 0 { fail Refusal.holds_stock }
+  if not @gauge.is_settled { fail Refusal.unsettled }
+  @gauge.zero()
 }

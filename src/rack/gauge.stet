@@ -99,3 +99,5 @@ pub fn Gauge.observe(edit self, reading_mg: Int) -> Estimate? {
   @net_mg = @net_mg.plus(step)
   step
 }
+
+pub fn Gauge.zero(edit self) { @net_mg = exactly(0) }

@@ -1,7 +1,7 @@
 // The rack, which knows only its scales' readings and what its operators tell it.
 import shared_state { Visitor }
 import /src/refusal { Refusal }
-import /src/units { Name, Quantity, Tolerance }
+import /src/units { HandCount, Name, Quantity, Tolerance }
 import ./bin { Bin }
 import ./estimate { Estimate }
 import ./journal { Journal }
@@ -57,3 +57,11 @@ pub fn Rack.learn(edit self, name: Name, count: Quantity, tolerance: Tolerance) 
   reports = @bins[position].learn(count, tolerance)
   @journal.record(@tick, position, reports)
 }
+
+pub fn Rack.recount(edit self, name: Name, count: HandCount) {
+  position = @position_of(name)
+  reports = @bins[position].recount(count)
+  @journal.record(@tick, position, reports)
+}
+
+pub fn Rack.zero(edit self, name: Name) { @bins[@position_of(name)].zero() }

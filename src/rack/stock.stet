@@ -1,5 +1,6 @@
 // The count of one bin's parts. Each method that changes it returns the reports that say so.
-import /src/units { Quantity }
+import /src/refusal { Refusal }
+import /src/units { HandCount, Quantity }
 import ./estimate { Estimate, between, exactly }
 import ./part_weight { PartWeight }
 import ./report { Report, total_change }
@@ -51,6 +52,16 @@ pub fn Stock.relearn(edit self, part_weight: PartWeight, count: Quantity) -> Lis
 
   change = count - @count.best
   @part_weight = part_weight
+  @count = exactly(count)
+  [:recounted(change)]
+}
+
+// Accepts a count that was made by hand, unless the bin's weight rules it out.
+pub fn Stock.recount(edit self, count: HandCount, net_mg: Estimate) -> List<Report> {
+  claim @count.best == old @count.best + if succeeds { total_change(result) } else { 0 }
+
+  if not @part_weight.rough_count_in(net_mg).allows(count) { fail Refusal.weight_disagrees }
+  change = count - @count.best
   @count = exactly(count)
   [:recounted(change)]
 }
