@@ -56,7 +56,7 @@ pub data SeenBin is json.Json { settled: Bool, opening: Int?, count: Int?, range
 
 pub fn Bench.bin(edit self, bin: Str) -> SeenBin { json.decode<SeenBin>(@on(bin, "bin")) }
 
-pub data SeenEvent { number: Int, bin: Text, kind: Text, change: Int }
+pub data SeenEvent { number: Int, bin: Text, kind: Text, change: Int, level: Text? }
 data Page is json.Json { latest: Int, events: List<SeenEvent> }
 
 // Returns the events since the last poll.
@@ -73,7 +73,7 @@ pub fn Bench.poll(edit self) -> ignorable List<SeenEvent> {
 pub fn Bench.news(edit self) -> Text { @poll().map(event => event.summary()).join(", ") }
 
 fn SeenEvent.summary(self) -> Text {
-  var summary = "{@bin} {@kind}"
+  var summary = "{@bin} {@level else @kind}"
   if @change != 0 { summary.add(" {@change}") }
   summary
 }

@@ -28,6 +28,8 @@ pub fn run(edit state: State, op: Op) -> RawJson {
     :learn(args) => state.rack.learn(args.bin, args.count, args.tolerance_percent)
     :recount(args) => state.rack.recount(args.bin, args.count)
     :zero(args) => state.rack.zero(args.bin)
+    :reorder_at(args) => state.rack.set_reorder_point(args.bin, args.count)
+    :bins(args) => return json.encode_raw(views.bins_after(state.rack, args.after, args.low_only))
     :events(args) => return json.encode_raw(views.events_after(state.rack, state.run, args.after))
   }
 

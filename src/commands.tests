@@ -184,3 +184,47 @@ test "a recount makes a range exact, unless the weight rules it out" {
   bench.act("A", "recount", 517)
   expect bench.news() == "A recount {517 - estimate}" and bench.bin("A").count == 517
 }
+
+// ## Low bins
+
+test "a bin is reported once as it reaches its reorder point, and again when it's restocked" {
+  var bench = screws()
+  bench.act("A", "reorder_at", 10)
+  bench.act("A", "take", 9)
+  expect bench.news() == "A withdrawal -9"
+  bench.act("A", "take", 1)
+  expect bench.news() == "A withdrawal -1, A low"
+  bench.act("A", "take", 1)
+  bench.act("A", "put", 2)
+  expect bench.news() == "A withdrawal -1, A addition 2, A stocked"
+  bench.act("A", "reorder_at", 11)
+  expect bench.news() == "A low"
+}
+
+test "a range around the reorder point may be low, but doesn't end an alert" {
+  var bench = screws()
+  (reorder_at, news) = each((19, "A maybe_low"), (20, "A low"))
+  bench.act("A", "reorder_at", reorder_at)
+  bench.on("A", "lean", `"seconds":600`)
+  bench.wait(610)
+  expect bench.news() == news
+}
+
+data Named { bin: Text }
+data Listing is Json { bins: List<Named>, next: Text? }
+
+fn Bench.list(edit self, fields: Str) -> (List<Text>, Text?) {
+  listing = json.decode<Listing>(@send("bins", fields))
+  (listing.bins.map(named => named.bin), listing.next)
+}
+
+test "bins are listed in pages, and the low ones can be listed alone" {
+  var bench = Bench()
+  names = List.filled_by(22, index => "B{index}")
+  for name in names { bench.open(name, "screw", 5) }
+
+  bench.act("B21", "take", 5)
+  expect bench.list("") == (copy names[..20], some("B19"))
+  expect bench.list(`"after":"B19"`) == (["B20", "B21"], none)
+  expect bench.list(`"low_only":true`) == (["B21"], none)
+}

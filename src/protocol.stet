@@ -20,8 +20,10 @@ pub type Op =
   | bin(OneBin)
   | learn(Learn)
   | events(Events)
-  | recount(Recount)
+  | recount(BinCount)
   | zero(OneBin)
+  | reorder_at(BinCount)
+  | bins(Bins)
 
 pub Op is Json {
   tag = :member("op")
@@ -39,7 +41,8 @@ pub data Advance { seconds: Seconds }
 pub data OneBin { bin: Name }
 pub data Learn { bin: Name, count: Quantity, tolerance_percent: Tolerance = 1 }
 pub data Events { after: Size = 0 }
-pub data Recount { bin: Name, count: HandCount }
+pub data BinCount { bin: Name, count: HandCount }
+pub data Bins { after: Name?, low_only: Bool = false }
 
 // Whether a datagram is meant as a request, though it may be a bad one.
 pub fn is_request(datagram: [u8]) -> Bool {

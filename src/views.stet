@@ -4,6 +4,7 @@ import json { Json }
 import ./rack/bin { Bin }
 import ./rack/estimate { Estimate }
 import ./rack/journal { Event }
+import ./rack/level { Level }
 import ./rack/rack { Rack }
 import ./refusal { Refusal }
 import ./units { Grams, Name, Tenths }
@@ -45,6 +46,8 @@ pub data BinView is Json {
   part_grams: FineGrams? = none,
   opening: Int? = none,
   counted: Flat<CountView> = Flat(CountView {}),
+  reorder_at: Int? = none,
+  level: Level? = none,
 }
 
 pub fn of_bin(bin: Bin) -> BinView {
@@ -59,14 +62,29 @@ pub fn of_bin(bin: Bin) -> BinView {
     view.part_grams = FineGrams.units(stock.part_weight.ug.best)
     view.opening = stock.opening
     view.counted = Flat(of_count(stock.count))
+    view.reorder_at = bin.reorder_at
+    view.level = bin.level
   }
 
   view
 }
 
+// These counts include every event up to `latest`. `next` is the following page's `after`.
+pub data BinPage is Json { latest: Int, bins: List<BinView>, next: Name? }
+
+pub fn bins_after(rack: Rack, after: Name?, low_only: Bool) -> BinPage {
+  start = if after is some(name) { rack.position_of(name) + 1 } else { 0 }
+  wanted = rack.bins[start..].filter(bin => not low_only or bin.level is not :stocked)
+  BinPage {
+    latest: rack.journal.latest(),
+    bins: wanted.first_items(page_size).map(of_bin),
+    next: if wanted.size > page_size { wanted[page_size - 1].name } else { none },
+  }
+}
+
 // ## Events
 
-type Kind = opened | withdrawal | addition | correction | recount
+type Kind = opened | withdrawal | addition | correction | recount | level
 
 data EventView {
   number: Int,
@@ -80,6 +98,7 @@ data EventView {
 data Detail {
   kind: Kind,
   change_range: Range? = none,
+  level: Level? = none,
   counted: Flat<CountView> = Flat(CountView {}),
 }
 
@@ -92,6 +111,7 @@ fn of_event(rack: Rack, number: Int, event: Event) -> EventView {
     }
     :corrected(_) => Detail { kind: :correction }
     :recounted(_) => Detail { kind: :recount }
+    :reached(level, count) => Detail { kind: :level, level, counted: Flat(of_count(count)) }
   }
 
   bin = rack.bins[event.bin]

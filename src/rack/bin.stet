@@ -3,6 +3,7 @@ import /src/refusal { Refusal }
 import /src/units { HandCount, Name, Quantity, Tolerance }
 import ./estimate { Estimate }
 import ./gauge { Gauge }
+import ./level { Level }
 import ./part_weight
 import ./report { Report, total_change }
 import ./stock { Stock }
@@ -12,6 +13,8 @@ pub type Bin {
   pub readonly part: Name,
   pub readonly gauge: Gauge,
   pub readonly stock: Stock? = none,  // none until its part's weight has been learned
+  pub readonly reorder_at: HandCount = 0,
+  pub readonly level: Level = :stocked,
 }
 
 pub fn Bin.new(name: Name, part: Name, reading_mg: Int) -> Bin {
@@ -30,7 +33,7 @@ pub fn Bin.weigh(edit self, step_mg: Estimate) -> List<Report> {
   claim @change_since_opening() == (old self).change_since_opening() + total_change(result)
 
   edit stock = @stock else return []
-  stock.weigh(step_mg, @gauge.net_mg)
+  @with_level(stock.weigh(step_mg, @gauge.net_mg))
 }
 
 // Takes all that's on the scale to be `count` of the bin's parts.
@@ -40,11 +43,11 @@ pub fn Bin.learn(edit self, count: Quantity, tolerance: Tolerance) -> List<Repor
 
   if not @gauge.is_settled { fail Refusal.unsettled }
   weight = part_weight.learn(@gauge.net_mg, count, tolerance) else fail Refusal.sample_too_light
-  if edit @stock is some(stock) { return stock.relearn(weight, count) }
+  if edit @stock is some(stock) { return @with_level(stock.relearn(weight, count)) }
 
   stock = Stock(weight, count)
   @stock = stock
-  [:opened(stock.count)]
+  @with_level([:opened(stock.count)])
 }
 
 pub fn Bin.recount(edit self, count: HandCount) -> List<Report> {
@@ -53,7 +56,7 @@ pub fn Bin.recount(edit self, count: HandCount) -> List<Report> {
 
   if not @gauge.is_settled { fail Refusal.unsettled }
   edit stock = @stock else fail Refusal.not_learned
-  stock.recount(count, @gauge.net_mg)
+  @with_level(stock.recount(count, @gauge.net_mg))
 }
 
 pub fn Bin.zero(edit self) {
@@ -66,4 +69,20 @@ pub fn Bin.zero(edit self) {
   if @stock is some(stock) and stock.count.high > 0 { fail Refusal.holds_stock }
   if not @gauge.is_settled { fail Refusal.unsettled }
   @gauge.zero()
+}
+
+pub fn Bin.set_reorder_point(edit self, count: HandCount) -> List<Report> {
+  @reorder_at = count
+  @with_level([])
+}
+
+// Updates the level, and if it has changed, adds a report of that to the others.
+fn Bin.with_level(edit self, take reports: List<Report>) -> List<Report> {
+  claim total_change(result) == total_change(old reports) and @stock == old @stock
+
+  count = @stock?.count else return reports
+  level = @level.updated(count, @reorder_at)
+  if level != @level { reports.push(:reached(level, count)) }
+  @level = level
+  reports
 }

@@ -29,7 +29,7 @@ pub fn Rack.add_bin(edit self, take bin: Bin) {
 
 pub fn Rack.bin(self, name: Name) -> Bin { @bins[@position_of(name)] }
 
-fn Rack.position_of(self, name: Name) -> Size {
+pub fn Rack.position_of(self, name: Name) -> Size {
   @bins.find_where(bin => bin.name == name) else fail Refusal.no_such_bin
 }
 
@@ -65,3 +65,9 @@ pub fn Rack.recount(edit self, name: Name, count: HandCount) {
 }
 
 pub fn Rack.zero(edit self, name: Name) { @bins[@position_of(name)].zero() }
+
+pub fn Rack.set_reorder_point(edit self, name: Name, count: HandCount) {
+  position = @position_of(name)
+  reports = @bins[position].set_reorder_point(count)
+  @journal.record(@tick, position, reports)
+}

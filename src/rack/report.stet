@@ -1,18 +1,20 @@
 // What the rack has to tell about a bin.
 import ./estimate { Estimate }
+import ./level { Level }
 
 pub type Report =
-  | opened(Estimate)  // The bin's count began here.
-  | moved(Estimate)   // This many parts were added, or if it's negative, withdrawn.
-  | corrected(Int)    // The bin's weight showed that an uncertain count was off.
-  | recounted(Int)    // Someone counted the bin by hand.
+  | opened(Estimate)          // The bin's count began here.
+  | moved(Estimate)           // This many parts were added, or if it's negative, withdrawn.
+  | corrected(Int)            // The bin's weight showed that an uncertain count was off.
+  | recounted(Int)            // Someone counted the bin by hand.
+  | reached(Level, Estimate)  // The bin is at a new level, with this count.
 
 // How much this changed the bin's count.
 pub fn Report.change(self) -> Int {
   match self {
     :moved(parts) => parts.best
     :corrected(change) | :recounted(change) => change
-    :opened(_) => 0
+    :opened(_) | :reached(_, _) => 0
   }
 }
 
