@@ -41,6 +41,12 @@ pub fn Bench.act(edit self, bin: Str, op: Str, count: Int) {
   @wait()
 }
 
+// The same, for a part that may not be the bin's own.
+pub fn Bench.move(edit self, bin: Str, op: Str, count: Int, part: Str) {
+  @on(bin, op, "\"count\":{count},\"part\":\"{part}\"")
+  @wait()
+}
+
 // Adds a bin, and teaches the rack its part from a sample of `count`.
 pub fn Bench.open(edit self, bin: Str, part: Str, count: Int) {
   @on(bin, "add_bin", "\"part\":\"{part}\",\"drift_mg_per_celsius\":500")

@@ -171,11 +171,11 @@ test "a bin that only may hold stock needs a recount before it's zeroed" {
 
 test "a recount can't be used to zero a full bin" {
   var bench = screws()
-  bench.act("A", "recount", 0) catch Refusal(_) {}
+  bench.act("A", "recount", 0)
   expect bench.on("A", "zero") fails Refusal.holds_stock
 }
 
-test "a recount makes a range exact, unless the weight rules it out" {
+test "a recount makes a range exact, unless the bin is too light for it" {
   var bench = screws()
   bench.act("A", "put", 500)
   estimate = bench.bin("A").range?.estimate else panic("expected a range")
@@ -227,4 +227,46 @@ test "bins are listed in pages, and the low ones can be listed alone" {
   expect bench.list("") == (copy names[..20], some("B19"))
   expect bench.list(`"after":"B19"`) == (["B20", "B21"], none)
   expect bench.list(`"low_only":true`) == (["B21"], none)
+}
+
+// ## Misplaced parts
+
+test "a nut among the screws isn't counted, going in or coming out" {
+  var bench = screws()
+  bench.move("A", "put", 1, "nut")
+  expect bench.news() == "A misplaced" and bench.on("A", "bin").contains(`"stray_grams":3.`)
+  bench.act("A", "take", 4)
+  bench.move("A", "take", 1, "nut")
+  expect bench.news() == "A withdrawal -4, A cleared" and bench.bin("A").count == 16
+  expect not bench.on("A", "bin").contains("stray_grams")
+}
+
+test "a bin with only strays in it can't be zeroed" {
+  var bench = screws()
+  bench.move("A", "put", 1, "nut")
+  bench.act("A", "take", 20)
+  expect bench.bin("A").count == 0
+  expect bench.on("A", "zero") fails Refusal.holds_stock
+  bench.move("A", "take", 1, "nut")
+  expect bench.on("A", "zero") == `{}`
+}
+
+test "tipping a bin out removes its parts and its strays together" {
+  var bench = screws()
+  bench.move("A", "put", 1, "nut")
+  bench.on("A", "take", `"count":20`)
+  bench.move("A", "take", 1, "nut")
+  expect bench.poll().sum(event => event.change) == -20
+  expect bench.on("A", "zero") == `{}`
+}
+
+test "a recount keeps the strays that are known, and finds those that passed for parts" {
+  var bench = screws()
+  bench.move("A", "put", 1, "nut")
+  bench.act("A", "recount", 20)
+  expect bench.news() == "A misplaced, A recount"
+
+  bench.move("A", "put", 2, "bolt")  // No scale could tell these from four screws.
+  bench.act("A", "recount", 20)
+  expect bench.news() == "A addition 4, A recount -4, A misplaced"
 }

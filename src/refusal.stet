@@ -11,6 +11,6 @@ pub table Refusal  | message: Str {
   sample_too_light | "the sample is too light to tell from an empty bin"
   no_such_event    | "no event has that number yet, so the server may have restarted"
   not_learned      | "the bin's part hasn't been learned yet"
-  weight_disagrees | "the bin's weight rules out that count"
+  weight_disagrees | "the bin is too light to hold that many"
   holds_stock      | "the bin is believed to hold stock"
 }

@@ -48,6 +48,7 @@ pub data BinView is Json {
   counted: Flat<CountView> = Flat(CountView {}),
   reorder_at: Int? = none,
   level: Level? = none,
+  stray_grams: Grams? = none,
 }
 
 pub fn of_bin(bin: Bin) -> BinView {
@@ -64,6 +65,7 @@ pub fn of_bin(bin: Bin) -> BinView {
     view.counted = Flat(of_count(stock.count))
     view.reorder_at = bin.reorder_at
     view.level = bin.level
+    if stock.strays.are_likely() { view.stray_grams = Grams.units(stock.strays.mg.best) }
   }
 
   view
@@ -84,7 +86,7 @@ pub fn bins_after(rack: Rack, after: Name?, low_only: Bool) -> BinPage {
 
 // ## Events
 
-type Kind = opened | withdrawal | addition | correction | recount | level
+type Kind = opened | withdrawal | addition | correction | recount | level | misplaced | cleared
 
 data EventView {
   number: Int,
@@ -100,6 +102,7 @@ data Detail {
   change_range: Range? = none,
   level: Level? = none,
   counted: Flat<CountView> = Flat(CountView {}),
+  grams: Grams? = none,
 }
 
 fn of_event(rack: Rack, number: Int, event: Event) -> EventView {
@@ -112,6 +115,8 @@ fn of_event(rack: Rack, number: Int, event: Event) -> EventView {
     :corrected(_) => Detail { kind: :correction }
     :recounted(_) => Detail { kind: :recount }
     :reached(level, count) => Detail { kind: :level, level, counted: Flat(of_count(count)) }
+    :misplaced(mg) => Detail { kind: :misplaced, grams: Grams.units(mg) }
+    :cleared(mg) => Detail { kind: :cleared, grams: Grams.units(mg) }
   }
 
   bin = rack.bins[event.bin]

@@ -60,13 +60,17 @@ pub fn Bin.recount(edit self, count: HandCount) -> List<Report> {
 }
 
 pub fn Bin.zero(edit self) {
-  // **Zeroing.** It's refused if the bin may hold even one part. A settled bin that can't is
-  // zeroed.
-  spec may_hold_stock = old @stock is some(held) and held.count.high > 0
+  // **Zeroing.** It's refused if the bin may hold even one of its own parts, or is believed to hold
+  // another bin's. Any other bin that has settled is zeroed.
+  spec may_hold_stock =
+    old @stock is some(held) and (held.count.high > 0 or held.strays.mg.best > 0)
   claim succeeds == (old @gauge.is_settled and not may_hold_stock)
   claim if fails { self == old self } else { @gauge.net_mg.best == 0 }
 
-  if @stock is some(stock) and stock.count.high > 0 { fail Refusal.holds_stock }
+  if @stock is some(stock) and (stock.count.high > 0 or stock.strays.are_likely()) {
+    fail Refusal.holds_stock
+  }
+
   if not @gauge.is_settled { fail Refusal.unsettled }
   @gauge.zero()
 }

@@ -18,6 +18,8 @@ pub fn Estimate.plus(self, other: Estimate) -> Estimate {
 
 pub fn Estimate.negated(self) -> Estimate { Estimate { low: -@high, best: -@best, high: -@low } }
 
+pub fn Estimate.minus(self, other: Estimate) -> Estimate { @plus(other.negated()) }
+
 // The estimate with these bounds whose best value is nearest to `guess`.
 pub fn between(low: Int, high: Int, guess: Int) -> Estimate {
   require low <= high

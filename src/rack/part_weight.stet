@@ -41,18 +41,18 @@ pub fn PartWeight.rough_count_in(self, mg: Estimate) -> Estimate {
   @count_in(mg) else between(@most_within(mg.high), @fewest_reaching(mg.low), @nearest_to(mg.best))
 }
 
-// How many parts a step added, or if that's negative, removed.
-pub fn PartWeight.change_for(self, step_mg: Estimate) -> Estimate {
-  if step_mg.low > 0 { return @rough_count_in(step_mg) }
-  if step_mg.high < 0 { return @rough_count_in(step_mg.negated()).negated() }
-
-  // It may be nothing but drift, though some parts could be hidden in its margin.
-  Estimate { low: -@most_within(-step_mg.low), best: 0, high: @most_within(step_mg.high) }
+// What this many parts weigh, in milligrams.
+pub fn PartWeight.times(self, count: Size) -> Estimate {
+  Estimate {
+    low: count * @ug.low / ug_per_mg,
+    best: count * @ug.best / ug_per_mg,
+    high: (count * @ug.high).ceil_div(ug_per_mg),
+  }
 }
 
 fn PartWeight.fewest_reaching(self, mg: Int) -> Int { max((mg * ug_per_mg).ceil_div(@ug.high), 0) }
 
-fn PartWeight.most_within(self, mg: Int) -> Int { (mg * ug_per_mg).floor_div(@ug.low) }
+pub fn PartWeight.most_within(self, mg: Int) -> Int { (mg * ug_per_mg).floor_div(@ug.low) }
 
 fn PartWeight.nearest_to(self, mg: Int) -> Int {
   (mg * ug_per_mg + @ug.best / 2).floor_div(@ug.best)

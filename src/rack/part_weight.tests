@@ -19,12 +19,6 @@ test "a weight between two counts fits neither" {
   expect screw().rough_count_in(around(3700, 150)) == Estimate { low: 1, best: 1, high: 2 }
 }
 
-test "a step that may be nothing is no change, however wide it is" {
-  expect screw().change_for(around(-7500, 150)) == exactly(-3)
-  expect screw().change_for(around(-100, 150)) == exactly(0)
-  expect screw().change_for(around(-6000, 6100)) == Estimate { low: -4, best: 0, high: 0 }
-}
-
 test "a sample at one end of the tolerance allows for parts at the other" (
   nominal_mg: u16,
   count: u8,

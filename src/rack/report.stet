@@ -8,13 +8,15 @@ pub type Report =
   | corrected(Int)            // The bin's weight showed that an uncertain count was off.
   | recounted(Int)            // Someone counted the bin by hand.
   | reached(Level, Estimate)  // The bin is at a new level, with this count.
+  | misplaced(Int)            // This many milligrams of something else are in the bin.
+  | cleared(Int)              // This many of those milligrams are gone.
 
 // How much this changed the bin's count.
 pub fn Report.change(self) -> Int {
   match self {
     :moved(parts) => parts.best
     :corrected(change) | :recounted(change) => change
-    :opened(_) | :reached(_, _) => 0
+    :opened(_) | :reached(_, _) | :misplaced(_) | :cleared(_) => 0
   }
 }
 

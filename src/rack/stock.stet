@@ -2,13 +2,16 @@
 import /src/refusal { Refusal }
 import /src/units { HandCount, Quantity }
 import ./estimate { Estimate, between, exactly }
+import ./explanation
 import ./part_weight { PartWeight }
 import ./report { Report, total_change }
+import ./strays { Strays }
 
 pub type Stock {
   pub readonly part_weight: PartWeight,
   pub readonly opening: Quantity,
   pub readonly count: Estimate,
+  pub readonly strays: Strays = Strays(),
 }
   claim @count.low >= 0
 
@@ -23,14 +26,37 @@ pub fn Stock.weigh(edit self, step_mg: Estimate, net_mg: Estimate) -> List<Repor
   // **Drift.** A step that may be nothing is never reported.
   claim if step_mg.low <= 0 <= step_mg.high { result.is_empty() }
 
-  change = @part_weight.change_for(step_mg)
-  by_steps = @count.plus(change)
-  @count = without_negatives(by_steps)
-  if step_mg.allows(0) { return [] }
+  if step_mg.allows(0) {
+    @count = without_negatives(@count.plus(@parts_hidden_in(step_mg)))
+    return []
+  }
+
+  stray_mg_before = @strays.mg.best
+  moved = if step_mg.low > 0 { @gain(step_mg) } else { @lose(step_mg.negated(), net_mg).negated() }
 
   // Each uncertain step widens the count, but the net weight narrows it again as the bin empties.
-  @count = @count.checked_by(@part_weight.rough_count_in(net_mg))
-  changes(change, @count.best - by_steps.best)
+  by_steps = @count.plus(moved)
+  by_weight = @part_weight.rough_count_in(net_mg.minus(@strays.mg))
+  @count = without_negatives(by_steps).checked_by(by_weight)
+  changes(moved, @count.best - by_steps.best) + stray_reports(@strays.mg.best - stray_mg_before)
+}
+
+// A step that's taken for drift could still have some parts in its margin.
+fn Stock.parts_hidden_in(self, step_mg: Estimate) -> Estimate {
+  between(-@part_weight.most_within(-step_mg.low), @part_weight.most_within(step_mg.high), 0)
+}
+
+// These two update the strays, and return how many of the bin's own parts moved.
+fn Stock.gain(edit self, mg: Estimate) -> Estimate {
+  gained = explanation.of_gain(mg, @part_weight)
+  @strays.add(gained.stray_mg)
+  gained.parts
+}
+
+fn Stock.lose(edit self, mg: Estimate, net_mg: Estimate) -> Estimate {
+  lost = explanation.of_loss(mg, @part_weight, @count, @strays)
+  @strays.remove(lost.stray_mg, net_mg, @part_weight)
+  lost.parts
 }
 
 fn without_negatives(count: Estimate) -> Estimate {
@@ -46,22 +72,42 @@ fn changes(moved: Estimate, correction: Int) -> List<Report> {
   reports
 }
 
+fn stray_reports(gained_mg: Int) -> List<Report> {
+  if gained_mg > 0 { return [:misplaced(gained_mg)] }
+  if gained_mg < 0 { [:cleared(-gained_mg)] } else { [] }
+}
+
+// ## Counts by hand
+
 // Starts again from a new sample, which is all that the bin holds.
 pub fn Stock.relearn(edit self, part_weight: PartWeight, count: Quantity) -> List<Report> {
   claim @count.best == old @count.best + total_change(result)
 
-  change = count - @count.best
   @part_weight = part_weight
-  @count = exactly(count)
-  [:recounted(change)]
+  @set_by_hand(count, Strays())
 }
 
-// Accepts a count that was made by hand, unless the bin's weight rules it out.
+// Accepts a count unless the bin is too light for it. Any weight that's left over is strays.
 pub fn Stock.recount(edit self, count: HandCount, net_mg: Estimate) -> List<Report> {
   claim @count.best == old @count.best + if succeeds { total_change(result) } else { 0 }
 
-  if not @part_weight.rough_count_in(net_mg).allows(count) { fail Refusal.weight_disagrees }
-  change = count - @count.best
+  surplus_mg = net_mg.minus(@part_weight.times(count))
+  if surplus_mg.high < 0 { fail Refusal.weight_disagrees }
+  if @strays_survive(count, surplus_mg) { return @set_by_hand(count, @strays) }
+  @set_by_hand(count, if surplus_mg.low > 0 { Strays(surplus_mg) } else { Strays() })
+}
+
+// A few strays don't show in the weight of a full bin, so a recount keeps them. But it doesn't if
+// it found the bin empty, or found extra parts that doubtful strays may have been.
+fn Stock.strays_survive(self, count: HandCount, surplus_mg: Estimate) -> Bool {
+  were_own_parts = @strays.mg.low == 0 and count > @count.best
+  @strays.are_likely() and surplus_mg.allows(@strays.mg.best) and count > 0 and not were_own_parts
+}
+
+fn Stock.set_by_hand(edit self, count: HandCount, strays: Strays) -> List<Report> {
+  reports: List<Report> = [:recounted(count - @count.best)]
+  gained_mg = strays.mg.best - @strays.mg.best
   @count = exactly(count)
-  [:recounted(change)]
+  @strays = strays
+  reports + stray_reports(gained_mg)
 }

@@ -1,0 +1,36 @@
+// Decides how much of a step was a bin's own parts, and how much was strays. Where the weight fits
+// both, the likelier one gives the best values, and the bounds allow for the other.
+import ./estimate { Estimate, between, exactly }
+import ./part_weight { PartWeight }
+import ./strays { Strays }
+
+// What moved. Neither is negative, whichever way they went.
+pub data Explanation { parts: Estimate = exactly(0), stray_mg: Estimate = exactly(0) }
+
+fn Explanation.or_perhaps(self, other: Explanation) -> Explanation {
+  Explanation {
+    parts: @parts.or_perhaps(other.parts),
+    stray_mg: @stray_mg.or_perhaps(other.stray_mg),
+  }
+}
+
+pub fn of_gain(mg: Estimate, own: PartWeight) -> Explanation {
+  as_strays = Explanation { stray_mg: mg }
+  Explanation { parts: own.count_in(mg) else return as_strays }
+}
+
+// `count` and `strays` are what the bin held before.
+pub fn of_loss(mg: Estimate, own: PartWeight, count: Estimate, strays: Strays) -> Explanation {
+  as_strays = Explanation { stray_mg: mg }
+  if own.count_in(mg) is some(parts) and parts.low <= count.high {
+    as_own = Explanation { parts }
+    if mg.allows(strays.mg.best) { return as_strays.or_perhaps(as_own) }
+    return if strays.could_weigh(mg) { as_own.or_perhaps(as_strays) } else { as_own }
+  }
+
+  if strays.could_weigh(mg) { return as_strays }
+
+  // Neither fits alone, so it was some of each, or parts that are out of tolerance.
+  stray_mg = between(0, min(strays.mg.high, mg.high), min(strays.mg.best, mg.best))
+  Explanation { parts: own.rough_count_in(mg.minus(stray_mg)), stray_mg }
+}

@@ -1,0 +1,33 @@
+// Weight in a bin that isn't the bin's own parts.
+import /src/datasheet { max_noise_mg }
+import ./estimate { Estimate, between, exactly }
+import ./part_weight { PartWeight }
+
+// Weighing something in and out again may leave this much behind.
+const negligible_mg = 2 * max_noise_mg
+
+pub type Strays { pub readonly mg: Estimate }
+
+pub fn Strays.new(mg: Estimate = exactly(0)) -> Strays { Strays { mg } }
+
+// If this is false and `mg.high` is above zero, they're only possible.
+pub fn Strays.are_likely(self) -> Bool { @mg.best > 0 }
+
+// Whether some of them could weigh this much.
+pub fn Strays.could_weigh(self, mg: Estimate) -> Bool { mg.low <= @mg.high }
+
+pub fn Strays.add(edit self, mg: Estimate) { @mg = @mg.plus(mg) }
+
+// `net_mg` is all that's left in the bin, and `own` is the weight of the bin's own part.
+pub fn Strays.remove(edit self, mg: Estimate, net_mg: Estimate, own: PartWeight) {
+  rest = @mg.minus(mg)
+  high = max(min(rest.high, net_mg.high), 0)
+  best = min(rest.best, net_mg.best)
+  if best > negligible_mg {
+    @mg = between(rest.low.clamp(0, best), high, best)
+  } else if own.most_within(high) > 0 {
+    @mg = between(0, high, 0)
+  } else {
+    self = Strays()  // Whatever may be left is too light to be mistaken for a part.
+  }
+}
