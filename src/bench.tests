@@ -62,7 +62,16 @@ pub data SeenBin is json.Json { settled: Bool, opening: Int?, count: Int?, range
 
 pub fn Bench.bin(edit self, bin: Str) -> SeenBin { json.decode<SeenBin>(@on(bin, "bin")) }
 
-pub data SeenEvent { number: Int, bin: Text, kind: Text, change: Int, level: Text? }
+pub data SeenEvent {
+  number: Int,
+  bin: Text,
+  kind: Text,
+  change: Int,
+  level: Text?,
+  origin: SeenOrigin?,
+}
+
+pub data SeenOrigin { bin: Text, count: Int?, evidence: Text }
 data Page is json.Json { latest: Int, events: List<SeenEvent> }
 
 // Returns the events since the last poll.
@@ -81,5 +90,6 @@ pub fn Bench.news(edit self) -> Text { @poll().map(event => event.summary()).joi
 fn SeenEvent.summary(self) -> Text {
   var summary = "{@bin} {@level else @kind}"
   if @change != 0 { summary.add(" {@change}") }
+  if @origin is some(origin) { summary.add(" from {origin.bin} ({origin.evidence})") }
   summary
 }

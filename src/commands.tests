@@ -1,4 +1,4 @@
-import ./bench { Bench }
+import ./bench { Bench, Range }
 import ./refusal { Refusal }
 
 // ## The simulated shelves
@@ -269,4 +269,82 @@ test "a recount keeps the strays that are known, and finds those that passed for
   bench.move("A", "put", 2, "bolt")  // No scale could tell these from four screws.
   bench.act("A", "recount", 20)
   expect bench.news() == "A addition 4, A recount -4, A misplaced"
+}
+
+// ## Origins
+
+// A has 20 screws, B has 20 bolts and N has 20 nuts.
+fn three_bins() -> Bench {
+  var bench = screws()
+  bench.open("B", "bolt", 20)
+  bench.open("N", "nut", 20)
+  bench.poll()
+  bench
+}
+
+test "strays are traced to the bin that they were just taken from" {
+  var bench = three_bins()
+  bench.open("N2", "nut", 20)
+  bench.poll()
+  source = each("N", "N2")
+  (taken, evidence) = each((3, "same_handful"), (8, "leftovers"))
+  bench.act(source, "take", taken)
+  bench.move("A", "put", 3, "nut")
+  expect bench.news() == "{source} withdrawal -{taken}, A misplaced from {source} ({evidence})"
+  expect bench.send("events").contains(`"part":"nut","count":3,"evidence"`)
+  expect bench.bin("A").count == 20
+}
+
+test "putting strays back where they belong restores both bins" {
+  var bench = three_bins()
+  bench.act("N", "take", 3)
+  bench.move("A", "put", 3, "nut")
+  bench.poll()
+  bench.act("A", "take", 1)
+  for _ in 0..3 { bench.move("A", "take", 1, "nut") }
+
+  bench.act("N", "put", 3)
+  expect bench.news() == "A withdrawal -1, A cleared, A cleared, A cleared, N addition 3"
+  expect bench.bin("A").count == 19 and bench.bin("N").count == 20
+}
+
+test "a withdrawal is no evidence once it's old, or its parts have come back" {
+  var bench = three_bins()
+  bench.act("N", "take", 3)
+  if each(true, false) { bench.wait(300) } else { bench.act("N", "put", 3) }
+  bench.poll()
+  bench.move("A", "put", 3, "nut")
+  expect bench.news() == "A misplaced from N (weight_only)"
+}
+
+test "a thing that weighs like no part has no origin" {
+  var bench = three_bins()
+  bench.send("add_part", `"part":"pen","grams":6.2`)
+  bench.move("A", "put", 1, "pen")
+  expect bench.news() == "A misplaced"
+}
+
+test "bolts that weigh like screws are caught by their withdrawal, even with no pause" {
+  var bench = three_bins()
+  bench.on("B", "take", `"count":2`)
+  bench.move("A", "put", 2, "bolt")
+  expect bench.news() == "B withdrawal -2, A misplaced from B (same_handful)"
+  expect bench.bin("A").range == Range { low: 20, high: 24, estimate: 20 }
+}
+
+test "an addition that could be another bin's leftovers is a range, but a delivery isn't" {
+  var bench = three_bins()
+  bench.act("B", "take", 15)
+  bench.act("A", "put", 24)
+  expect bench.bin("A").count == 44
+  bench.act("A", "put", 2)
+  expect bench.bin("A").range == Range { low: 44, high: 46, estimate: 46 }
+}
+
+test "parts that move between two bins of the same part aren't misplaced" {
+  var bench = three_bins()
+  bench.open("A2", "screw", 20)
+  bench.act("A", "take", 4)
+  bench.act("A2", "put", 4)
+  expect bench.news() == "A2 opened, A withdrawal -4, A2 addition 4"
 }

@@ -5,6 +5,7 @@ import ./rack/bin { Bin }
 import ./rack/estimate { Estimate }
 import ./rack/journal { Event }
 import ./rack/level { Level }
+import ./rack/origin { Evidence, Origin }
 import ./rack/rack { Rack }
 import ./refusal { Refusal }
 import ./units { Grams, Name, Tenths }
@@ -103,6 +104,18 @@ data Detail {
   level: Level? = none,
   counted: Flat<CountView> = Flat(CountView {}),
   grams: Grams? = none,
+  origin: OriginView? = none,
+}
+
+data OriginView { bin: Name, part: Name, counted: Flat<CountView>, evidence: Evidence }
+
+fn of_origin(rack: Rack, source: Origin) -> OriginView {
+  OriginView {
+    bin: rack.bins[source.position].name,
+    part: source.part,
+    counted: Flat(of_count(source.count)),
+    evidence: source.evidence,
+  }
 }
 
 fn of_event(rack: Rack, number: Int, event: Event) -> EventView {
@@ -115,7 +128,11 @@ fn of_event(rack: Rack, number: Int, event: Event) -> EventView {
     :corrected(_) => Detail { kind: :correction }
     :recounted(_) => Detail { kind: :recount }
     :reached(level, count) => Detail { kind: :level, level, counted: Flat(of_count(count)) }
-    :misplaced(mg) => Detail { kind: :misplaced, grams: Grams.units(mg) }
+    :misplaced(mg, source) => Detail {
+      kind: :misplaced,
+      grams: Grams.units(mg),
+      origin: source.map(found => of_origin(rack, found)),
+    }
     :cleared(mg) => Detail { kind: :cleared, grams: Grams.units(mg) }
   }
 

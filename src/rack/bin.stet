@@ -4,6 +4,7 @@ import /src/units { HandCount, Name, Quantity, Tolerance }
 import ./estimate { Estimate }
 import ./gauge { Gauge }
 import ./level { Level }
+import ./origin { Handful, Origin, Suspects }
 import ./part_weight
 import ./report { Report, total_change }
 import ./stock { Stock }
@@ -15,6 +16,7 @@ pub type Bin {
   pub readonly stock: Stock? = none,  // none until its part's weight has been learned
   pub readonly reorder_at: HandCount = 0,
   pub readonly level: Level = :stocked,
+  handful: Handful? = none,
 }
 
 pub fn Bin.new(name: Name, part: Name, reading_mg: Int) -> Bin {
@@ -29,11 +31,11 @@ pub spec fn Bin.change_since_opening(self) -> Int {
 // Takes the next reading. If that completes a step, pass it to `weigh`.
 pub fn Bin.observe(edit self, reading_mg: Int) -> Estimate? { @gauge.observe(reading_mg) }
 
-pub fn Bin.weigh(edit self, step_mg: Estimate) -> List<Report> {
+pub fn Bin.weigh(edit self, step_mg: Estimate, suspects: Suspects) -> List<Report> {
   claim @change_since_opening() == (old self).change_since_opening() + total_change(result)
 
   edit stock = @stock else return []
-  @with_level(stock.weigh(step_mg, @gauge.net_mg))
+  @with_level(stock.weigh(step_mg, @gauge.net_mg, suspects))
 }
 
 // Takes all that's on the scale to be `count` of the bin's parts.
@@ -89,4 +91,27 @@ fn Bin.with_level(edit self, take reports: List<Report>) -> List<Report> {
   if level != @level { reports.push(:reached(level, count)) }
   @level = level
   reports
+}
+
+// ## Tracing parts that turn up elsewhere
+
+fn Bin.recent_handful(self, now: Size) -> Handful? {
+  handful = try @handful
+  if handful.is_recent(now) { handful } else { none }
+}
+
+pub fn Bin.note_taken(edit self, mg: Estimate, now: Size) {
+  @handful = Handful(@recent_handful(now), mg, now)
+}
+
+pub fn Bin.note_turned_up(edit self, mg: Estimate) { @handful = @handful?.without(mg) }
+
+// Returns none if the weight can't be this bin's parts.
+pub fn Bin.as_origin(self, position: Size, mg: Estimate, now: Size) -> Origin? {
+  weight = try @stock?.part_weight
+  count = try weight.count_in(mg)
+  handful = @recent_handful(now)
+  evidence = handful?.evidence_for(mg, count) else :weight_only
+  taken_at = if evidence is :weight_only { none } else { handful?.taken_at }
+  Origin { position, part: @part, part_weight: weight, count, evidence, taken_at }
 }

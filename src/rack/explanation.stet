@@ -1,6 +1,7 @@
 // Decides how much of a step was a bin's own parts, and how much was strays. Where the weight fits
 // both, the likelier one gives the best values, and the bounds allow for the other.
 import ./estimate { Estimate, between, exactly }
+import ./origin { Suspects }
 import ./part_weight { PartWeight }
 import ./strays { Strays }
 
@@ -14,9 +15,15 @@ fn Explanation.or_perhaps(self, other: Explanation) -> Explanation {
   }
 }
 
-pub fn of_gain(mg: Estimate, own: PartWeight) -> Explanation {
+pub fn of_gain(mg: Estimate, own: PartWeight, suspects: Suspects) -> Explanation {
   as_strays = Explanation { stray_mg: mg }
-  Explanation { parts: own.count_in(mg) else return as_strays }
+  as_own = Explanation { parts: own.count_in(mg) else return as_strays }
+  match (suspects.same_part?.evidence, suspects.other_part?.evidence) {
+    (some(:same_handful), some(:same_handful)) | (_, some(:leftovers)) =>
+      as_own.or_perhaps(as_strays)
+    (_, some(:same_handful)) => as_strays.or_perhaps(as_own)
+    (_, some(:recent_withdrawal) | some(:weight_only) | none) => as_own
+  }
 }
 
 // `count` and `strays` are what the bin held before.

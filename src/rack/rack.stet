@@ -5,6 +5,7 @@ import /src/units { HandCount, Name, Quantity, Tolerance }
 import ./bin { Bin }
 import ./estimate { Estimate }
 import ./journal { Journal }
+import ./origin { Suspects }
 
 pub type Rack {
   pub readonly bins: List<Bin> = [],
@@ -46,8 +47,38 @@ pub fn Rack.observe(edit self, readings_mg: [Int]) {
 }
 
 fn Rack.weigh(edit self, position: Size, step_mg: Estimate) {
-  reports = @bins[position].weigh(step_mg)
+  suspects = if step_mg.low > 0 { @suspects_for(position, step_mg) } else { Suspects {} }
+  reports = @bins[position].weigh(step_mg, suspects)
   @journal.record(@tick, position, reports)
+
+  for report in reports {
+    match report {
+      :moved(parts) if parts.best < 0 => @bins[position].note_taken(step_mg.negated(), @tick)
+      :moved(_) => @note_turned_up(suspects.same_part, step_mg)
+      :misplaced(_, source) => @note_turned_up(source, step_mg)
+      :opened(_) | :corrected(_) | :recounted(_) | :reached(_, _) | :cleared(_) => {}
+    }
+  }
+}
+
+fn Rack.suspects_for(self, gainer: Size, mg: Estimate) -> Suspects {
+  var origins = List<origin.Origin>()
+  for position, bin in @bins {
+    if bin.as_origin(position, mg, @tick) is some(found) { origins.push(found) }
+  }
+
+  part = @bins[gainer].part
+  Suspects {
+    same_part: origin.likeliest(origins.filter(found => found.part == part)),
+    other_part: origin.likeliest(origins.filter(found => found.part != part)),
+  }
+}
+
+// Parts that have turned up can't explain a second gain.
+fn Rack.note_turned_up(edit self, source: origin.Origin?, mg: Estimate) {
+  if source is some(found) and found.evidence is not :weight_only {
+    @bins[found.position].note_turned_up(mg)
+  }
 }
 
 // ## What operators say

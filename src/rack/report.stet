@@ -1,6 +1,7 @@
 // What the rack has to tell about a bin.
 import ./estimate { Estimate }
 import ./level { Level }
+import ./origin { Origin }
 
 pub type Report =
   | opened(Estimate)          // The bin's count began here.
@@ -8,7 +9,7 @@ pub type Report =
   | corrected(Int)            // The bin's weight showed that an uncertain count was off.
   | recounted(Int)            // Someone counted the bin by hand.
   | reached(Level, Estimate)  // The bin is at a new level, with this count.
-  | misplaced(Int)            // This many milligrams of something else are in the bin.
+  | misplaced(Int, Origin?)   // This many milligrams of something else are in the bin.
   | cleared(Int)              // This many of those milligrams are gone.
 
 // How much this changed the bin's count.
@@ -16,7 +17,7 @@ pub fn Report.change(self) -> Int {
   match self {
     :moved(parts) => parts.best
     :corrected(change) | :recounted(change) => change
-    :opened(_) | :reached(_, _) | :misplaced(_) | :cleared(_) => 0
+    :opened(_) | :reached(_, _) | :misplaced(_, _) | :cleared(_) => 0
   }
 }
 

@@ -3,6 +3,7 @@ import /src/refusal { Refusal }
 import /src/units { HandCount, Quantity }
 import ./estimate { Estimate, between, exactly }
 import ./explanation
+import ./origin { Origin, Suspects }
 import ./part_weight { PartWeight }
 import ./report { Report, total_change }
 import ./strays { Strays }
@@ -20,7 +21,12 @@ pub fn Stock.new(part_weight: PartWeight, opening: Quantity) -> Stock {
 }
 
 // Accounts for a step in the bin's weight, which is now `net_mg`.
-pub fn Stock.weigh(edit self, step_mg: Estimate, net_mg: Estimate) -> List<Report> {
+pub fn Stock.weigh(
+  edit self,
+  step_mg: Estimate,
+  net_mg: Estimate,
+  suspects: Suspects = Suspects {},
+) -> List<Report> {
   claim @count.best == old @count.best + total_change(result)
 
   // **Drift.** A step that may be nothing is never reported.
@@ -32,13 +38,18 @@ pub fn Stock.weigh(edit self, step_mg: Estimate, net_mg: Estimate) -> List<Repor
   }
 
   stray_mg_before = @strays.mg.best
-  moved = if step_mg.low > 0 { @gain(step_mg) } else { @lose(step_mg.negated(), net_mg).negated() }
+  moved = if step_mg.low > 0 {
+    @gain(step_mg, suspects)
+  } else {
+    @lose(step_mg.negated(), net_mg).negated()
+  }
 
   // Each uncertain step widens the count, but the net weight narrows it again as the bin empties.
   by_steps = @count.plus(moved)
   by_weight = @part_weight.rough_count_in(net_mg.minus(@strays.mg))
   @count = without_negatives(by_steps).checked_by(by_weight)
-  changes(moved, @count.best - by_steps.best) + stray_reports(@strays.mg.best - stray_mg_before)
+  changes(moved, @count.best - by_steps.best)
+    + stray_reports(@strays.mg.best - stray_mg_before, suspects.other_part)
 }
 
 // A step that's taken for drift could still have some parts in its margin.
@@ -47,9 +58,9 @@ fn Stock.parts_hidden_in(self, step_mg: Estimate) -> Estimate {
 }
 
 // These two update the strays, and return how many of the bin's own parts moved.
-fn Stock.gain(edit self, mg: Estimate) -> Estimate {
-  gained = explanation.of_gain(mg, @part_weight)
-  @strays.add(gained.stray_mg)
+fn Stock.gain(edit self, mg: Estimate, suspects: Suspects) -> Estimate {
+  gained = explanation.of_gain(mg, @part_weight, suspects)
+  @strays.add(gained.stray_mg, suspects.other_part?.part_weight)
   gained.parts
 }
 
@@ -72,8 +83,8 @@ fn changes(moved: Estimate, correction: Int) -> List<Report> {
   reports
 }
 
-fn stray_reports(gained_mg: Int) -> List<Report> {
-  if gained_mg > 0 { return [:misplaced(gained_mg)] }
+fn stray_reports(gained_mg: Int, source: Origin? = none) -> List<Report> {
+  if gained_mg > 0 { return [:misplaced(gained_mg, source)] }
   if gained_mg < 0 { [:cleared(-gained_mg)] } else { [] }
 }
 

@@ -6,7 +6,10 @@ import ./part_weight { PartWeight }
 // Weighing something in and out again may leave this much behind.
 const negligible_mg = 2 * max_noise_mg
 
-pub type Strays { pub readonly mg: Estimate }
+pub type Strays {
+  pub readonly mg: Estimate,
+  kind: PartWeight? = none,  // none unless they all seem to be the same part
+}
 
 pub fn Strays.new(mg: Estimate = exactly(0)) -> Strays { Strays { mg } }
 
@@ -14,9 +17,15 @@ pub fn Strays.new(mg: Estimate = exactly(0)) -> Strays { Strays { mg } }
 pub fn Strays.are_likely(self) -> Bool { @mg.best > 0 }
 
 // Whether some of them could weigh this much.
-pub fn Strays.could_weigh(self, mg: Estimate) -> Bool { mg.low <= @mg.high }
+pub fn Strays.could_weigh(self, mg: Estimate) -> Bool {
+  mg.low <= @mg.high and not (@kind is some(kind) and kind.count_in(mg) is none)
+}
 
-pub fn Strays.add(edit self, mg: Estimate) { @mg = @mg.plus(mg) }
+pub fn Strays.add(edit self, mg: Estimate, kind: PartWeight?) {
+  if mg.high == 0 { return }
+  @kind = if @mg.high == 0 or @kind == kind { kind } else { none }
+  @mg = @mg.plus(mg)
+}
 
 // `net_mg` is all that's left in the bin, and `own` is the weight of the bin's own part.
 pub fn Strays.remove(edit self, mg: Estimate, net_mg: Estimate, own: PartWeight) {

@@ -1,0 +1,59 @@
+// Where the weight that a bin gained may have come from.
+import /src/datasheet { tick_ms }
+import /src/units { Name }
+import ./estimate { Estimate }
+import ./part_weight { PartWeight }
+
+const memory_ticks = 5m.ms() / tick_ms
+
+// Almost any large weight fits some number of any part, so only a few count as leftovers.
+const max_leftovers = 10
+
+// Why a bin is suspected. In every case, the weight fits a whole number of its parts.
+pub table Evidence  | strength: Int {
+  weight_only       | 0
+  recent_withdrawal | 1  // At least this much was taken from it lately.
+  leftovers         | 2  // The same, and it's only a few parts.
+  same_handful      | 3  // Just this much was taken from it lately.
+}
+
+pub data Origin {
+  position: Size,
+  part: Name,
+  part_weight: PartWeight,
+  count: Estimate,
+  evidence: Evidence,
+  taken_at: Size?,
+}
+
+// Between equal evidence, the latest withdrawal wins, and then the fewest parts.
+pub fn likeliest(origins: [Origin]) -> Origin? {
+  origins.max_by(origin => (origin.evidence.strength, origin.taken_at else 0, -origin.count.best))
+}
+
+// The likeliest origin among the bins that keep the same part as the one that gained, itself
+// included, and among those that don't.
+pub data Suspects { same_part: Origin? = none, other_part: Origin? = none }
+
+// What has been taken from a bin lately, and hasn't been seen since.
+pub type Handful { total_mg: Estimate, latest_mg: Estimate, pub readonly taken_at: Size }
+
+pub fn Handful.new(earlier: Handful?, mg: Estimate, now: Size) -> Handful {
+  total_mg = if earlier is some(handful) { handful.total_mg.plus(mg) } else { mg }
+  Handful { total_mg, latest_mg: mg, taken_at: now }
+}
+
+pub fn Handful.is_recent(self, now: Size) -> Bool { now - @taken_at <= memory_ticks }
+
+pub fn Handful.evidence_for(self, mg: Estimate, count: Estimate) -> Evidence {
+  if mg.overlaps(@latest_mg) or mg.allows(@total_mg.best) { return :same_handful }
+  if mg.low > @total_mg.high { return :weight_only }
+  if count.low <= max_leftovers { :leftovers } else { :recent_withdrawal }
+}
+
+// Returns none if that was all of it.
+pub fn Handful.without(self, mg: Estimate) -> Handful? {
+  rest = @total_mg.minus(mg)
+  if rest.low <= 0 { return none }
+  Handful { total_mg: rest, latest_mg: rest, taken_at: @taken_at }
+}
