@@ -19,9 +19,9 @@ pub fn Bench.new(seed: Int = 1) -> Bench {
 pub fn Bench.send(edit self, op: Str, fields: Str = "") -> ignorable Text {
   request = protocol.parse("\{\"op\":\"{op}\"{if fields == "" { "" } else { "," }}{fields}}")
   var draft = copy @state
-  reply = commands.run(edit draft, request.op.value).json()
+  commands.run(edit draft, request.op.value)
   @state = draft
-  reply
+  commands.result_of(@state, request.op.value).json()
 }
 
 // Sends a request about one bin.

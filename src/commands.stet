@@ -6,11 +6,8 @@ import ./sim/pile { Part }
 import ./state { State }
 import ./views
 
-data Done is Json {}
-data Peeked is Json { count: Int }
-
-// Returns the reply's `result`.
-pub fn run(edit state: State, op: Op) -> RawJson {
+// Makes a request's changes. If it's refused, discard the state, which may be partly changed.
+pub fn run(edit state: State, op: Op) {
   match op {
     :add_part(args) => state.shelves.add_part(args.part, Part(args.grams, args.tolerance_percent))
     :add_bin(args) => {
@@ -19,21 +16,31 @@ pub fn run(edit state: State, op: Op) -> RawJson {
     }
     :put(args) => state.shelves.put_parts(args.bin, args.part, args.count)
     :take_out(args) => state.shelves.take_parts(args.bin, args.part, args.count)
-    :peek(args) => return json.encode_raw(Peeked { count: state.shelves.peek(args.bin, args.part) })
     :bump(args) => state.shelves.bump(args.bin, args.grams.units)
     :lean(args) => state.shelves.lean(args.bin, args.grams.units, args.seconds.units)
     :temperature(args) => state.shelves.set_temperature(args.celsius)
     :advance(args) => for _ in 0..args.seconds.units { state.tick() }
-    :bin(args) => return json.encode_raw(views.of_bin(state.rack.bin(args.bin)))
     :learn(args) => state.rack.learn(args.bin, args.count, args.tolerance_percent)
     :recount(args) => state.rack.recount(args.bin, args.count)
     :zero(args) => state.rack.zero(args.bin)
     :reorder_at(args) => state.rack.set_reorder_point(args.bin, args.count)
-    :bins(args) => return json.encode_raw(views.bins_after(state.rack, args.after, args.low_only))
-    :events(args) => return json.encode_raw(views.events_after(state.rack, state.run, args.after))
+    :peek(_) | :bin(_) | :bins(_) | :events(_) => {}
   }
 
   // Touching a bin takes a tick, so the next request already finds it unsettled.
   if op is :put(_) | :take_out(_) | :bump(_) | :lean(_) { state.tick() }
-  json.encode_raw(Done {})
+}
+
+data Done is Json {}
+data Peeked is Json { count: Int }
+
+// The `result` for a request that has been run. Only a query's has anything in it.
+pub fn result_of(state: State, op: Op) -> RawJson {
+  match op {
+    :peek(args) => json.encode_raw(Peeked { count: state.shelves.peek(args.bin, args.part) })
+    :bin(args) => json.encode_raw(views.of_bin(state.rack.bin(args.bin)))
+    :bins(args) => json.encode_raw(views.bins_after(state.rack, args.after, args.low_only))
+    :events(args) => json.encode_raw(views.events_after(state.rack, state.run, args.after))
+    else => json.encode_raw(Done {})
+  }
 }

@@ -1,5 +1,7 @@
 // These tests run the real main on a simulated network and clock.
-import server/scenarios { checkpoint, send_sigterm, udp_connect_to, write_bytes }
+import json
+import tasks
+import server/scenarios { checkpoint, send_sigterm, udp_connect_to, wait, write_bytes }
 
 with scenarios
 
@@ -49,5 +51,61 @@ test "the server stops when it's told to" {
     since = checkpoint()
     send_sigterm()
     expect since.exit_codes() == [0] and checkpoint().at - since.at < 1000
+  })
+}
+
+// ## Repeats and races
+
+const done = `{"ok":true,"result":{}}`
+
+// Bin A has ten screws, and the rack has learned them.
+fn with_screws(scenario: fn()) {
+  with_server(() => {
+    expect send("setup", `{"op":"add_part","part":"screw","grams":2.5}`) == done
+    expect send("setup", `{"op":"add_bin","bin":"A","part":"screw"}`) == done
+    expect send("setup", `{"op":"put","bin":"A","count":10}`) == done
+    expect send("setup", `{"op":"advance","seconds":5}`) == done
+    expect send("setup", `{"op":"learn","bin":"A","count":10}`) == done
+    scenario()
+  })
+}
+
+// With "peek" it's the real count, and with "bin" it's the rack's.
+fn count_by(op: Str) -> Int {
+  json.parse(send("reader", "\{\"op\":\"{op}\",\"bin\":\"A\"}")).at("result").at("count").int()
+}
+
+test "copies of a command that arrive together or late, from any socket, take parts once" {
+  with_screws(() => {
+    request = `{"id":"t1","op":"take","bin":"A","count":3}`
+    replies = simulate(only: [], () => tasks.map_index(3, i => send("socket-{i}", request)))
+    expect replies.all(reply => reply == `{"id":"t1","ok":true,"result":{}}`)
+
+    wait(55s)
+    expect send("late", request) == replies[0]
+    expect count_by("peek") == 7
+  })
+}
+
+test "a refused command stays refused, and its id can't be used for another" {
+  with_screws(() => {
+    request = `{"id":"t1","op":"take","bin":"A","count":11}`
+    expect send("ann", request).contains("not_enough")
+    expect send("ann", `{"op":"put","bin":"A","count":1}`) == done
+    expect send("ann", request).contains("not_enough")
+    expect send("ann", `{"id":"t1","op":"take","bin":"A","count":1}`).contains("id_reused")
+    expect count_by("peek") == 11
+  })
+}
+
+test "when clients reach for the same parts at once, only as many as there are get taken" {
+  with_screws(() => {
+    replies = simulate(only: [], () => tasks.map_index(3, i => {
+      send("client-{i}", "\{\"id\":\"t{i}\",\"op\":\"take\",\"bin\":\"A\",\"count\":4}")
+    }))
+
+    expect replies.count(reply => reply.contains(`"ok":true`)) == 2
+    expect send("reader", `{"op":"advance","seconds":5}`) == done
+    expect count_by("peek") == 2 and count_by("bin") == 2
   })
 }

@@ -30,6 +30,8 @@ pub Op is Json {
   take_out as "take"
 }
 
+pub fn Op.is_query(self) -> Bool { self is :peek(_) | :bin(_) | :bins(_) | :events(_) }
+
 pub data AddPart { part: Name, grams: PartGrams, tolerance_percent: Tolerance = 1 }
 pub data AddBin { bin: Name, part: Name, drift_mg_per_celsius: DriftRate = 300 }
 pub data Move { bin: Name, count: Quantity, part: Name? }

@@ -13,4 +13,6 @@ pub table Refusal  | message: Str {
   not_learned      | "the bin's part hasn't been learned yet"
   weight_disagrees | "the bin is too light to hold that many"
   holds_stock      | "the bin is believed to hold stock"
+  id_reused        | "a different command had that id in the last minute"
+  busy             | "too many commands in the last minute, so send this one again later"
 }

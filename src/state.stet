@@ -2,6 +2,7 @@
 // panics, leaves it as it was.
 import shared_state { SharedState, Visitor }
 import ./rack/rack { Rack }
+import ./receipts { Receipts }
 import ./sim/shelves { Shelves }
 
 pub shared port Shared = SharedState<State>
@@ -10,11 +11,15 @@ pub data State {
   run: Text,  // differs at each start, which tells a client that event numbers have begun again
   shelves: Shelves,
   rack: Rack = Rack(),
+  receipts: Receipts = Receipts(),
 }
 
 pub fn State.new(run: Str, seed: Int) -> State { State { run, shelves: Shelves(seed) } }
 
-fn State.visit_tables(edit self, edit visitor: Visitor) { @rack.visit_tables(edit visitor) }
+fn State.visit_tables(edit self, edit visitor: Visitor) {
+  @rack.visit_tables(edit visitor)
+  @receipts.visit_tables(edit visitor)
+}
 
 pub fn new(run: Str, seed: Int) -> SharedState<State> {
   shared_state.new(State(run, seed), State.visit_tables)

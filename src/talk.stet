@@ -5,8 +5,10 @@ import shared_state
 import tasks
 import ./commands
 import ./protocol
+import ./receipts { Outcome }
 import ./refusal { Refusal }
 import ./state { Shared }
+import ./units { Name }
 
 const max_request_size = 1024
 
@@ -46,6 +48,34 @@ fn answer(socket: net.Socket, datagram: Datagram) {
 }
 
 fn carry_out(request: protocol.Request) -> Text {
-  body = shared_state.change(Shared, (state, _) => commands.run(edit state, request.op.value))
-  protocol.success_reply(request.id, body)
+  op = request.op.value
+  if not op.is_query() {
+    match request.id {
+      some(id) => if run_once(id, op) is :refused(why) { fail why }
+      none => shared_state.change(Shared, (state, _) => commands.run(edit state, op))
+    }
+  }
+
+  protocol.success_reply(
+    request.id,
+    shared_state.read(Shared, state => commands.result_of(state, op)),
+  )
+}
+
+// Nothing here may wait, or a second copy of the datagram could get in before the receipt does.
+fn run_once(id: Name, op: protocol.Op) -> Outcome {
+  now = Clock.monotonic()
+  earlier = shared_state.change(Shared, (state, _) => state.receipts.look_up(id, op, now))
+  if earlier is some(outcome) { return outcome }
+
+  shared_state.change(Shared, (state, _) => {
+    commands.run(edit state, op)
+    state.receipts.add(id, op, :done, now)
+  }) catch why {
+    // Without a receipt, a late copy could succeed after the client was told that it hadn't.
+    shared_state.change(Shared, (state, _) => state.receipts.add(id, op, :refused(why), now))
+    return :refused(why)
+  }
+
+  :done
 }
