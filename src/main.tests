@@ -5,7 +5,9 @@ import server/scenarios { checkpoint, send_sigterm, udp_connect_to, wait, write_
 
 with scenarios
 
-fn with_server(scenario: fn()) { scenarios.run(main, settings: ["--port", "8090"], scenario) }
+fn with_server(flags: [Str] = [], scenario: fn()) {
+  scenarios.run(main, settings: ["--port", "8090"] + flags, scenario)
+}
 
 // Sends a datagram from the named client, and returns the reply, which is empty if there's none.
 fn send(client: Str, datagram: Str) -> Text {
@@ -59,8 +61,8 @@ test "the server stops when it's told to" {
 const done = `{"ok":true,"result":{}}`
 
 // Bin A has ten screws, and the rack has learned them.
-fn with_screws(scenario: fn()) {
-  with_server(() => {
+fn with_screws(flags: [Str] = [], scenario: fn()) {
+  with_server(flags, () => {
     expect send("setup", `{"op":"add_part","part":"screw","grams":2.5}`) == done
     expect send("setup", `{"op":"add_bin","bin":"A","part":"screw"}`) == done
     expect send("setup", `{"op":"put","bin":"A","count":10}`) == done
@@ -76,7 +78,7 @@ fn count_by(op: Str) -> Int {
 }
 
 test "copies of a command that arrive together or late, from any socket, take parts once" {
-  with_screws(() => {
+  with_screws(["--manual-clock"], () => {
     request = `{"id":"t1","op":"take","bin":"A","count":3}`
     replies = simulate(only: [], () => tasks.map_index(3, i => send("socket-{i}", request)))
     expect replies.all(reply => reply == `{"id":"t1","ok":true,"result":{}}`)
@@ -107,5 +109,18 @@ test "when clients reach for the same parts at once, only as many as there are g
     expect replies.count(reply => reply.contains(`"ok":true`)) == 2
     expect send("reader", `{"op":"advance","seconds":5}`) == done
     expect count_by("peek") == 2 and count_by("bin") == 2
+  })
+}
+
+// ## The clock
+
+test "readings settle by themselves, unless the clock is manual" {
+  is_manual = each(false, true)
+  flags: List<Str> = if is_manual { ["--manual-clock"] } else { [] }
+  with_screws(flags, () => {
+    expect send("ann", `{"op":"take","bin":"A","count":3}`) == done
+    expect count_by("bin") == 10
+    wait(3s)
+    expect count_by("bin") == if is_manual { 10 } else { 7 }
   })
 }
