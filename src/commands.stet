@@ -2,12 +2,20 @@
 import json { Json, RawJson }
 import ./protocol { Op }
 import ./rack/bin { Bin }
+import ./refusal { Refusal }
 import ./sim/pile { Part }
 import ./state { State }
 import ./views
 
 // Makes a request's changes. If it's refused, discard the state, which may be partly changed.
 pub fn run(edit state: State, op: Op) {
+  // No event is ever dropped, so a full rack stops what would cause more. Bins can still settle.
+  if state.rack.journal.latest() >= state.max_events
+      and not op.is_query()
+      and op is not :advance(_) {
+    fail Refusal.history_full
+  }
+
   match op {
     :add_part(args) => state.shelves.add_part(args.part, Part(args.grams, args.tolerance_percent))
     :add_bin(args) => {

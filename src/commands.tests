@@ -68,6 +68,15 @@ test "a long history comes in pages, with no gaps" {
   expect bench.poll().map(event => event.number) == List.filled_by(45, index => index + 2)
 }
 
+test "a full history refuses commands, and still reports what was under way" {
+  var bench = screws()
+  bench.on("A", "take", `"count":3`)
+  bench.state.max_events = 1
+  expect bench.act("A", "take", 1) fails Refusal.history_full
+  bench.wait()
+  expect bench.news() == "A withdrawal -3"
+}
+
 test "a sample has to be there, and at rest" {
   var bench = Bench()
   bench.on("A", "add_bin", `"part":"screw"`)

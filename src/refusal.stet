@@ -15,4 +15,5 @@ pub table Refusal  | message: Str {
   holds_stock      | "the bin is believed to hold stock"
   id_reused        | "a different command had that id in the last minute"
   busy             | "too many commands in the last minute, so send this one again later"
+  history_full     | "the rack has no room for more events, so restart the server"
 }

@@ -12,6 +12,7 @@ pub data State {
   shelves: Shelves,
   rack: Rack = Rack(),
   receipts: Receipts = Receipts(),
+  max_events: Size = 1_000_000,
 }
 
 pub fn State.new(run: Str, seed: Int) -> State { State { run, shelves: Shelves(seed) } }
