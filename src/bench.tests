@@ -58,7 +58,13 @@ pub fn Bench.open(edit self, bin: Str, part: Str, count: Int) {
 
 pub data Range { low: Int, high: Int, estimate: Int }
 
-pub data SeenBin is json.Json { settled: Bool, opening: Int?, count: Int?, range: Range? }
+pub data SeenBin is json.Json {
+  settled: Bool,
+  opening: Int?,
+  count: Int?,
+  range: Range?,
+  level: Text?,
+}
 
 pub fn Bench.bin(edit self, bin: Str) -> SeenBin { json.decode<SeenBin>(@on(bin, "bin")) }
 

@@ -55,7 +55,7 @@ test "withdrawals and additions are reported with numbers" {
   expect bench.poll().map(event => (event.number, event.change)) == [(2, -3), (3, 1)]
   expect bench.bin("A").opening == 20 and bench.bin("A").count == 18
   expect bench.send("events", `"after":2`)
-    == `{"run":"test","latest":3,"events":[{"number":3,"seconds":18.0,"bin":"A","part":"screw",`
+    == `{"run":"test","latest":3,"events":[{"number":3,"seconds":18.4,"bin":"A","part":"screw",`
       + `"change":1,"kind":"addition"}]}`
   expect bench.send("events", `"after":4`) fails Refusal.no_such_event
 }
@@ -341,6 +341,18 @@ test "bolts that weigh like screws are caught by their withdrawal, even with no 
   expect bench.bin("A").range == Range { low: 20, high: 24, estimate: 20 }
 }
 
+test "what was taken for strays may have been a bin's own parts, and turn up elsewhere" {
+  var bench = three_bins()
+  bench.act("B", "take", 1)
+  bench.move("A", "put", 1, "bolt")
+  bench.poll()
+  (count, part) = each((1, "bolt"), (2, "screw"))
+  bench.move("A", "take", count, part)
+  bench.move("B", "put", count, part)
+  expect bench.news() == "A cleared, B addition 1"
+  expect bench.bin("B").range == Range { low: 19, high: 20, estimate: 20 }
+}
+
 test "an addition that could be another bin's leftovers is a range, but a delivery isn't" {
   var bench = three_bins()
   bench.act("B", "take", 15)
@@ -348,6 +360,24 @@ test "an addition that could be another bin's leftovers is a range, but a delive
   expect bench.bin("A").count == 44
   bench.act("A", "put", 2)
   expect bench.bin("A").range == Range { low: 44, high: 46, estimate: 46 }
+}
+
+test "a recount of a full bin keeps a doubt about strays, unless it vouches that there are none" {
+  var bench = three_bins()
+  bench.act("A", "put", 500)
+  bench.act("B", "take", 5)
+  var sorted = copy bench
+
+  bench.move("A", "put", 1, "bolt")
+  bench.act("A", "recount", 520)
+  bench.move("A", "take", 1, "bolt")
+  expect bench.bin("A").range == Range { low: 518, high: 520, estimate: 518 }
+
+  sorted.act("A", "put", 2)
+  expect sorted.on("A", "recount", `"count":400,"no_strays":true`) fails Refusal.weight_disagrees
+  sorted.on("A", "recount", `"count":522,"no_strays":true`)
+  sorted.act("A", "take", 2)
+  expect sorted.bin("A").count == 520
 }
 
 test "parts that move between two bins of the same part aren't misplaced" {

@@ -20,9 +20,9 @@ pub type Op =
   | bin(OneBin)
   | learn(Learn)
   | events(Events)
-  | recount(BinCount)
+  | recount(Recount)
   | zero(OneBin)
-  | reorder_at(BinCount)
+  | reorder_at(ReorderAt)
   | bins(Bins)
 
 pub Op is Json {
@@ -43,7 +43,8 @@ pub data Advance { seconds: Seconds }
 pub data OneBin { bin: Name }
 pub data Learn { bin: Name, count: Quantity, tolerance_percent: Tolerance = 1 }
 pub data Events { after: Size = 0 }
-pub data BinCount { bin: Name, count: HandCount }
+pub data Recount { bin: Name, count: HandCount, no_strays: Bool = false }
+pub data ReorderAt { bin: Name, count: HandCount }
 pub data Bins { after: Name?, low_only: Bool = false }
 
 // Whether a datagram is meant as a request, though it may be a bad one.

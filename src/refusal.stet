@@ -11,7 +11,7 @@ pub table Refusal  | message: Str {
   sample_too_light | "the sample is too light to tell from an empty bin"
   no_such_event    | "no event has that number yet, so the server may have restarted"
   not_learned      | "the bin's part hasn't been learned yet"
-  weight_disagrees | "the bin is too light to hold that many"
+  weight_disagrees | "the bin's weight rules out that count"
   holds_stock      | "the bin is believed to hold stock"
   id_reused        | "a different command had that id in the last minute"
   busy             | "too many commands in the last minute, so send this one again later"

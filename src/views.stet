@@ -56,7 +56,7 @@ pub fn of_bin(bin: Bin) -> BinView {
   var view = BinView {
     bin: bin.name,
     part: bin.part,
-    settled: bin.gauge.is_settled,
+    settled: bin.gauge.is_settled(),
     grams: Grams.units(bin.gauge.net_mg.best),
   }
 

@@ -43,7 +43,7 @@ pub fn Bin.learn(edit self, count: Quantity, tolerance: Tolerance) -> List<Repor
   claim @change_since_opening()
     == (old self).change_since_opening() + if succeeds { total_change(result) } else { 0 }
 
-  if not @gauge.is_settled { fail Refusal.unsettled }
+  if not @gauge.is_settled() { fail Refusal.unsettled }
   weight = part_weight.learn(@gauge.net_mg, count, tolerance) else fail Refusal.sample_too_light
   if edit @stock is some(stock) { return @with_level(stock.relearn(weight, count)) }
 
@@ -52,13 +52,13 @@ pub fn Bin.learn(edit self, count: Quantity, tolerance: Tolerance) -> List<Repor
   @with_level([:opened(stock.count)])
 }
 
-pub fn Bin.recount(edit self, count: HandCount) -> List<Report> {
+pub fn Bin.recount(edit self, count: HandCount, no_strays: Bool) -> List<Report> {
   claim @change_since_opening()
     == (old self).change_since_opening() + if succeeds { total_change(result) } else { 0 }
 
-  if not @gauge.is_settled { fail Refusal.unsettled }
+  if not @gauge.is_settled() { fail Refusal.unsettled }
   edit stock = @stock else fail Refusal.not_learned
-  @with_level(stock.recount(count, @gauge.net_mg))
+  @with_level(stock.recount(count, no_strays, @gauge.net_mg))
 }
 
 pub fn Bin.zero(edit self) {
@@ -66,14 +66,14 @@ pub fn Bin.zero(edit self) {
   // another bin's. Any other bin that has settled is zeroed.
   spec may_hold_stock =
     old @stock is some(held) and (held.count.high > 0 or held.strays.mg.best > 0)
-  claim succeeds == (old @gauge.is_settled and not may_hold_stock)
+  claim succeeds == (old @gauge.is_settled() and not may_hold_stock)
   claim if fails { self == old self } else { @gauge.net_mg.best == 0 }
 
   if @stock is some(stock) and (stock.count.high > 0 or stock.strays.are_likely()) {
     fail Refusal.holds_stock
   }
 
-  if not @gauge.is_settled { fail Refusal.unsettled }
+  if not @gauge.is_settled() { fail Refusal.unsettled }
   @gauge.zero()
 }
 
@@ -101,7 +101,13 @@ fn Bin.recent_handful(self, now: Size) -> Handful? {
 }
 
 pub fn Bin.note_taken(edit self, mg: Estimate, now: Size) {
-  @handful = Handful(@recent_handful(now), mg, now)
+  @handful = Handful(@recent_handful(now), mg, is_doubtful: false, now: now)
+}
+
+// What seemed to be strays going out may have been the bin's own parts, if it weighs like them.
+pub fn Bin.note_cleared(edit self, mg: Estimate, now: Size) {
+  if @stock?.part_weight.count_in(mg) is none { return }
+  @handful = Handful(@recent_handful(now), mg, is_doubtful: true, now: now)
 }
 
 pub fn Bin.note_turned_up(edit self, mg: Estimate) { @handful = @handful?.without(mg) }

@@ -5,13 +5,19 @@
 import /src/datasheet { max_drift_mg_per_tick, max_noise_mg }
 import ./estimate { Estimate, around, exactly }
 
+// The first calm readings still ring a little. If they were measured, one could break up the run
+// just before its end, and the time to settle would be hard to predict.
+const readings_to_ring_out = 5
+const max_leftover_ringing_mg = 10
+
 const readings_to_settle = 10
 
 // A gain waits longer, so that when parts go straight from one bin to another, the rack sees them
 // leave before it sees them arrive.
 const readings_to_settle_gain = 20
 
-const calm_band_mg = 2 * max_noise_mg + readings_to_settle_gain * max_drift_mg_per_tick
+const calm_band_mg =
+  2 * max_noise_mg + readings_to_settle_gain * max_drift_mg_per_tick + max_leftover_ringing_mg
 
 // The latest readings, which are all within the calm band of each other.
 type Run { low: Int, high: Int, total: Int, size: Size }
@@ -33,8 +39,10 @@ fn Run.mean(self) -> Int {
 // same load and no noise.
 fn error_after(ticks: Size) -> Int { max_noise_mg + ticks * max_drift_mg_per_tick }
 
+type Phase = settled | ringing | measuring
+
 pub type Gauge {
-  pub readonly is_settled: Bool = true,
+  phase: Phase = :settled,
   pub readonly net_mg: Estimate = exactly(0),  // the sum of the steps since it was zeroed
   level_mg: Int,
   level_age: Size = 0,  // ticks since the first reading that went into the level
@@ -78,11 +86,14 @@ pub fn Gauge.observe(edit self, reading_mg: Int) -> Estimate? {
   @level_age += 1
   @run = @run.followed_by(reading_mg)
   if @run.high - @run.low > calm_band_mg {
-    @is_settled = false
+    @phase = :ringing
+    @run = Run(reading_mg)
+  } else if @phase is :ringing and @run.size >= readings_to_ring_out {
+    @phase = :measuring
     @run = Run(reading_mg)
   }
 
-  is_gain = not @is_settled and @run.low > @level_mg
+  is_gain = @phase is :measuring and @run.low > @level_mg
   if @run.size < (if is_gain { readings_to_settle_gain } else { readings_to_settle }) {
     return none
   }
@@ -93,11 +104,13 @@ pub fn Gauge.observe(edit self, reading_mg: Int) -> Estimate? {
   @level_mg = level
   @level_age = @run.size
   @run = Run(reading_mg)  // Runs overlap by a reading, so that a jump between two is noticed.
-  if @is_settled { return none }
+  if @phase is :settled { return none }
 
-  @is_settled = true
+  @phase = :settled
   @net_mg = @net_mg.plus(step)
   step
 }
+
+pub fn Gauge.is_settled(self) -> Bool { @phase is :settled }
 
 pub fn Gauge.zero(edit self) { @net_mg = exactly(0) }

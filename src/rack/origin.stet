@@ -36,17 +36,23 @@ pub fn likeliest(origins: [Origin]) -> Origin? {
 pub data Suspects { same_part: Origin? = none, other_part: Origin? = none }
 
 // What has been taken from a bin lately, and hasn't been seen since.
-pub type Handful { total_mg: Estimate, latest_mg: Estimate, pub readonly taken_at: Size }
+pub type Handful {
+  total_mg: Estimate,
+  latest_mg: Estimate,
+  is_doubtful: Bool,  // The latest was more likely strays than the bin's own parts.
+  pub readonly taken_at: Size,
+}
 
-pub fn Handful.new(earlier: Handful?, mg: Estimate, now: Size) -> Handful {
+pub fn Handful.new(earlier: Handful?, mg: Estimate, is_doubtful: Bool, now: Size) -> Handful {
   total_mg = if earlier is some(handful) { handful.total_mg.plus(mg) } else { mg }
-  Handful { total_mg, latest_mg: mg, taken_at: now }
+  Handful { total_mg, latest_mg: mg, is_doubtful, taken_at: now }
 }
 
 pub fn Handful.is_recent(self, now: Size) -> Bool { now - @taken_at <= memory_ticks }
 
 pub fn Handful.evidence_for(self, mg: Estimate, count: Estimate) -> Evidence {
-  if mg.overlaps(@latest_mg) or mg.allows(@total_mg.best) { return :same_handful }
+  is_same = mg.overlaps(@latest_mg) or mg.allows(@total_mg.best)
+  if is_same and not @is_doubtful { return :same_handful }
   if mg.low > @total_mg.high { return :weight_only }
   if count.low <= max_leftovers { :leftovers } else { :recent_withdrawal }
 }
@@ -55,5 +61,5 @@ pub fn Handful.evidence_for(self, mg: Estimate, count: Estimate) -> Evidence {
 pub fn Handful.without(self, mg: Estimate) -> Handful? {
   rest = @total_mg.minus(mg)
   if rest.low <= 0 { return none }
-  Handful { total_mg: rest, latest_mg: rest, taken_at: @taken_at }
+  Handful { ..self, total_mg: rest, latest_mg: rest }
 }

@@ -51,13 +51,13 @@ fn Rack.weigh(edit self, position: Size, step_mg: Estimate) {
   reports = @bins[position].weigh(step_mg, suspects)
   @journal.record(@tick, position, reports)
 
-  for report in reports {
-    match report {
-      :moved(parts) if parts.best < 0 => @bins[position].note_taken(step_mg.negated(), @tick)
-      :moved(_) => @note_turned_up(suspects.same_part, step_mg)
-      :misplaced(_, source) => @note_turned_up(source, step_mg)
-      :opened(_) | :corrected(_) | :recounted(_) | :reached(_, _) | :cleared(_) => {}
-    }
+  were_own_parts = reports.any(report => report is :moved(_))
+  if step_mg.low > 0 {
+    @note_turned_up(if were_own_parts { suspects.same_part } else { suspects.other_part }, step_mg)
+  } else if were_own_parts {
+    @bins[position].note_taken(step_mg.negated(), @tick)
+  } else if step_mg.high < 0 {
+    @bins[position].note_cleared(step_mg.negated(), @tick)
   }
 }
 
@@ -89,9 +89,9 @@ pub fn Rack.learn(edit self, name: Name, count: Quantity, tolerance: Tolerance) 
   @journal.record(@tick, position, reports)
 }
 
-pub fn Rack.recount(edit self, name: Name, count: HandCount) {
+pub fn Rack.recount(edit self, name: Name, count: HandCount, no_strays: Bool) {
   position = @position_of(name)
-  reports = @bins[position].recount(count)
+  reports = @bins[position].recount(count, no_strays)
   @journal.record(@tick, position, reports)
 }
 

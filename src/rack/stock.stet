@@ -98,21 +98,25 @@ pub fn Stock.relearn(edit self, part_weight: PartWeight, count: Quantity) -> Lis
   @set_by_hand(count, Strays())
 }
 
-// Accepts a count unless the bin is too light for it. Any weight that's left over is strays.
-pub fn Stock.recount(edit self, count: HandCount, net_mg: Estimate) -> List<Report> {
+// Accepts a count unless the bin's weight rules it out. Any weight that's left over is strays. A
+// few don't show in the weight of a full bin, so only `no_strays` can say that there are none.
+pub fn Stock.recount(
+  edit self,
+  count: HandCount,
+  no_strays: Bool,
+  net_mg: Estimate,
+) -> List<Report> {
   claim @count.best == old @count.best + if succeeds { total_change(result) } else { 0 }
 
   surplus_mg = net_mg.minus(@part_weight.times(count))
-  if surplus_mg.high < 0 { fail Refusal.weight_disagrees }
-  if @strays_survive(count, surplus_mg) { return @set_by_hand(count, @strays) }
-  @set_by_hand(count, if surplus_mg.low > 0 { Strays(surplus_mg) } else { Strays() })
-}
+  if surplus_mg.high < 0 or (no_strays and surplus_mg.low > 0) { fail Refusal.weight_disagrees }
+  strays = if no_strays {
+    Strays()
+  } else {
+    @strays.after_recount(surplus_mg, found_more: count > @count.best)
+  }
 
-// A few strays don't show in the weight of a full bin, so a recount keeps them. But it doesn't if
-// it found the bin empty, or found extra parts that doubtful strays may have been.
-fn Stock.strays_survive(self, count: HandCount, surplus_mg: Estimate) -> Bool {
-  were_own_parts = @strays.mg.low == 0 and count > @count.best
-  @strays.are_likely() and surplus_mg.allows(@strays.mg.best) and count > 0 and not were_own_parts
+  @set_by_hand(count, strays)
 }
 
 fn Stock.set_by_hand(edit self, count: HandCount, strays: Strays) -> List<Report> {

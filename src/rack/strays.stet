@@ -40,3 +40,17 @@ pub fn Strays.remove(edit self, mg: Estimate, net_mg: Estimate, own: PartWeight)
     self = Strays()  // Whatever may be left is too light to be mistaken for a part.
   }
 }
+
+// `surplus_mg` is the weight that the counted parts don't explain. If there were more of them than
+// expected, strays that were in doubt were probably those.
+pub fn Strays.after_recount(self, surplus_mg: Estimate, found_more: Bool) -> Strays {
+  require surplus_mg.high >= 0
+
+  were_own_parts = @mg.low == 0 and found_more
+  if @are_likely() and surplus_mg.allows(@mg.best) and not were_own_parts {
+    return Strays { mg: @mg.checked_by(surplus_mg), kind: @kind }
+  }
+
+  if surplus_mg.low > 0 { return Strays(surplus_mg) }
+  Strays { mg: between(0, min(@mg.high, surplus_mg.high), 0), kind: @kind }
+}

@@ -1,0 +1,158 @@
+// Random shifts on the shop floor, in which what a client is told is compared with what really
+// happened. The true counts are kept here, apart from the simulator's.
+import random { Rng }
+import ./bench { Bench, Range }
+import ./refusal { Refusal }
+
+// Each bin is named after its part. They run from lighter than the noise to sloppily made.
+const parts: List<(Text, Text, Text)> = [
+  ("shim", "0.06", "1"),
+  ("washer", "0.4", "0"),
+  ("rivet", "2.5", "1"),
+  ("stud", "5", "0.5"),
+  ("clip", "3.7", "2"),
+  ("casting", "41", "12"),
+]
+
+const reorder_at = 15
+
+type Shift {
+  bench: Bench,
+  rng: Rng,
+  real: Map<Text, Int> = Map(),
+  reported: Map<Text, Int> = Map(),  // the sum of each bin's changes
+  events_seen: Int = 0,
+  directions: Map<Text, Int> = Map(),  // which way parts last moved in each bin
+
+  // Parts went both into and out of these bins in one disturbance. Eighteen heavy castings in and
+  // seventeen light ones out give the same step as two in, so no rack could get their ranges right.
+  swapped: Set<Text> = Set(),
+}
+
+fn Shift.new(seed: Int) -> Shift {
+  var shift = Shift { bench: Bench(seed), rng: random.new(seed) }
+  for (name, grams, percent) in parts {
+    tolerance = "\"tolerance_percent\":{percent}"
+    drift = shift.rng.between(-1, 1) * 500
+    shift.bench.send("add_part", "\"part\":\"{name}\",\"grams\":{grams},{tolerance}")
+    shift.bench.on(name, "add_bin", "\"part\":\"{name}\",\"drift_mg_per_celsius\":{drift}")
+    shift.bench.act(name, "put", 30)
+    shift.bench.on(name, "learn", "\"count\":30,{tolerance}")
+    shift.bench.act(name, "reorder_at", reorder_at)
+    shift.real[name] = 30
+    shift.reported[name] = 0
+  }
+
+  shift
+}
+
+fn Shift.any_bin(edit self) -> Text { parts[@rng.below(parts.size)].0 }
+
+fn Shift.real_count(self, bin: Str) -> Int { @real.get(bin) else panic("every bin has a count") }
+
+// Small numbers are the likeliest.
+fn Shift.up_to(edit self, most: Int) -> Int {
+  limit = min(most, [3, 20, most][@rng.below(3)])
+  @rng.between(1, limit)
+}
+
+fn Shift.disturb(edit self) {
+  bin = @any_bin()
+  grams = 9 + @up_to(99_000)
+  seconds = @up_to(400)
+  celsius = @rng.between(-40, 80)
+  match @rng.below(4) {
+    0 => _ = @bench.on(bin, "bump", "\"grams\":{grams}")
+    1 => _ = @bench.on(bin, "lean", "\"grams\":{grams},\"seconds\":{seconds}")
+    2 => _ = @bench.send("temperature", "\"celsius\":{celsius}")
+    else => @bench.wait(seconds)
+  }
+}
+
+// Moves a bin's own parts, or has an operator tell the truth about them. It doesn't wait.
+fn Shift.work(edit self) {
+  bin = @any_bin()
+  real = @real_count(bin)
+  match @rng.below(8) {
+    0..=2 => @change(bin, @up_to(200))
+    3..=4 if real > 0 => @change(bin, -@up_to(real))
+    5 if real > 0 => @change(bin, -real)
+    6 => _ = @bench.on(bin, "recount", "\"count\":{real}") catch Refusal(:unsettled) { return }
+    else => {
+      _ = @bench.on(bin, "zero") catch Refusal(:unsettled | :holds_stock) { return }
+      expect real == 0
+    }
+  }
+}
+
+fn Shift.change(edit self, bin: Str, count: Int) {
+  if @directions.get(bin) == -count.sign() and not @bench.bin(bin).settled { @swapped.add(bin) }
+  @directions[bin] = count.sign()
+  @bench.on(bin, if count > 0 { "put" } else { "take" }, "\"count\":{count.abs()}")
+  @real.get_or_insert(bin, 0) += count
+}
+
+// Takes a few parts, drops some of them into the wrong bin, and may fish those out again. Shims are
+// left out, since a few can leave unnoticed, and then nothing tells them from what they weigh like.
+fn Shift.misplace(edit self) {
+  (home, wrong) = (@any_bin(), @any_bin())
+  if home == wrong or home == "shim" or @real_count(home) == 0 { return }
+  taken = @up_to(min(@real_count(home), 10))
+  dropped = @up_to(taken)
+  @change(home, -taken)
+  @bench.move(wrong, "put", dropped, home)
+  @check()
+  if @rng.chance(0.5) { @bench.move(wrong, "take", dropped, home) }
+}
+
+fn Shift.check(edit self) {
+  for event in @bench.poll() {
+    @events_seen += 1
+    expect event.number == @events_seen
+    edit total = @reported.get_or_insert(event.bin, 0)
+    total += event.change
+    expect 30 + total >= 0
+  }
+
+  for (bin, _, _) in parts {
+    seen = @bench.bin(bin)
+    range = match seen.count {
+      some(count) => Range { low: count, high: count, estimate: count }
+      none => seen.range else panic("a bin has a count or a range")
+    }
+
+    expect seen.opening == 30 and @reported.get(bin) == range.estimate - 30
+    if not seen.settled { continue }
+    @directions.swap_remove(bin)
+    if @swapped.has(bin) { continue }
+    expect range.low <= @real_count(bin) <= range.high
+    if @real_count(bin) <= reorder_at { expect seen.level != "stocked" }
+  }
+}
+
+test "no mix of drift, bumps and leans changes any count" (seed: u32) {
+  var shift = Shift(seed)
+  for _ in 0..30 { shift.disturb() }
+
+  shift.bench.wait(410)
+  expect shift.bench.poll().all(event => event.kind is "opened" | "level" and event.change == 0)
+}
+
+test "the books balance, and the real count is in range, while bins are used and disturbed" (
+  seed: u32,
+) {
+  var shift = Shift(seed)
+  for _ in 0..60 {
+    if shift.rng.chance(0.5) { shift.work() } else { shift.disturb() }
+    shift.check()
+  }
+}
+
+test "the same holds when recently taken parts land in the wrong bins" (seed: u32) {
+  var shift = Shift(seed)
+  for _ in 0..40 {
+    if shift.rng.chance(0.7) { shift.work() } else { shift.misplace() }
+    shift.bench.wait()
+    shift.check()
+  }
+}
