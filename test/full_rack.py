@@ -1,0 +1,95 @@
+#!/usr/bin/env python3
+"""Runs the built server on a real socket, with as many bins, parts and seconds as it allows."""
+import itertools
+import json
+import os
+import socket
+import subprocess
+import time
+
+PORT = int(os.environ["PORT"])
+BINS = [f"bin-{n:036}" for n in range(500)]
+PARTS = [f"part-{n:035}" for n in range(1000)]
+
+client = socket.socket(socket.AF_INET, socket.SOCK_DGRAM)
+client.settimeout(60)
+ids = itertools.count()
+
+
+def send(op, **fields):
+    request = {"id": f"{next(ids):040}", "op": op, **fields}
+    client.sendto(json.dumps(request).encode(), ("127.0.0.1", PORT))
+    datagram = client.recv(65536)
+    assert len(datagram) < 8192, len(datagram)
+    reply = json.loads(datagram)
+    assert reply["id"] == request["id"], reply
+    return reply
+
+
+def call(op, **fields):
+    reply = send(op, **fields)
+    assert reply["ok"], reply
+    return reply["result"]
+
+
+def events_after(number):
+    while page := call("events", after=number)["events"]:
+        yield from page
+        number = page[-1]["number"]
+
+
+def all_bins():
+    page = call("bins")
+    yield from page["bins"]
+    while "next" in page:
+        page = call("bins", after=page["next"])
+        yield from page["bins"]
+
+
+def fill_the_rack():
+    for n, part in enumerate(PARTS[:-1]):
+        call("add_part", part=part, grams=(100 + n) / 100)
+    call("add_part", part=PARTS[-1], grams=0.01)
+    assert send("add_part", part="extra", grams=1)["error"] == "too_many_parts"
+
+    for name, part in zip(BINS, PARTS):
+        call("add_bin", bin=name, part=part, drift_mg_per_celsius=500)
+        call("put", bin=name, count=20)
+    assert send("add_bin", bin="extra", part=PARTS[0])["error"] == "too_many_bins"
+
+    call("advance", seconds=5)
+    for name in BINS:
+        call("learn", bin=name, count=20)
+
+
+def withdraw_during_a_cold_hour():
+    call("temperature", celsius=-40)
+    for name in BINS:
+        call("take", bin=name, count=3)
+    call("advance", seconds=3600)
+    changes = sorted((event["bin"], event["change"]) for event in events_after(len(BINS)))
+    assert changes == [(name, -3) for name in BINS]
+    assert [shown["count"] for shown in all_bins()] == [17] * len(BINS)
+
+
+def pour_in_the_most_parts():
+    assert send("put", bin=BINS[0], part=PARTS[-1], count=10_000_000)["error"] == "too_heavy"
+    call("put", bin=BINS[0], part=PARTS[-1], count=9_990_000)
+
+    deadline = time.monotonic() + 60  # This time the real clock settles it.
+    while not call("bin", bin=BINS[0])["settled"]:
+        assert time.monotonic() < deadline
+        time.sleep(0.1)
+    assert 99_916 < call("bin", bin=BINS[0])["grams"] < 99_918
+
+
+server = subprocess.Popen([os.environ["PROGRAM"], "--port", str(PORT)], stdout=subprocess.PIPE)
+try:
+    assert server.stdout.readline() == b"ready\n"
+    fill_the_rack()
+    withdraw_during_a_cold_hour()
+    pour_in_the_most_parts()
+    server.terminate()
+    assert server.wait(10) == 0
+finally:
+    server.kill()
