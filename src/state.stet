@@ -18,6 +18,7 @@ pub data State {
 pub fn State.new(run: Str, seed: Int) -> State { State { run, shelves: Shelves(seed) } }
 
 fn State.visit_tables(edit self, edit visitor: Visitor) {
+  @shelves.visit_tables(edit visitor)
   @rack.visit_tables(edit visitor)
   @receipts.visit_tables(edit visitor)
 }
