@@ -32,6 +32,20 @@ pub fn Stock.weigh(
   // **Drift.** A step that may be nothing is never reported.
   claim if step_mg.low <= 0 <= step_mg.high { result.is_empty() }
 
+  // **Ranges.** If a bin with no strays has its real count in range, it still does after its own
+  // parts go in or come out.
+  claim every had: Int {
+    every has: Int {
+      if old @strays.mg == exactly(0)
+          and old @count.low <= had <= old @count.high
+          and @part_weight.could_weigh(has, net_mg)
+          and (@part_weight.could_weigh(has - had, step_mg)
+            or @part_weight.could_weigh(had - has, step_mg.negated())) {
+        @count.low <= has <= @count.high
+      }
+    }
+  }
+
   if step_mg.allows(0) {
     @count = without_negatives(@count.plus(@parts_hidden_in(step_mg)))
     return []
