@@ -23,8 +23,9 @@ pub fn Rack.new() -> Rack { Rack {} }
 pub fn Rack.visit_tables(edit self, edit visitor: Visitor) { @journal.visit_tables(edit visitor) }
 
 pub fn Rack.add_bin(edit self, take bin: Bin) {
-  require bin.stock is none and not @bins.any(other => other.name == bin.name)
+  require bin.stock is none
 
+  if @bins.any(other => other.name == bin.name) { fail Refusal.name_taken }
   @bins.push(bin)
 }
 
