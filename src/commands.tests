@@ -124,6 +124,16 @@ test "drift that a long lean hides makes the count a range, and isn't a withdraw
   expect bench.on("A", "bin").contains(`"opening":20,"range":{"low":16,"high":20,"estimate":20}`)
 }
 
+test "drift that a long lean hides isn't added to a real withdrawal" {
+  var bench = screws()
+  bench.send("temperature", `"celsius":0`)
+  bench.on("A", "lean", `"seconds":900`)
+  bench.act("A", "take", 3)
+  bench.wait(910)
+  expect bench.news() == "A withdrawal -3"
+  expect bench.bin("A").range == Range { low: 10, high: 17, estimate: 17 }
+}
+
 test "a large delivery is a range, and the last few parts are exact again" {
   var bench = screws()
   bench.act("A", "put", 500)

@@ -19,6 +19,9 @@ const readings_to_settle_gain = 20
 const calm_band_mg =
   2 * max_noise_mg + readings_to_settle_gain * max_drift_mg_per_tick + max_leftover_ringing_mg
 
+// One touch of a bin gives a step whose margin is less than this.
+pub const usual_margin_mg = 2 * max_noise_mg + 100 * max_drift_mg_per_tick
+
 // The latest readings, which are all within the calm band of each other.
 type Run { low: Int, high: Int, total: Int, size: Size }
   claim @size >= 1 and @low * @size <= @total <= @high * @size

@@ -3,6 +3,7 @@ import /src/refusal { Refusal }
 import /src/units { HandCount, Quantity }
 import ./estimate { Estimate, between, exactly }
 import ./explanation
+import ./gauge { usual_margin_mg }
 import ./origin { Origin, Suspects }
 import ./part_weight { PartWeight }
 import ./report { Report, total_change }
@@ -55,7 +56,7 @@ pub fn Stock.weigh(
   moved = if step_mg.low > 0 {
     @gain(step_mg, suspects)
   } else {
-    @lose(step_mg.negated(), net_mg).negated()
+    @lose(without_hidden_drift(step_mg.negated()), net_mg).negated()
   }
 
   // Each uncertain step widens the count, but the net weight narrows it again as the bin empties.
@@ -69,6 +70,12 @@ pub fn Stock.weigh(
 // A step that's taken for drift could still have some parts in its margin.
 fn Stock.parts_hidden_in(self, step_mg: Estimate) -> Estimate {
   between(-@part_weight.most_within(-step_mg.low), @part_weight.most_within(step_mg.high), 0)
+}
+
+// After a long disturbance, much of a loss may be drift. That part can widen a withdrawal's range,
+// but mustn't add to the quantity that's booked.
+fn without_hidden_drift(loss_mg: Estimate) -> Estimate {
+  Estimate { ..loss_mg, best: min(loss_mg.best, loss_mg.low + usual_margin_mg) }
 }
 
 // These two update the strays, and return how many of the bin's own parts moved.
