@@ -3,6 +3,7 @@
 ## Open questions
 - Should the rack survive a restart? SPEC.md describes a simulator for tests and never mentions saving, so each run starts with an empty rack.
 - Who may call it? SPEC.md names no sign-in, so there's none, and the server listens on the loopback address alone.
+- Rule 4 can hold only as far as weight shows what happened. README.md lists the cases where it doesn't. Would a wider range after every addition be better than an exact count that is now and then wrong?
 
 ## Rules that must always hold
 1. Slow drift never becomes a withdrawal, and neither does a bump or a lean.
@@ -11,3 +12,15 @@
 4. A count that's too uncertain to trust is given as a range, and the real count is inside it.
 5. When I poll, I miss no change and get none under two numbers.
 6. A request that I send again because its reply was lost is carried out only once.
+
+## Other rules
+- There's room for 1,000 parts, 500 bins of 100 kg each, and 500,000 commands with ids in a minute.
+- No event is ever dropped. After a million, every command but `advance` is refused.
+- A bin reports nothing until it's learned, and until then can be zeroed whatever is in it, as for a liner. Its part can't be changed.
+- A bin whose range includes 0 but goes higher can't be zeroed until it's recounted.
+- A scale can't follow its drift while it's disturbed, so each second of a lean adds 10 mg of doubt. A step inside that doubt widens the range and isn't reported. A larger loss is booked without the doubtful part, so its estimate may be too small.
+- Parts of under about 0.2 g can be taken singly without a report. Each time widens the range.
+- A recount that the bin is too light for is refused. If the bin is too heavy for it, the rest is reported as misplaced.
+- Each step since a bin was zeroed adds about 0.2 g of doubt to its net weight, so a part is best learned again in a freshly zeroed bin.
+- A gain that fits the bin's own parts, and also another bin's whole handful, is reported as misplaced, unless it matches a handful of the bin's own part too. One that could be another bin's leftovers is an addition. In each case the range allows for both.
+- A low bin stays low while its estimate is at or below the reorder point, even if its range widens. `low_only` includes `maybe_low`.
