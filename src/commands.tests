@@ -106,6 +106,15 @@ test "a bump or a lean is no change, even if it weighs a whole number of parts" 
   expect bench.news() == "" and bench.bin("A").settled and bench.bin("A").count == 20
 }
 
+test "nor is a long burst of them" {
+  var bench = screws()
+  (op, fields) = each(("bump", `"grams":25`), ("lean", `"grams":25,"seconds":0.1`))
+  for _ in 0..40 { bench.on("A", op, fields) }
+
+  bench.wait()
+  expect bench.news() == "" and bench.bin("A").count == 20
+}
+
 test "parts that are taken during a lean are counted when it ends" {
   var bench = screws()
   bench.on("A", "lean", `"seconds":30`)

@@ -38,8 +38,11 @@ pub fn LoadCell.tick(edit self, warmth: Int, edit rng: Rng) {
   }
 }
 
-// Sets the scale ringing.
-pub fn LoadCell.bump(edit self, mg: Int) { @ringing_mg = max(@ringing_mg.abs(), mg) }
+// Sets the scale ringing. It goes on swinging the way that it was, or a bump at every tick would
+// hold the reading as steady as a weight does.
+pub fn LoadCell.bump(edit self, mg: Int) {
+  @ringing_mg = if @ringing_mg < 0 { min(@ringing_mg, -mg) } else { max(@ringing_mg, mg) }
+}
 
 pub fn LoadCell.lean(edit self, mg: Int, ticks: Size) {
   @lean_mg = mg
