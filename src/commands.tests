@@ -399,6 +399,33 @@ test "a recount of a full bin keeps a doubt about strays, unless it vouches that
   expect sorted.bin("A").count == 520
 }
 
+test "possible strays aren't forgotten once they weigh less than one of the bin's parts" {
+  var bench = three_bins()
+  bench.send("add_part", `"part":"casting","grams":41,"tolerance_percent":5`)
+  bench.on("C", "add_bin", `"part":"casting"`)
+  bench.act("C", "put", 2)
+  bench.on("C", "learn", `"count":2,"tolerance_percent":5`)
+  bench.act("B", "take", 12)
+  bench.move("C", "put", 8, "bolt")  // These weigh as much as a casting.
+  bench.move("C", "take", 1, "bolt")
+  expect bench.bin("C").range == Range { low: 2, high: 3, estimate: 3 }
+}
+
+test "strays that were traced leave no doubt behind, however often they come and go" {
+  var bench = three_bins()
+  for _ in 0..20 {
+    bench.act("N", "take", 1)
+    bench.move("A", "put", 1, "nut")
+    bench.move("A", "take", 1, "nut")
+    bench.act("N", "put", 1)
+  }
+
+  bench.send("add_part", `"part":"clip","grams":1`)
+  bench.move("A", "put", 1, "clip")
+  bench.act("A", "take", 1)
+  expect bench.bin("A").count == 19
+}
+
 test "parts that move between two bins of the same part aren't misplaced" {
   var bench = three_bins()
   bench.open("A2", "screw", 20)

@@ -34,12 +34,15 @@ pub fn Strays.remove(edit self, mg: Estimate, net_mg: Estimate, own: PartWeight)
   best = min(rest.best, net_mg.best)
   if best > negligible_mg {
     @mg = between(rest.low.clamp(0, best), high, best)
-  } else if own.most_within(high) > 0 {
-    @mg = between(0, high, 0)
+  } else if mg.low > 0 and @is_less_than_one(high) and own.most_within(high) == 0 {
+    self = Strays()
   } else {
-    self = Strays()  // Whatever may be left is too light to be mistaken for a part.
+    // Even less than a part's weight has to be kept, since it can tip the net weight's count.
+    @mg = between(0, high, 0)
   }
 }
+
+fn Strays.is_less_than_one(self, mg: Int) -> Bool { @kind?.most_within(mg) == 0 }
 
 // `surplus_mg` is the weight that the counted parts don't explain. If there were more of them than
 // expected, strays that were in doubt were probably those.
