@@ -411,6 +411,16 @@ test "possible strays aren't forgotten once they weigh less than one of the bin'
   expect bench.bin("C").range == Range { low: 2, high: 3, estimate: 3 }
 }
 
+test "strays that could be either of two parts aren't assumed to be the likelier" {
+  var bench = three_bins()
+  bench.act("A", "take", 10)
+  bench.act("N", "take", 2)
+  bench.move("B", "put", 3, "screw")  // These weigh as much as the two nuts.
+  expect bench.news().ends_with("B misplaced from N (same_handful)")
+  bench.move("B", "take", 2, "screw")  // These weigh as much as a bolt.
+  expect bench.bin("B").range == Range { low: 19, high: 20, estimate: 19 }
+}
+
 test "strays that were traced leave no doubt behind, however often they come and go" {
   var bench = three_bins()
   for _ in 0..20 {

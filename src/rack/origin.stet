@@ -31,9 +31,24 @@ pub fn likeliest(origins: [Origin]) -> Origin? {
   origins.max_by(origin => (origin.evidence.strength, origin.taken_at else 0, -origin.count.best))
 }
 
+// Returns none unless these all keep one part. Bins that were taken from lately rule out the rest.
+pub fn only_kind(origins: [Origin]) -> PartWeight? {
+  best = try likeliest(origins)
+  has_rival = origins.any(other => {
+    other.part != best.part
+      and (other.evidence is not :weight_only or best.evidence is :weight_only)
+  })
+
+  if has_rival { none } else { best.part_weight }
+}
+
 // The likeliest origin among the bins that keep the same part as the one that gained, itself
 // included, and among those that don't.
-pub data Suspects { same_part: Origin? = none, other_part: Origin? = none }
+pub data Suspects {
+  same_part: Origin? = none,
+  other_part: Origin? = none,
+  stray_kind: PartWeight? = none,  // Counts will rely on this, so a likely guess won't do.
+}
 
 // What has been taken from a bin lately, and hasn't been seen since.
 pub type Handful {

@@ -69,9 +69,11 @@ fn Rack.suspects_for(self, gainer: Size, mg: Estimate) -> Suspects {
   }
 
   part = @bins[gainer].part
+  others = origins.filter(found => found.part != part)
   Suspects {
     same_part: origin.likeliest(origins.filter(found => found.part == part)),
-    other_part: origin.likeliest(origins.filter(found => found.part != part)),
+    other_part: origin.likeliest(others),
+    stray_kind: origin.only_kind(others),
   }
 }
 

@@ -81,7 +81,7 @@ fn without_hidden_drift(loss_mg: Estimate) -> Estimate {
 // These two update the strays, and return how many of the bin's own parts moved.
 fn Stock.gain(edit self, mg: Estimate, suspects: Suspects) -> Estimate {
   gained = explanation.of_gain(mg, @part_weight, suspects)
-  @strays.add(gained.stray_mg, suspects.other_part?.part_weight)
+  @strays.add(gained.stray_mg, suspects.stray_kind)
   gained.parts
 }
 
