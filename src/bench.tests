@@ -59,20 +59,45 @@ pub fn Bench.open(edit self, bin: Str, part: Str, count: Int) {
 pub data Range { low: Int, high: Int, estimate: Int }
 
 pub data SeenBin is json.Json {
+  bin: Text,
   settled: Bool,
   opening: Int?,
   count: Int?,
   range: Range?,
+  reorder_at: Int?,
   level: Text?,
 }
 
+// The count as a range, even if it's exact.
+pub fn SeenBin.counted(self) -> Range {
+  match (@count, @range) {
+    (some(count), none) => Range { low: count, high: count, estimate: count }
+    (none, some(range)) if range.low < range.high => range
+    else => panic("a learned bin has either a count or a range")
+  }
+}
+
 pub fn Bench.bin(edit self, bin: Str) -> SeenBin { json.decode<SeenBin>(@on(bin, "bin")) }
+
+data Listing is json.Json { bins: List<SeenBin>, next: Text? }
+
+// Returns the bins on all of the pages.
+pub fn Bench.bins(edit self, low_only: Bool = false) -> List<SeenBin> {
+  var bins = List<SeenBin>(), after = ""
+  loop {
+    page = json.decode<Listing>(@send("bins", "\"low_only\":{low_only}{after}"))
+    bins.extend(page.bins)
+    next = page.next else return bins
+    after = ",\"after\":\"{next}\""
+  }
+}
 
 pub data SeenEvent {
   number: Int,
   bin: Text,
   kind: Text,
   change: Int,
+  count: Int?,
   level: Text?,
   origin: SeenOrigin?,
 }

@@ -1,7 +1,8 @@
 // Random shifts on the shop floor, in which what a client is told is compared with what really
 // happened. The true counts are kept here, apart from the simulator's.
 import random { Rng }
-import ./bench { Bench, Range }
+import ./bench { Bench }
+import ./ledger { Ledger }
 import ./refusal { Refusal }
 
 // Each bin is named after its part. They run from lighter than the noise to sloppily made.
@@ -20,8 +21,8 @@ type Shift {
   bench: Bench,
   rng: Rng,
   real: Map<Text, Int> = Map(),
-  reported: Map<Text, Int> = Map(),  // the sum of each bin's changes
-  events_seen: Int = 0,
+  ledger: Ledger = Ledger(),
+  with_strays: Set<Text> = Set(),
   directions: Map<Text, Int> = Map(),  // which way parts last moved in each bin
 
   // Parts went both into and out of these bins in one disturbance. Eighteen heavy castings in and
@@ -40,7 +41,6 @@ fn Shift.new(seed: Int) -> Shift {
     shift.bench.on(name, "learn", "\"count\":30,{tolerance}")
     shift.bench.act(name, "reorder_at", reorder_at)
     shift.real[name] = 30
-    shift.reported[name] = 0
   }
 
   shift
@@ -61,23 +61,36 @@ fn Shift.disturb(edit self) {
   grams = 9 + @up_to(99_000)
   seconds = @up_to(400)
   celsius = @rng.between(-40, 80)
-  match @rng.below(4) {
+  match @rng.below(5) {
     0 => _ = @bench.on(bin, "bump", "\"grams\":{grams}")
     1 => _ = @bench.on(bin, "lean", "\"grams\":{grams},\"seconds\":{seconds}")
     2 => _ = @bench.send("temperature", "\"celsius\":{celsius}")
+    3 => for _ in 0..@up_to(40) { @bench.on(bin, "bump", "\"grams\":{grams}") }
     else => @bench.wait(seconds)
   }
 }
 
 // Moves a bin's own parts, or has an operator tell the truth about them. It doesn't wait.
 fn Shift.work(edit self) {
-  bin = @any_bin()
+  (bin, _, percent) = parts[@rng.below(parts.size)]
   real = @real_count(bin)
-  match @rng.below(8) {
+  match @rng.below(9) {
     0..=2 => @change(bin, @up_to(200))
     3..=4 if real > 0 => @change(bin, -@up_to(real))
     5 if real > 0 => @change(bin, -real)
     6 => _ = @bench.on(bin, "recount", "\"count\":{real}") catch Refusal(:unsettled) { return }
+    7 if real > 0 and not @with_strays.has(bin) => {
+      _ = @bench.on(
+        bin,
+        "learn",
+        "\"count\":{real},\"tolerance_percent\":{percent}",
+      ) catch Refusal(:unsettled | :sample_too_light) {
+        return
+      }
+
+      expect @bench.bin(bin).count == real
+      @swapped.swap_remove(bin)
+    }
     else => {
       _ = @bench.on(bin, "zero") catch Refusal(:unsettled | :holds_stock) { return }
       expect real == 0
@@ -92,7 +105,7 @@ fn Shift.change(edit self, bin: Str, count: Int) {
   @real.get_or_insert(bin, 0) += count
 }
 
-// Takes a few parts, drops some of them into the wrong bin, and may fish those out again. Shims are
+// Takes a few parts, drops some of them into the wrong bin, and may fish some out again. Shims are
 // left out, since a few can leave unnoticed, and then nothing tells them from what they weigh like.
 fn Shift.misplace(edit self) {
   (home, wrong) = (@any_bin(), @any_bin())
@@ -102,26 +115,16 @@ fn Shift.misplace(edit self) {
   @change(home, -taken)
   @bench.move(wrong, "put", dropped, home)
   @check()
-  if @rng.chance(0.5) { @bench.move(wrong, "take", dropped, home) }
+  fished = [0, dropped, @up_to(dropped)][@rng.below(3)]
+  if fished > 0 { @bench.move(wrong, "take", fished, home) }
+  if fished < dropped { @with_strays.add(wrong) }
 }
 
 fn Shift.check(edit self) {
-  for event in @bench.poll() {
-    @events_seen += 1
-    expect event.number == @events_seen
-    edit total = @reported.get_or_insert(event.bin, 0)
-    total += event.change
-    expect 30 + total >= 0
-  }
-
-  for (bin, _, _) in parts {
-    seen = @bench.bin(bin)
-    range = match seen.count {
-      some(count) => Range { low: count, high: count, estimate: count }
-      none => seen.range else panic("a bin has a count or a range")
-    }
-
-    expect seen.opening == 30 and @reported.get(bin) == range.estimate - 30
+  @ledger.audit(edit @bench)
+  for seen in @bench.bins() {
+    (bin, range) = (seen.bin, seen.counted())
+    expect seen.opening == 30
     if not seen.settled { continue }
     @directions.swap_remove(bin)
     if @swapped.has(bin) { continue }
