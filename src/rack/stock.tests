@@ -35,3 +35,9 @@ test "a step that may be drift widens the count, and reports nothing" {
   expect stock.weigh(around(-6000, 6100), around(44_000, 6250)).is_empty()
   expect stock.count == Estimate { low: 8, best: 10, high: 10 }
 }
+
+test "strays that are weighed in and out on a drifting scale leave none behind" {
+  var stock = ten_bolts()
+  expect stock.weigh(around(3760, 150), around(53_760, 300)) == [:misplaced(3760, none)]
+  expect stock.weigh(around(-3640, 150), around(50_120, 450)) == [:cleared(3760)]
+}

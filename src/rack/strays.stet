@@ -1,10 +1,10 @@
 // Weight in a bin that isn't the bin's own parts.
-import /src/datasheet { max_noise_mg }
 import ./estimate { Estimate, between, exactly }
+import ./gauge { usual_margin_mg }
 import ./part_weight { PartWeight }
 
-// Weighing something in and out again may leave this much behind.
-const negligible_mg = 2 * max_noise_mg
+// Weighing something in and out again may leave this much behind, from noise and drift.
+const negligible_mg = usual_margin_mg
 
 pub type Strays {
   pub readonly mg: Estimate,
