@@ -97,12 +97,13 @@ pub data SeenEvent {
   bin: Text,
   kind: Text,
   change: Int,
+  change_range: Range?,
   count: Int?,
   level: Text?,
   origin: SeenOrigin?,
 }
 
-pub data SeenOrigin { bin: Text, count: Int?, evidence: Text }
+pub data SeenOrigin { bin: Text, part: Text, count: Int?, evidence: Text }
 data Page is json.Json { latest: Int, events: List<SeenEvent> }
 
 // Returns the events since the last poll.
