@@ -24,14 +24,17 @@ fn range_if_uncertain(count: Estimate) -> Range? {
 // An uncertain count has no `count`, so that a client can't mistake it for an exact one.
 data CountView { count: Int? = none, range: Range? = none }
 
-fn of_count(count: Estimate) -> CountView {
-  // **Ranges.** A single number is shown exactly when no other is possible.
-  claim if count.low == count.high {
-    result.count == count.best and result.range is none
+// **Ranges.** A single number is shown exactly when no other is possible.
+spec fn CountView.shows(self, count: Estimate) -> Bool {
+  if count.low == count.high {
+    @count == count.best and @range is none
   } else {
-    result.count is none
-      and result.range == Range { low: count.low, high: count.high, estimate: count.best }
+    @count is none and @range == Range { low: count.low, high: count.high, estimate: count.best }
   }
+}
+
+fn of_count(count: Estimate) -> CountView {
+  claim result.shows(count)
 
   range = range_if_uncertain(count) else return CountView { count: count.best }
   CountView { range }
@@ -52,7 +55,23 @@ pub data BinView is Json {
   stray_grams: Grams? = none,
 }
 
+// Whether this has the bin's name, and once it's learned, its opening count, its count and its
+// level.
+spec fn BinView.shows(self, bin: Bin) -> Bool {
+  @bin == bin.name
+    and if bin.stock is some(stock) {
+      @opening == stock.opening
+        and @counted.value.shows(stock.count)
+        and @reorder_at == bin.reorder_at
+        and @level == bin.level
+    } else {
+      @opening is none and @counted.value == CountView {} and @level is none
+    }
+}
+
 pub fn of_bin(bin: Bin) -> BinView {
+  claim result.shows(bin)
+
   var view = BinView {
     bin: bin.name,
     part: bin.part,
@@ -118,7 +137,23 @@ fn of_origin(rack: Rack, source: Origin) -> OriginView {
   }
 }
 
+// Whether this names the event's bin, and has its change, and any level or opening count.
+spec fn EventView.tells_of(self, rack: Rack, event: Event) -> Bool {
+  detail = @detail.value
+  rack.bins.get(event.bin)?.name == @bin and match event.report {
+    :opened(count) => @change == 0 and detail.kind is :opened and detail.counted.value.shows(count)
+    :moved(parts) => @change == parts.best and (detail.kind is :withdrawal) == (parts.best < 0)
+    :corrected(change) => @change == change and detail.kind is :correction
+    :recounted(change) => @change == change and detail.kind is :recount
+    :reached(level, _) => @change == 0 and detail.kind is :level and detail.level == level
+    :misplaced(_, _) => @change == 0 and detail.kind is :misplaced
+    :cleared(_) => @change == 0 and detail.kind is :cleared
+  }
+}
+
 fn of_event(rack: Rack, number: Int, event: Event) -> EventView {
+  claim result.number == number and result.tells_of(rack, event)
+
   detail = match event.report {
     :opened(count) => Detail { kind: :opened, counted: Flat(of_count(count)) }
     :moved(parts) => Detail {
@@ -150,9 +185,23 @@ fn of_event(rack: Rack, number: Int, event: Event) -> EventView {
 pub data EventPage is Json { run: Text, latest: Int, events: List<EventView> }
 
 pub fn events_after(rack: Rack, run: Str, after: Size) -> EventPage {
+  // **Polling.** A page has the next events in order, each under its own number.
+  spec history = rack.journal.history
+  claim succeeds == (after <= history.size)
+  claim if succeeds {
+    result.latest == history.size
+      and result.events.size == min(history.size - after, 20)
+      and every at, sent in result.events {
+        sent.number == after + at + 1 and sent.tells_of(rack, history[after + at])
+      }
+  }
+
   latest = rack.journal.latest()
   if after > latest { fail Refusal.no_such_event }
-  events =
-    rack.journal.after(after, page_size).map(((number, event)) => of_event(rack, number, event))
+  var events = List<EventView>()
+  for number in after + 1..min(after + page_size, latest) + 1 {
+    events.push(of_event(rack, number, rack.journal.event(number)))
+  }
+
   EventPage { run, latest, events }
 }

@@ -1,17 +1,23 @@
-// Every report that the rack has made, numbered from 1. None is ever changed or removed.
-import shared_state { Queue, Visitor }
+// Every report that the rack has made, numbered from 1.
+import shared_state { Table, Visitor }
 import ./report { Report, total_change }
 
 // `bin` is a position in the rack.
 pub data Event { tick: Size, bin: Size, report: Report }
 
 pub type Journal {
-  events: Queue<Event> = Queue(),
-  history: ProofOnly<List<Event>> = proof_only([]),  // the same events, for claims to read
+  events: Table<Int, Event> = Table(),                            // by number
+  pub readonly history: ProofOnly<List<Event>> = proof_only([]),  // for claims to read
 }
+  // **Polling.** The stored events are the history, numbered from 1 with no gaps.
+  claim @events.size() == @history.size
+  claim every number: Int { @events.get(number) == @history.get(number - 1) }
+
+  // No event is ever changed, removed or given another number.
+  claim every method { (old @history).is_prefix_of(@history) }
 
 pub fn Journal.new() -> Journal {
-  claim every bin: Int { result.total_for(bin) == 0 }
+  claim result.history.is_empty()
 
   Journal {}
 }
@@ -22,33 +28,48 @@ pub spec fn Journal.total_for(self, bin: Int) -> Int {
 }
 
 pub fn Journal.record(edit self, tick: Size, bin: Size, reports: [Report]) {
+  claim @history == old @history + reports.map(report => Event { tick, bin, report })
   claim every other: Int {
     @total_for(other)
       == (old self).total_for(other) + if other == bin { total_change(reports) } else { 0 }
   }
 
   for done, report in reports {
+    invariant @history
+      == old @history + reports[..done].map(each => Event { tick, bin, report: each })
     invariant every other: Int {
       @total_for(other)
         == (old self).total_for(other)
           + if other == bin { total_change(reports[..done]) } else { 0 }
     }
 
-    event = Event { tick, bin, report }
-    @history = proof_only(@history + [event])
-    @events.push_back(event)
+    @append(Event { tick, bin, report })
   }
 }
 
-// The number of the latest event, or 0 if there's none.
-pub fn Journal.latest(self) -> Size { @events.size() }
+fn Journal.append(edit self, take event: Event) {
+  claim @history == old @history + [old event]
 
-// Returns the events that follow the one with this number, each with its own.
-pub fn Journal.after(self, number: Size, limit: Size) -> List<(Int, Event)> {
-  var page = List<(Int, Event)>()
-  for index in number..number + limit { page.push((index + 1, @events.get(index) else break)) }
-
-  page
+  @history = proof_only(@history + [event])
+  @events.put(@events.size() + 1, event)
 }
 
-pub fn Journal.visit_tables(edit self, edit visitor: Visitor) { @events.visit(edit visitor) }
+// The number of the latest event, or 0 if there's none.
+pub fn Journal.latest(self) -> Size {
+  claim result == @history.size
+
+  @events.size()
+}
+
+pub fn Journal.event(self, number: Int) -> read Event {
+  require 1 <= number <= @latest()
+  claim result == @history[number - 1]
+
+  @events.get(number) else panic("the numbers have no gaps")
+}
+
+pub fn Journal.visit_tables(edit self, edit visitor: Visitor) {
+  claim @history == old @history
+
+  @events.visit(edit visitor)
+}
