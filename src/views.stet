@@ -1,4 +1,6 @@
 // What clients are shown of the rack.
+part proofs/books
+
 import format { Flat }
 import json { Json }
 import ./rack/bin { Bin }
@@ -95,6 +97,18 @@ pub fn of_bin(bin: Bin) -> BinView {
 pub data BinPage is Json { latest: Int, bins: List<BinView>, next: Name? }
 
 pub fn bins_after(rack: Rack, after: Name?, low_only: Bool) -> BinPage {
+  // **Low bins.** A page has the next bins in order, and `low_only` leaves out just the stocked
+  // ones.
+  claim succeeds == (after is none or rack.bins.any(bin => bin.name == after))
+  claim if succeeds {
+    first = rack.bins.find_where(bin => bin.name == after).map(at => at + 1) else 0
+    rest = rack.bins[first..].filter(bin => not low_only or bin.level is not :stocked)
+    result.latest == rack.journal.history.size
+      and result.bins.size == min(rest.size, 20)
+      and (every at, shown in result.bins { shown.shows(rest[at]) })
+      and if rest.size > 20 { result.next == rest[19].name } else { result.next is none }
+  }
+
   start = if after is some(name) { rack.position_of(name) + 1 } else { 0 }
   wanted = rack.bins[start..].filter(bin => not low_only or bin.level is not :stocked)
   BinPage {

@@ -28,6 +28,11 @@ pub spec fn Bin.change_since_opening(self) -> Int {
   if @stock is some(stock) { stock.count.best - stock.opening } else { 0 }
 }
 
+// Whether it has the same name as it had, and if it had an opening count, the same one.
+pub spec fn Bin.continues(self, was: Bin) -> Bool {
+  @name == was.name and (was.stock is none or @stock?.opening == was.stock?.opening)
+}
+
 // Takes the next reading. If that completes a step, pass it to `weigh`.
 pub fn Bin.observe(edit self, reading_mg: Int) -> Estimate? { @gauge.observe(reading_mg) }
 

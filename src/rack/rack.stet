@@ -18,6 +18,18 @@ pub type Rack {
       == if 0 <= position < @bins.size { @bins[position].change_since_opening() } else { 0 }
   }
 
+  // A client tells bins apart by name.
+  claim every a in 0..@bins.size {
+    every b in 0..a { @bins[a].name != @bins[b].name }
+  }
+
+  // **Polling.** What a client has been told stays true.
+  claim every method {
+    (old @journal.history).is_prefix_of(@journal.history)
+      and old @bins.size <= @bins.size
+      and every position, was in old @bins { @bins[position].continues(was) }
+  }
+
 pub fn Rack.new() -> Rack { Rack {} }
 
 pub fn Rack.visit_tables(edit self, edit visitor: Visitor) { @journal.visit_tables(edit visitor) }
@@ -29,7 +41,12 @@ pub fn Rack.add_bin(edit self, take bin: Bin) {
   @bins.push(bin)
 }
 
-pub fn Rack.bin(self, name: Name) -> Bin { @bins[@position_of(name)] }
+pub fn Rack.bin(self, name: Name) -> Bin {
+  claim succeeds == @bins.any(bin => bin.name == name)
+  claim if succeeds { result.name == name and @bins.has(result) }
+
+  @bins[@position_of(name)]
+}
 
 pub fn Rack.position_of(self, name: Name) -> Size {
   @bins.find_where(bin => bin.name == name) else fail Refusal.no_such_bin
