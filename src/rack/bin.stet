@@ -6,7 +6,7 @@ import ./gauge { Gauge }
 import ./level { Level }
 import ./origin { Handful, Origin, Suspects }
 import ./part_weight
-import ./report { Report, total_change }
+import ./report { Report, level_after, total_change }
 import ./stock { Stock }
 
 pub type Bin {
@@ -18,6 +18,12 @@ pub type Bin {
   pub readonly level: Level = :stocked,
   handful: Handful? = none,
 }
+  // **Low bins.** The level always agrees with the count and the reorder point.
+  claim if @stock is some(stock) {
+    @level.agrees_with(stock.count, @reorder_at)
+  } else {
+    @level is :stocked
+  }
 
 pub fn Bin.new(name: Name, part: Name, reading_mg: Int) -> Bin {
   Bin { name, part, gauge: Gauge(reading_mg) }
@@ -38,32 +44,40 @@ pub fn Bin.observe(edit self, reading_mg: Int) -> Estimate? { @gauge.observe(rea
 
 pub fn Bin.weigh(edit self, step_mg: Estimate, suspects: Suspects) -> List<Report> {
   claim @change_since_opening() == (old self).change_since_opening() + total_change(result)
+  claim @level == level_after(old @level, result)
 
   edit stock = @stock else return []
-  @with_level(stock.weigh(step_mg, @gauge.net_mg, suspects))
+  reports = stock.weigh(step_mg, @gauge.net_mg, suspects)
+  with_level(reports, edit @level, stock.count, @reorder_at)
 }
 
 // Takes all that's on the scale to be `count` of the bin's parts.
 pub fn Bin.learn(edit self, count: Quantity, tolerance: Tolerance) -> List<Report> {
   claim @change_since_opening()
     == (old self).change_since_opening() + if succeeds { total_change(result) } else { 0 }
+  claim @level == if succeeds { level_after(old @level, result) } else { old @level }
 
   if not @gauge.is_settled() { fail Refusal.unsettled }
   weight = part_weight.learn(@gauge.net_mg, count, tolerance) else fail Refusal.sample_too_light
-  if edit @stock is some(stock) { return @with_level(stock.relearn(weight, count)) }
+  if edit @stock is some(stock) {
+    reports = stock.relearn(weight, count)
+    return with_level(reports, edit @level, stock.count, @reorder_at)
+  }
 
   stock = Stock(weight, count)
   @stock = stock
-  @with_level([:opened(stock.count)])
+  with_level([:opened(stock.count)], edit @level, stock.count, @reorder_at)
 }
 
 pub fn Bin.recount(edit self, count: HandCount, no_strays: Bool) -> List<Report> {
   claim @change_since_opening()
     == (old self).change_since_opening() + if succeeds { total_change(result) } else { 0 }
+  claim @level == if succeeds { level_after(old @level, result) } else { old @level }
 
   if not @gauge.is_settled() { fail Refusal.unsettled }
   edit stock = @stock else fail Refusal.not_learned
-  @with_level(stock.recount(count, no_strays, @gauge.net_mg))
+  reports = stock.recount(count, no_strays, @gauge.net_mg)
+  with_level(reports, edit @level, stock.count, @reorder_at)
 }
 
 pub fn Bin.zero(edit self) {
@@ -83,18 +97,29 @@ pub fn Bin.zero(edit self) {
 }
 
 pub fn Bin.set_reorder_point(edit self, count: HandCount) -> List<Report> {
+  claim @reorder_at == count and @stock == old @stock
+  claim @level == level_after(old @level, result)
+
   @reorder_at = count
-  @with_level([])
+  stock = @stock else return []
+  with_level([], edit @level, stock.count, count)
 }
 
 // Updates the level, and if it has changed, adds a report of that to the others.
-fn Bin.with_level(edit self, take reports: List<Report>) -> List<Report> {
-  claim total_change(result) == total_change(old reports) and @stock == old @stock
+fn with_level(
+  take reports: List<Report>,
+  edit level: Level,
+  count: Estimate,
+  reorder_at: HandCount,
+) -> List<Report> {
+  claim total_change(result) == total_change(old reports)
+  claim if (old reports).all(report => report is not :reached(_, _)) {
+    level == level_after(old level, result)
+  }
 
-  count = @stock?.count else return reports
-  level = @level.updated(count, @reorder_at)
-  if level != @level { reports.push(:reached(level, count)) }
-  @level = level
+  updated = level.updated(count, reorder_at)
+  if updated != level { reports.push(:reached(updated, count)) }
+  level = updated
   reports
 }
 

@@ -1,6 +1,7 @@
 // Every report that the rack has made, numbered from 1.
 import shared_state { Table, Visitor }
-import ./report { Report, total_change }
+import ./level { Level }
+import ./report { Report, level_after, total_change }
 
 // `bin` is a position in the rack.
 pub data Event { tick: Size, bin: Size, report: Report }
@@ -27,11 +28,25 @@ pub spec fn Journal.total_for(self, bin: Int) -> Int {
   @history.sum(event => if event.bin == bin { event.report.change() } else { 0 })
 }
 
+// The level that was last reported for a bin. Until one is, it's stocked.
+pub spec fn Journal.level_for(self, bin: Int) -> Level { last_level(@history, bin) }
+
+spec fn last_level(events: [Event], bin: Int) -> Level {
+  last = events.last() else return :stocked
+  if last.bin == bin and last.report is :reached(level, _) { return level }
+  last_level(events[..events.size - 1], bin)
+}
+
 pub fn Journal.record(edit self, tick: Size, bin: Size, reports: [Report]) {
   claim @history == old @history + reports.map(report => Event { tick, bin, report })
   claim every other: Int {
     @total_for(other)
       == (old self).total_for(other) + if other == bin { total_change(reports) } else { 0 }
+  }
+
+  claim every other: Int {
+    before = (old self).level_for(other)
+    @level_for(other) == if other == bin { level_after(before, reports) } else { before }
   }
 
   for done, report in reports {
@@ -41,6 +56,11 @@ pub fn Journal.record(edit self, tick: Size, bin: Size, reports: [Report]) {
       @total_for(other)
         == (old self).total_for(other)
           + if other == bin { total_change(reports[..done]) } else { 0 }
+    }
+
+    invariant every other: Int {
+      before = (old self).level_for(other)
+      @level_for(other) == if other == bin { level_after(before, reports[..done]) } else { before }
     }
 
     @append(Event { tick, bin, report })

@@ -18,6 +18,12 @@ pub type Rack {
       == if 0 <= position < @bins.size { @bins[position].change_since_opening() } else { 0 }
   }
 
+  // **Low bins.** A bin's level is the one that was last reported, so no alert is missed.
+  claim every position: Int {
+    @journal.level_for(position)
+      == if 0 <= position < @bins.size { @bins[position].level } else { :stocked }
+  }
+
   // A client tells bins apart by name.
   claim every a in 0..@bins.size {
     every b in 0..a { @bins[a].name != @bins[b].name }

@@ -22,3 +22,11 @@ pub fn Report.change(self) -> Int {
 }
 
 pub spec fn total_change(reports: [Report]) -> Int { reports.sum(report => report.change()) }
+
+// The level that a client would have on its books after these reports.
+pub spec fn level_after(before: Level, reports: [Report]) -> Level {
+  claim if reports.all(report => report is not :reached(_, _)) { result == before }
+
+  last = reports.last() else return before
+  if last is :reached(level, _) { level } else { level_after(before, reports[..reports.size - 1]) }
+}

@@ -29,6 +29,7 @@ pub fn Stock.weigh(
   suspects: Suspects = Suspects {},
 ) -> List<Report> {
   claim @count.best == old @count.best + total_change(result)
+  claim result.all(report => report is not :reached(_, _))
 
   // **Drift.** A step that may be nothing is never reported.
   claim if step_mg.low <= 0 <= step_mg.high { result.is_empty() }
