@@ -2,7 +2,7 @@
 //
 // While the readings are calm, the gauge follows their level, which is how it ignores drift. Once
 // they jump, it waits until they're calm again, and reports the difference between the two levels.
-import /src/datasheet { max_drift_mg_per_tick, max_noise_mg }
+import /src/datasheet { max_drift_mg_per_tick, max_noise_mg, only_drifts }
 import ./estimate { Estimate, around, exactly }
 
 // The first calm readings still ring a little. If they were measured, one could break up the run
@@ -21,6 +21,9 @@ const calm_band_mg =
 
 // One touch of a bin gives a step whose margin is less than this.
 pub const usual_margin_mg = 2 * max_noise_mg + 100 * max_drift_mg_per_tick
+
+// However a scale was treated, its gauge settles and follows it again within this long.
+pub const ticks_to_recover = 45
 
 // The latest readings, which are all within the calm band of each other.
 type Run { low: Int, high: Int, total: Int, size: Size }
@@ -51,6 +54,12 @@ pub type Gauge {
   level_age: Size = 0,  // ticks since the first reading that went into the level
   run: Run,
 }
+  claim @run.high - @run.low <= calm_band_mg
+  claim @run.size < match @phase {
+    :ringing => readings_to_ring_out
+    :measuring => readings_to_settle_gain
+    :settled => readings_to_settle
+  }
 
 pub fn Gauge.new(reading_mg: Int) -> Gauge {
   claim every ideal: Int {
@@ -63,9 +72,24 @@ pub fn Gauge.new(reading_mg: Int) -> Gauge {
 // Whether noise and drift alone explain all that the gauge remembers, if the scale would now show
 // `ideal` without its noise.
 spec fn Gauge.follows(self, ideal: Int) -> Bool {
-  is_explained(@level_mg - ideal, @level_age)
-    and is_explained(@run.low - ideal, @run.size)
-    and is_explained(@run.high - ideal, @run.size)
+  is_explained(@level_mg - ideal, @level_age) and @run.follows(ideal)
+}
+
+spec fn Run.follows(self, ideal: Int) -> Bool {
+  is_explained(@low - ideal, @size) and is_explained(@high - ideal, @size)
+}
+
+// What's true of any gauge once its scale has done nothing but drift for this many ticks.
+pub spec fn Gauge.is_left_alone(self, ticks: Int, ideal: Int) -> Bool {
+  claim if ticks == 0 { result }
+  claim if result and ticks >= ticks_to_recover { @phase is :settled and @follows(ideal) }
+
+  ticks_before_run = ticks - @run.size
+  latest_start = readings_to_settle_gain
+    + if @phase is :measuring { readings_to_ring_out } else { 0 }
+  ticks_before_run < 0
+    or (ticks_before_run < latest_start and @run.follows(ideal))
+    or (@phase is :settled and @follows(ideal))
 }
 
 spec fn is_explained(difference: Int, ticks: Int) -> Bool {
@@ -78,10 +102,19 @@ pub fn Gauge.observe(edit self, reading_mg: Int) -> Estimate? {
   // **Drift.** For as long as a scale only drifts, no step rules out that nothing changed.
   claim every before: Int {
     every now: Int {
-      if (old self).follows(before)
-          and (now - before).abs() <= max_drift_mg_per_tick
-          and (reading_mg - now).abs() <= max_noise_mg {
+      if (old self).follows(before) and only_drifts(before, now, reading_mg) {
         @follows(now) and (if result is some(step) { step.low <= 0 <= step.high })
+      }
+    }
+  }
+
+  // Whatever came before, a scale that's left alone soon settles, and then has no steps at all.
+  claim every ticks: Size {
+    every before: Int {
+      every now: Int {
+        if (old self).is_left_alone(ticks, before) and only_drifts(before, now, reading_mg) {
+          @is_left_alone(ticks + 1, now) and (ticks < ticks_to_recover or result is none)
+        }
       }
     }
   }
