@@ -10,3 +10,26 @@ pub const max_drift_mg_per_tick = 1
 pub spec fn only_drifts(before: Int, now: Int, reading_mg: Int) -> Bool {
   (now - before).abs() <= max_drift_mg_per_tick and (reading_mg - now).abs() <= max_noise_mg
 }
+
+// A scale as it really is at one tick. The rack sees only the reading.
+pub data Scale {
+  reading_mg: Int,
+  empty_mg: Int,  // what it would show with no load and no noise
+  load_mg: Int,
+  steady: Size,  // how many readings there have been since the last jump, counting that one
+}
+
+pub const min_jump_mg = 131
+
+// Whether a scale could be like this a tick after `before`. A touch, a bump or a lean may do
+// anything to its readings, as long as it makes them jump. So after five steady readings the load
+// isn't changing, and there's at most 10 mg of ringing, which is gone by the ninth.
+pub spec fn Scale.can_follow(self, before: Scale) -> Bool {
+  has_jumped = (@reading_mg - before.reading_mg).abs() >= min_jump_mg
+  max_error_mg = max_noise_mg + if @steady < 9 { 10 } else { 0 }
+  is_at_rest =
+    @load_mg == before.load_mg and (@reading_mg - @empty_mg - @load_mg).abs() <= max_error_mg
+  (@empty_mg - before.empty_mg).abs() <= max_drift_mg_per_tick
+    and @steady == (if has_jumped { 1 } else { before.steady + 1 })
+    and (@steady < 5 or is_at_rest)
+}

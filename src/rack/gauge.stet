@@ -2,7 +2,7 @@
 //
 // While the readings are calm, the gauge follows their level, which is how it ignores drift. Once
 // they jump, it waits until they're calm again, and reports the difference between the two levels.
-import /src/datasheet { max_drift_mg_per_tick, max_noise_mg, only_drifts }
+import /src/datasheet { Scale, max_drift_mg_per_tick, max_noise_mg, only_drifts }
 import ./estimate { Estimate, around, exactly }
 
 // The first calm readings still ring a little. If they were measured, one could break up the run
@@ -37,6 +37,10 @@ fn Run.followed_by(self, mg: Int) -> Run {
 
 fn Run.mean(self) -> Int {
   claim @low <= result <= @high
+  claim every scale: Scale {
+    ideal = scale.empty_mg + scale.load_mg
+    if @size >= readings_to_settle and @averages(ideal) { is_explained(result - ideal, @size) }
+  }
 
   @total.floor_div(@size)
 }
@@ -64,6 +68,11 @@ pub type Gauge {
 pub fn Gauge.new(reading_mg: Int) -> Gauge {
   claim every ideal: Int {
     if (reading_mg - ideal).abs() <= max_noise_mg { result.follows(ideal) }
+  }
+
+  claim every scale: Scale {
+    is_empty = scale.load_mg == 0 and (reading_mg - scale.empty_mg).abs() <= max_noise_mg
+    if is_empty and scale.reading_mg == reading_mg and scale.steady >= 5 { result.tracks(scale, 0) }
   }
 
   Gauge { level_mg: reading_mg, run: Run(reading_mg) }
@@ -96,6 +105,32 @@ spec fn is_explained(difference: Int, ticks: Int) -> Bool {
   difference.abs() <= max_noise_mg + ticks * max_drift_mg_per_tick
 }
 
+// Whether the gauge is right about a scale whose load was `weighed_mg` at the last step.
+pub spec fn Gauge.tracks(self, scale: Scale, weighed_mg: Int) -> Bool {
+  claim if result { @net_mg.low <= weighed_mg <= @net_mg.high }
+  claim if result and @phase is :settled { weighed_mg == scale.load_mg }
+
+  is_run_right = if @phase is :ringing {
+    @run.size <= scale.steady
+  } else {
+    @run.size + 4 <= scale.steady and @run.averages(scale.empty_mg + scale.load_mg)
+  }
+
+  is_run_right
+    and @run.low <= scale.reading_mg <= @run.high
+    and is_explained(@level_mg - scale.empty_mg - weighed_mg, @level_age)
+    and @net_mg.low <= weighed_mg <= @net_mg.high
+    and (@phase is not :settled or weighed_mg == scale.load_mg)
+}
+
+// The margins allow for every reading being as old as the first. That the later ones have drifted
+// less is what leaves room for the ringing in the first four.
+spec fn Run.averages(self, ideal: Int) -> Bool {
+  drift_mg = max_drift_mg_per_tick * @size * (@size - 1) / 2
+  ringing_mg = max_leftover_ringing_mg * min(@size, 4)
+  (@total - @size * ideal).abs() <= @size * max_noise_mg + drift_mg + ringing_mg
+}
+
 // Takes the next reading. Returns a step when the scale settles after a disturbance, even if it's
 // back where it was.
 pub fn Gauge.observe(edit self, reading_mg: Int) -> Estimate? {
@@ -114,6 +149,24 @@ pub fn Gauge.observe(edit self, reading_mg: Int) -> Estimate? {
       every now: Int {
         if (old self).is_left_alone(ticks, before) and only_drifts(before, now, reading_mg) {
           @is_left_alone(ticks + 1, now) and (ticks < ticks_to_recover or result is none)
+        }
+      }
+    }
+  }
+
+  // **Steps.** Through any mix of drift, bumps, leans and moved parts, each step allows for the
+  // real change in the load, and the net weight allows for the real load.
+  claim every before: Scale {
+    every now: Scale {
+      every weighed_mg: Int {
+        if (old self).tracks(before, weighed_mg)
+            and now.can_follow(before)
+            and now.reading_mg == reading_mg {
+          if result is some(step) {
+            step.low <= now.load_mg - weighed_mg <= step.high and @tracks(now, now.load_mg)
+          } else {
+            @tracks(now, weighed_mg)
+          }
         }
       }
     }

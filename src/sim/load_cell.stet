@@ -1,6 +1,6 @@
 // A simulated scale, and all that makes its readings differ from its load.
 import random { Rng }
-import /src/datasheet { max_noise_mg }
+import /src/datasheet { max_noise_mg, only_drifts }
 import /src/units { DriftRate }
 
 // Nobody leans with a steady force. This is how it varies from tick to tick, in percent.
@@ -24,8 +24,21 @@ pub fn LoadCell.new(drift_mg_per_celsius: DriftRate, warmth: Int, edit rng: Rng)
   cell
 }
 
+// What it would show with no noise, if nothing were disturbing it.
+pub spec fn LoadCell.ideal_mg(self, warmth: Int) -> Int {
+  @empty_mg + @load_mg + @drift_mg_per_celsius * warmth / 1000
+}
+
+pub spec fn LoadCell.is_at_rest(self) -> Bool { @ringing_mg == 0 and @lean_ticks_left == 0 }
+
 // Takes the next reading.
 pub fn LoadCell.tick(edit self, warmth: Int, edit rng: Rng) {
+  claim every before: Int {
+    if (old self).is_at_rest() and (warmth - before).abs() <= 2 {
+      @is_at_rest() and only_drifts((old self).ideal_mg(before), @ideal_mg(warmth), @reading_mg)
+    }
+  }
+
   drift = @drift_mg_per_celsius * warmth / 1000
   noise = rng.between(-max_noise_mg, max_noise_mg)
   @reading_mg = @empty_mg + @load_mg + drift + noise + @ringing_mg

@@ -1,6 +1,7 @@
 // The simulated world: what's really on the shelves.
 import random { Rng }
 import shared_state { Table, Visitor }
+import /src/datasheet { only_drifts }
 import /src/refusal { Refusal }
 import /src/units { Celsius, DriftRate, Name, Quantity }
 import ./load_cell { LoadCell }
@@ -65,6 +66,15 @@ pub fn Shelves.add_bin(edit self, name: Name, part: Name, drift: DriftRate) -> I
 
 // Lets one tick pass. Returns each scale's reading, in the order that the bins were added.
 pub fn Shelves.tick(edit self) -> List<Int> {
+  // **Drift.** A scale that's at rest keeps to its datasheet, however the temperature changes.
+  claim result.size == @cells.size == old @cells.size
+  claim every at, was in old @cells {
+    if was.is_at_rest() {
+      @cells[at].is_at_rest()
+        and only_drifts(was.ideal_mg(old @warmth), @cells[at].ideal_mg(@warmth), result[at])
+    }
+  }
+
   @warmth += (@room_warmth - @warmth).clamp(-max_warming_per_tick, max_warming_per_tick)
   for edit cell in @cells { cell.tick(@warmth, edit @rng) }
 
