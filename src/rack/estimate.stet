@@ -12,6 +12,9 @@ pub fn around(best: Int, margin: Int) -> Estimate {
 
 pub fn Estimate.allows(self, value: Int) -> Bool { @low <= value <= @high }
 
+// The same, for claims, whose numbers have no limit.
+pub spec fn Estimate.includes(self, value: Int) -> Bool { @low <= value <= @high }
+
 pub fn Estimate.plus(self, other: Estimate) -> Estimate {
   Estimate { low: @low + other.low, best: @best + other.best, high: @high + other.high }
 }

@@ -15,7 +15,21 @@ fn Explanation.or_perhaps(self, other: Explanation) -> Explanation {
   }
 }
 
+spec fn Explanation.allows_own(self, count: Int) -> Bool {
+  @parts.includes(count) and @stray_mg.includes(0)
+}
+
+spec fn Explanation.allows_strays(self, mg: Estimate) -> Bool {
+  @parts.includes(0) and @stray_mg.includes(mg.low) and @stray_mg.includes(mg.high)
+}
+
 pub fn of_gain(mg: Estimate, own: PartWeight, suspects: Suspects) -> Explanation {
+  claim every count: Size {
+    if own.could_weigh(count, mg) { result.allows_own(count) }
+  }
+
+  claim if own.count_in(mg) is none or suspects.point_to_strays() { result.allows_strays(mg) }
+
   as_strays = Explanation { stray_mg: mg }
   as_own = Explanation { parts: own.count_in(mg) else return as_strays }
   match (suspects.same_part?.evidence, suspects.other_part?.evidence) {
@@ -28,6 +42,12 @@ pub fn of_gain(mg: Estimate, own: PartWeight, suspects: Suspects) -> Explanation
 
 // `count` and `strays` are what the bin held before.
 pub fn of_loss(mg: Estimate, own: PartWeight, count: Estimate, strays: Strays) -> Explanation {
+  claim every taken: Size {
+    if own.could_weigh(taken, mg) and taken <= count.high { result.allows_own(taken) }
+  }
+
+  claim if strays.could_weigh(mg) { result.allows_strays(mg) }
+
   as_strays = Explanation { stray_mg: mg }
   if own.count_in(mg) is some(parts) and parts.low <= count.high {
     as_own = Explanation { parts }

@@ -50,6 +50,11 @@ pub data Suspects {
   stray_kind: PartWeight? = none,  // Counts will rely on this, so a likely guess won't do.
 }
 
+// Whether the weight is a handful that was taken from another part's bin, or its leftovers.
+pub spec fn Suspects.point_to_strays(self) -> Bool {
+  @other_part?.evidence is some(:same_handful | :leftovers)
+}
+
 // What has been taken from a bin lately, and hasn't been seen since.
 pub type Handful {
   total_mg: Estimate,

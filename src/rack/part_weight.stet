@@ -1,5 +1,8 @@
 // What one part weighs, as learned from a counted sample, and how weights turn into quantities.
+part proofs/part_weight
+
 import /src/units { Quantity, Tolerance }
+import ./contents { Contents, RealPart }
 import ./estimate { Estimate, between, exactly }
 
 const ug_per_mg = 1000
@@ -9,13 +12,41 @@ pub type PartWeight { pub readonly ug: Estimate } where ug.low >= 1
 
 // Returns none if the sample is too light to tell from nothing.
 pub fn learn(sample_mg: Estimate, count: Quantity, tolerance: Tolerance) -> PartWeight? {
+  // **Ranges.** If the sample was counted right, the bounds hold for every part of its kind.
+  claim every sample: Contents {
+    if sample.is_sample_of(count, tolerance)
+        and sample_mg.includes(sample.own_mg)
+        and result is some(weight) {
+      weight.covers(sample.part)
+    }
+  }
+
+  // A tenth of a milligram for each part is always enough.
+  claim if sample_mg.low * 10 >= count { result is not none }
+
   // The whole sample may have been at one end of the tolerance, and the next part at the other.
   lightest = 1000 - tolerance.units
   heaviest = 1000 + tolerance.units
   low = (sample_mg.low * ug_per_mg * lightest).floor_div(count * heaviest)
   if low < 1 { return none }
   high = (sample_mg.high * ug_per_mg * heaviest).ceil_div(count * lightest)
+  prove every sample: Contents {
+    if sample.is_sample_of(count, tolerance) and sample_mg.includes(sample.own_mg) {
+      low <= sample.part.lightest_mg * 1000 and sample.part.heaviest_mg * 1000 <= high
+    }
+  } by {
+    sample_bounds_every_part(sample, sample_mg, tolerance)
+  }
+
   PartWeight { ug: between(low, high, sample_mg.best * ug_per_mg / count) }
+}
+
+pub spec fn PartWeight.covers(self, part: RealPart) -> Bool {
+  @ug.low <= part.lightest_mg * 1000 and part.heaviest_mg * 1000 <= @ug.high
+}
+
+pub spec fn PartWeight.can_total(self, count: Int, mg: Int) -> Bool {
+  count >= 0 and count * @ug.low <= mg * 1000 <= count * @ug.high
 }
 
 // Whether this many parts could have a weight that `mg` allows.
@@ -37,12 +68,20 @@ pub fn PartWeight.count_in(self, mg: Estimate) -> Estimate? {
 
 // Like `count_in`, but a weight that falls between two counts gives both.
 pub fn PartWeight.rough_count_in(self, mg: Estimate) -> Estimate {
+  claim every count: Size {
+    if @could_weigh(count, mg) { result.includes(count) }
+  }
+
   if mg.high < 0 { return exactly(0) }
   @count_in(mg) else between(@most_within(mg.high), @fewest_reaching(mg.low), @nearest_to(mg.best))
 }
 
 // What this many parts weigh, in milligrams.
 pub fn PartWeight.times(self, count: Size) -> Estimate {
+  claim every mg: Size {
+    if @can_total(count, mg) { result.includes(mg) }
+  }
+
   Estimate {
     low: count * @ug.low / ug_per_mg,
     best: count * @ug.best / ug_per_mg,

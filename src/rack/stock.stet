@@ -1,6 +1,7 @@
 // The count of one bin's parts. Each method that changes it returns the reports that say so.
 import /src/refusal { Refusal }
 import /src/units { HandCount, Quantity }
+import ./contents { Contents }
 import ./estimate { Estimate, between, exactly }
 import ./explanation
 import ./gauge { usual_margin_mg }
@@ -19,6 +20,35 @@ pub type Stock {
 
 pub fn Stock.new(part_weight: PartWeight, opening: Quantity) -> Stock {
   Stock { part_weight, opening, count: exactly(opening) }
+}
+
+// Whether the real weight of a part, the real count and the real weight of the strays are all
+// within their bounds.
+pub spec fn Stock.is_true_to(self, real: Contents) -> Bool {
+  real.is_possible()
+    and @part_weight.covers(real.part)
+    and @count.includes(real.count)
+    and @strays.mg.includes(real.stray_mg)
+}
+
+// Whether only strays moved, in a step that shows what they are. Those that arrive have to weigh
+// like none of the bin's own parts, or be missing from another bin. Those that leave, and those
+// that stay, have to be of any kind that they were traced to.
+pub spec fn Stock.can_tell_strays(
+  self,
+  had: Contents,
+  has: Contents,
+  step_mg: Estimate,
+  suspects: Suspects,
+) -> Bool {
+  has.differs_by_strays(had)
+    and if step_mg.low > 0 {
+      @part_weight.count_in(step_mg) is none or suspects.point_to_strays()
+    } else {
+      step_mg.high < 0
+        and @strays.fit_their_kind(had.stray_mg - has.stray_mg)
+        and @strays.fit_their_kind(has.stray_mg)
+    }
 }
 
 // Accounts for a step in the bin's weight, which is now `net_mg`.
@@ -44,6 +74,20 @@ pub fn Stock.weigh(
           and (@part_weight.could_weigh(has - had, step_mg)
             or @part_weight.could_weigh(had - has, step_mg.negated())) {
         @count.low <= has <= @count.high
+      }
+    }
+  }
+
+  // So does one that has strays, or may have, and also after strays that can be told from its own
+  // parts go in or come out.
+  claim every had: Contents {
+    every has: Contents {
+      if (old self).is_true_to(had)
+          and step_mg.includes(has.total_mg() - had.total_mg())
+          and net_mg.includes(has.total_mg())
+          and (has.differs_by_own_parts(had)
+            or (old self).can_tell_strays(had, has, step_mg, suspects)) {
+        @is_true_to(has)
       }
     }
   }
@@ -81,12 +125,40 @@ fn without_hidden_drift(loss_mg: Estimate) -> Estimate {
 
 // These two update the strays, and return how many of the bin's own parts moved.
 fn Stock.gain(edit self, mg: Estimate, suspects: Suspects) -> Estimate {
+  require mg.low > 0
+  claim @part_weight == old @part_weight and @count == old @count
+  claim every had: Contents {
+    every has: Contents {
+      if (old self).is_true_to(had)
+          and mg.includes(has.total_mg() - had.total_mg())
+          and (has.differs_by_own_parts(had)
+            or (old self).can_tell_strays(had, has, mg, suspects)) {
+        result.includes(has.count - had.count) and @strays.mg.includes(has.stray_mg)
+      }
+    }
+  }
+
   gained = explanation.of_gain(mg, @part_weight, suspects)
   @strays.add(gained.stray_mg, suspects.stray_kind)
   gained.parts
 }
 
 fn Stock.lose(edit self, mg: Estimate, net_mg: Estimate) -> Estimate {
+  require mg.low > 0
+  claim every had: Contents {
+    every has: Contents {
+      if (old self).is_true_to(had)
+          and mg.includes(had.total_mg() - has.total_mg())
+          and net_mg.includes(has.total_mg())
+          and (has.differs_by_own_parts(had)
+            or (has.differs_by_strays(had)
+              and old @strays.fit_their_kind(had.stray_mg - has.stray_mg)
+              and old @strays.fit_their_kind(has.stray_mg))) {
+        result.includes(had.count - has.count) and @strays.mg.includes(has.stray_mg)
+      }
+    }
+  }
+
   lost = explanation.of_loss(mg, @part_weight, @count, @strays)
   @strays.remove(lost.stray_mg, net_mg, @part_weight)
   lost.parts
@@ -129,6 +201,15 @@ pub fn Stock.recount(
   net_mg: Estimate,
 ) -> List<Report> {
   claim @count.best == old @count.best + if succeeds { total_change(result) } else { 0 }
+  claim if succeeds { @count == exactly(count) } else { self == old self }
+
+  // **Ranges.** A true count is always accepted, and leaves the strays' real weight in range.
+  claim every real: Contents {
+    is_true = count == real.count and (real.stray_mg == 0 or not no_strays)
+    if (old self).is_true_to(real) and net_mg.includes(real.total_mg()) and is_true {
+      succeeds and @is_true_to(real)
+    }
+  }
 
   surplus_mg = net_mg.minus(@part_weight.times(count))
   if surplus_mg.high < 0 or (no_strays and surplus_mg.low > 0) { fail Refusal.weight_disagrees }

@@ -16,8 +16,21 @@ pub fn Strays.new(mg: Estimate = exactly(0)) -> Strays { Strays { mg } }
 // If this is false and `mg.high` is above zero, they're only possible.
 pub fn Strays.are_likely(self) -> Bool { @mg.best > 0 }
 
+// Whether this is a whole number of the part that they were traced to, if they were.
+pub spec fn Strays.fit_their_kind(self, mg: Int) -> Bool {
+  if @kind is some(kind) {
+    any count: Size { kind.can_total(count, mg) }
+  } else {
+    true
+  }
+}
+
 // Whether some of them could weigh this much.
 pub fn Strays.could_weigh(self, mg: Estimate) -> Bool {
+  claim every real_mg: Size {
+    if mg.includes(real_mg) and real_mg <= @mg.high and @fit_their_kind(real_mg) { result }
+  }
+
   mg.low <= @mg.high and not (@kind is some(kind) and kind.count_in(mg) is none)
 }
 
@@ -29,6 +42,17 @@ pub fn Strays.add(edit self, mg: Estimate, kind: PartWeight?) {
 
 // `net_mg` is all that's left in the bin, and `own` is the weight of the bin's own part.
 pub fn Strays.remove(edit self, mg: Estimate, net_mg: Estimate, own: PartWeight) {
+  claim every had: Size {
+    every has: Size {
+      if old @mg.includes(had)
+          and mg.includes(had - has)
+          and has <= net_mg.high
+          and (mg.low <= 0 or (old self).fit_their_kind(has)) {
+        @mg.includes(has)
+      }
+    }
+  }
+
   rest = @mg.minus(mg)
   high = max(min(rest.high, net_mg.high), 0)
   best = min(rest.best, net_mg.best)
