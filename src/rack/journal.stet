@@ -28,6 +28,11 @@ pub spec fn Journal.total_for(self, bin: Int) -> Int {
   @history.sum(event => if event.bin == bin { event.report.change() } else { 0 })
 }
 
+// How many of a bin's events are about anything but its level.
+pub spec fn Journal.stock_events_for(self, bin: Int) -> Int {
+  @history.count(event => event.bin == bin and event.report is not :reached(_, _))
+}
+
 // The level that was last reported for a bin. Until one is, it's stocked.
 pub spec fn Journal.level_for(self, bin: Int) -> Level { last_level(@history, bin) }
 
@@ -47,6 +52,12 @@ pub fn Journal.record(edit self, tick: Size, bin: Size, reports: [Report]) {
   claim every other: Int {
     before = (old self).level_for(other)
     @level_for(other) == if other == bin { level_after(before, reports) } else { before }
+  }
+
+  claim every other: Int {
+    if other != bin or reports.all(report => report is :reached(_, _)) {
+      @stock_events_for(other) == (old self).stock_events_for(other)
+    }
   }
 
   for done, report in reports {

@@ -2,6 +2,7 @@
 import shared_state { Visitor }
 import /src/refusal { Refusal }
 import /src/units { HandCount, Name, Quantity, Tolerance }
+import ./belief { Belief }
 import ./bin { Bin }
 import ./estimate { Estimate }
 import ./journal { Journal }
@@ -58,19 +59,56 @@ pub fn Rack.position_of(self, name: Name) -> Size {
   @bins.find_where(bin => bin.name == name) else fail Refusal.no_such_bin
 }
 
+spec fn Rack.belief(self, position: Int) -> Belief {
+  require 0 <= position < @bins.size
+
+  bin = @bins[position]
+  Belief { gauge: bin.gauge, stock: bin.stock, stock_events: @journal.stock_events_for(position) }
+}
+
 // ## What the scales say
 
 // Takes one tick's readings, in the order that the bins were added.
 pub fn Rack.observe(edit self, readings_mg: [Int]) {
   require readings_mg.size == @bins.size
+  claim @bins.size == old @bins.size
+  claim every position, mg in readings_mg {
+    @belief(position).takes_reading((old self).belief(position), mg)
+  }
 
   @tick += 1
   for position, mg in readings_mg {
-    if @bins[position].observe(mg) is some(step_mg) { @weigh(position, step_mg) }
+    invariant @bins.size == old @bins.size
+    invariant every at in 0..@bins.size {
+      was = (old self).belief(at)
+      if at < position {
+        @belief(at).takes_reading(was, readings_mg[at])
+      } else {
+        @belief(at) == was
+      }
+    }
+
+    @observe_bin(position, mg)
   }
 }
 
+fn Rack.observe_bin(edit self, position: Size, reading_mg: Int) {
+  require position < @bins.size
+  claim @bins.size == old @bins.size
+  claim every at in 0..@bins.size { at == position or @belief(at) == (old self).belief(at) }
+  claim @belief(position).ignores_drift((old self).belief(position), reading_mg)
+  claim @belief(position).ignores_disturbances((old self).belief(position), reading_mg)
+  claim @belief(position).stays_true((old self).belief(position), reading_mg)
+
+  if @bins[position].observe(reading_mg) is some(step_mg) { @weigh(position, step_mg) }
+}
+
 fn Rack.weigh(edit self, position: Size, step_mg: Estimate) {
+  require position < @bins.size
+  claim @bins.size == old @bins.size
+  claim every at in 0..@bins.size { at == position or @belief(at) == (old self).belief(at) }
+  claim @belief(position).takes_step((old self).belief(position), step_mg)
+
   suspects = if step_mg.low > 0 { @suspects_for(position, step_mg) } else { Suspects {} }
   reports = @bins[position].weigh(step_mg, suspects)
   @journal.record(@tick, position, reports)

@@ -1,0 +1,108 @@
+// What it means for the rack to be right about a bin, and the rules that keep it right. Only claims
+// use this, and rack.stet claims each rule of every bin.
+import /src/datasheet { Scale, only_drifts }
+import ./contents { Contents }
+import ./estimate { Estimate }
+import ./gauge { Gauge, ticks_to_recover }
+import ./stock { Stock }
+
+pub spec data Belief {
+  gauge: Gauge,
+  stock: Stock?,
+  stock_events: Int,  // how many of the bin's events are about anything but its level
+}
+
+// `weighed` is what the bin really held when it last settled.
+pub spec fn Belief.is_true_to(self, scale: Scale, weighed: Contents) -> Bool {
+  @gauge.tracks(scale, weighed.total_mg())
+    and if @stock is some(stock) { stock.is_true_to(weighed) } else { true }
+}
+
+// ## After a reading
+
+pub spec fn Belief.takes_reading(self, was: Belief, reading_mg: Int) -> Bool {
+  @ignores_drift(was, reading_mg)
+    and @ignores_disturbances(was, reading_mg)
+    and @stays_true(was, reading_mg)
+}
+
+// **Drift.** Whatever has happened to a bin, once it has been left alone for 4.5 seconds, it stays
+// settled and nothing about its stock is changed or reported, however long its scale drifts.
+pub spec fn Belief.ignores_drift(self, was: Belief, reading_mg: Int) -> Bool {
+  opaque
+
+  every ticks: Size {
+    every before: Int {
+      every now: Int {
+        if was.gauge.is_left_alone(ticks, before) and only_drifts(before, now, reading_mg) {
+          @gauge.is_left_alone(ticks + 1, now)
+            and if ticks >= ticks_to_recover {
+              @gauge.is_settled() and @stock == was.stock and @stock_events == was.stock_events
+            }
+        }
+      }
+    }
+  }
+}
+
+// **Drift, bumps and leans.** The gauge stays right whatever happens. So if the load is what it was
+// when the bin last settled, the count's estimate stays as it is, and no change is reported.
+pub spec fn Belief.ignores_disturbances(self, was: Belief, reading_mg: Int) -> Bool {
+  opaque
+
+  every before: Scale {
+    every now: Scale {
+      every weighed_mg: Int {
+        if was.gauge.tracks(before, weighed_mg)
+            and now.can_follow(before)
+            and now.reading_mg == reading_mg {
+          @gauge.tracks(now, if @gauge.is_settled() { now.load_mg } else { weighed_mg })
+            and if now.load_mg == weighed_mg or not @gauge.is_settled() {
+              @stock?.count.best == was.stock?.count.best and @stock_events == was.stock_events
+            }
+        }
+      }
+    }
+  }
+}
+
+// **Ranges.** The real count stays in range as a bin's own parts move, even if it has strays.
+pub spec fn Belief.stays_true(self, was: Belief, reading_mg: Int) -> Bool {
+  opaque
+
+  every before: Scale {
+    every now: Scale {
+      every had: Contents {
+        if was.is_true_to(before, had) and now.can_follow(before) and now.reading_mg == reading_mg {
+          if @gauge.is_settled() {
+            every has: Contents {
+              if has.total_mg() == now.load_mg and has.differs_by_own_parts(had) {
+                @is_true_to(now, has)
+              }
+            }
+          } else {
+            @is_true_to(now, had)
+          }
+        }
+      }
+    }
+  }
+}
+
+// The stock's half of those rules. The gauge has already taken the step.
+pub spec fn Belief.takes_step(self, was: Belief, step_mg: Estimate) -> Bool {
+  is_unchanged = @stock?.count.best == was.stock?.count.best and @stock_events == was.stock_events
+  @gauge == was.gauge and (is_unchanged or not step_mg.includes(0)) and match (was.stock, @stock) {
+    (some(before), some(now)) => every had: Contents {
+      every has: Contents {
+        if before.is_true_to(had)
+            and step_mg.includes(has.total_mg() - had.total_mg())
+            and @gauge.net_mg.includes(has.total_mg())
+            and has.differs_by_own_parts(had) {
+          now.is_true_to(has)
+        }
+      }
+    }
+    (before, now) => before == now
+  }
+}
