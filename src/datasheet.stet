@@ -33,3 +33,12 @@ pub spec fn Scale.can_follow(self, before: Scale) -> Bool {
     and @steady == (if has_jumped { 1 } else { before.steady + 1 })
     and (@steady < 5 or is_at_rest)
 }
+
+// Whether it's the same scale at the same tick, with its load now taken as part of its empty
+// weight.
+pub spec fn Scale.is_zeroed(self, before: Scale) -> Bool {
+  @load_mg == 0
+    and @empty_mg == before.empty_mg + before.load_mg
+    and @reading_mg == before.reading_mg
+    and @steady == before.steady
+}

@@ -1,6 +1,7 @@
 // What it means for the rack to be right about a bin, and the rules that keep it right. Only claims
 // use this, and rack.stet claims each rule of every bin.
 import /src/datasheet { Scale, only_drifts }
+import /src/units { Tolerance }
 import ./contents { Contents }
 import ./estimate { Estimate }
 import ./gauge { Gauge, ticks_to_recover }
@@ -104,5 +105,49 @@ pub spec fn Belief.takes_step(self, was: Belief, step_mg: Estimate) -> Bool {
       }
     }
     (before, now) => before == now
+  }
+}
+
+// ## After an operator's command
+
+// **Ranges.** A true sample makes the rack right about a bin, even if its count was wrong.
+pub spec fn Belief.learns(self, was: Belief, count: Int, tolerance: Tolerance) -> Bool {
+  @gauge == was.gauge and @gauge.is_settled() and every scale: Scale {
+    every real: Contents {
+      if was.gauge.tracks(scale, real.total_mg()) and real.is_sample_of(count, tolerance) {
+        @stock is not none and @is_true_to(scale, real)
+      }
+    }
+  }
+}
+
+// **Ranges.** A true recount keeps it right, and makes the count exact.
+pub spec fn Belief.takes_recount(self, was: Belief, count: Int, no_strays: Bool) -> Bool {
+  @gauge == was.gauge
+    and @gauge.is_settled()
+    and @stock is some(stock)
+    and stock.count.low == count == stock.count.high
+    and every scale: Scale {
+      every real: Contents {
+        if was.is_true_to(scale, real) and real.is_counted_as(count, no_strays) {
+          @is_true_to(scale, real)
+        }
+      }
+    }
+}
+
+// **Zeroing.** A learned bin that really holds one of its parts is never zeroed. Whatever else is
+// on the scale becomes part of its empty weight, and the rack stays right.
+pub spec fn Belief.is_zeroed(self, was: Belief) -> Bool {
+  every before: Scale {
+    every had: Contents {
+      if was.is_true_to(before, had) {
+        (was.stock is none or had.count == 0) and every now: Scale {
+          if now.is_zeroed(before) {
+            @is_true_to(now, Contents { ..had, count: 0, own_mg: 0, stray_mg: 0 })
+          }
+        }
+      }
+    }
   }
 }

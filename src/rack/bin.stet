@@ -1,6 +1,7 @@
 // What the rack believes about one bin. Each method that changes it returns the reports to publish.
 import /src/refusal { Refusal }
 import /src/units { HandCount, Name, Quantity, Tolerance }
+import ./contents { Contents }
 import ./estimate { Estimate }
 import ./gauge { Gauge }
 import ./level { Level }
@@ -26,6 +27,8 @@ pub type Bin {
   }
 
 pub fn Bin.new(name: Name, part: Name, reading_mg: Int) -> Bin {
+  claim result.name == name and result.gauge == Gauge(reading_mg) and result.stock is none
+
   Bin { name, part, gauge: Gauge(reading_mg) }
 }
 
@@ -56,6 +59,7 @@ pub fn Bin.learn(edit self, count: Quantity, tolerance: Tolerance) -> List<Repor
   claim @change_since_opening()
     == (old self).change_since_opening() + if succeeds { total_change(result) } else { 0 }
   claim @level == if succeeds { level_after(old @level, result) } else { old @level }
+  claim if old @gauge.is_settled() and old @gauge.net_mg.low * 10 >= count { succeeds }
 
   if not @gauge.is_settled() { fail Refusal.unsettled }
   weight = part_weight.learn(@gauge.net_mg, count, tolerance) else fail Refusal.sample_too_light
@@ -73,6 +77,14 @@ pub fn Bin.recount(edit self, count: HandCount, no_strays: Bool) -> List<Report>
   claim @change_since_opening()
     == (old self).change_since_opening() + if succeeds { total_change(result) } else { 0 }
   claim @level == if succeeds { level_after(old @level, result) } else { old @level }
+  claim every real: Contents {
+    if old @stock is some(held)
+        and held.is_true_to(real)
+        and real.is_counted_as(count, no_strays)
+        and @gauge.net_mg.includes(real.total_mg()) {
+      succeeds == @gauge.is_settled()
+    }
+  }
 
   if not @gauge.is_settled() { fail Refusal.unsettled }
   edit stock = @stock else fail Refusal.not_learned
@@ -80,12 +92,15 @@ pub fn Bin.recount(edit self, count: HandCount, no_strays: Bool) -> List<Report>
   with_level(reports, edit @level, stock.count, @reorder_at)
 }
 
+// **Zeroing.** It's refused if the bin may hold even one of its own parts, or is believed to hold
+// another bin's. Any other bin that has settled is zeroed.
+pub spec fn Bin.can_be_zeroed(self) -> Bool {
+  may_hold_stock = @stock is some(held) and (held.count.high > 0 or held.strays.mg.best > 0)
+  @gauge.is_settled() and not may_hold_stock
+}
+
 pub fn Bin.zero(edit self) {
-  // **Zeroing.** It's refused if the bin may hold even one of its own parts, or is believed to hold
-  // another bin's. Any other bin that has settled is zeroed.
-  spec may_hold_stock =
-    old @stock is some(held) and (held.count.high > 0 or held.strays.mg.best > 0)
-  claim succeeds == (old @gauge.is_settled() and not may_hold_stock)
+  claim succeeds == (old self).can_be_zeroed()
   claim if fails { self == old self } else { @gauge.net_mg.best == 0 }
 
   if @stock is some(stock) and (stock.count.high > 0 or stock.strays.are_likely()) {

@@ -38,3 +38,7 @@ pub spec fn Contents.differs_by_strays(self, before: Contents) -> Bool {
 pub spec fn Contents.is_sample_of(self, count: Int, tolerance: Tolerance) -> Bool {
   @is_possible() and @count == count and @stray_mg == 0 and @part.is_within(tolerance)
 }
+
+pub spec fn Contents.is_counted_as(self, count: Int, no_strays: Bool) -> Bool {
+  @count == count and (@stray_mg == 0 or not no_strays)
+}

@@ -43,6 +43,8 @@ pub fn Rack.visit_tables(edit self, edit visitor: Visitor) { @journal.visit_tabl
 
 pub fn Rack.add_bin(edit self, take bin: Bin) {
   require bin.stock is none
+  claim succeeds == (old @bins).all(other => other.name != old bin.name)
+  claim @bins == if succeeds { old @bins + [old bin] } else { old @bins }
 
   if @bins.any(other => other.name == bin.name) { fail Refusal.name_taken }
   @bins.push(bin)
@@ -148,20 +150,56 @@ fn Rack.note_turned_up(edit self, source: origin.Origin?, mg: Estimate) {
 // ## What operators say
 
 pub fn Rack.learn(edit self, name: Name, count: Quantity, tolerance: Tolerance) {
+  claim every at, was in old @bins {
+    if succeeds and was.name == name {
+      @belief(at).learns((old self).belief(at), count, tolerance)
+    } else {
+      @bins[at] == was
+    }
+  }
+
   position = @position_of(name)
   reports = @bins[position].learn(count, tolerance)
   @journal.record(@tick, position, reports)
 }
 
 pub fn Rack.recount(edit self, name: Name, count: HandCount, no_strays: Bool) {
+  claim every at, was in old @bins {
+    if succeeds and was.name == name {
+      @belief(at).takes_recount((old self).belief(at), count, no_strays)
+    } else {
+      @bins[at] == was
+    }
+  }
+
   position = @position_of(name)
   reports = @bins[position].recount(count, no_strays)
   @journal.record(@tick, position, reports)
 }
 
-pub fn Rack.zero(edit self, name: Name) { @bins[@position_of(name)].zero() }
+pub fn Rack.zero(edit self, name: Name) {
+  claim succeeds == (old @bins).any(was => was.name == name and was.can_be_zeroed())
+  claim every at, was in old @bins {
+    if succeeds and was.name == name {
+      @belief(at).is_zeroed((old self).belief(at))
+    } else {
+      @bins[at] == was
+    }
+  }
+
+  @bins[@position_of(name)].zero()
+}
 
 pub fn Rack.set_reorder_point(edit self, name: Name, count: HandCount) {
+  claim succeeds == (old @bins).any(was => was.name == name)
+  claim every at, was in old @bins {
+    if succeeds and was.name == name {
+      @bins[at].reorder_at == count and @belief(at) == (old self).belief(at)
+    } else {
+      @bins[at] == was
+    }
+  }
+
   position = @position_of(name)
   reports = @bins[position].set_reorder_point(count)
   @journal.record(@tick, position, reports)

@@ -205,8 +205,9 @@ pub fn Stock.recount(
 
   // **Ranges.** A true count is always accepted, and leaves the strays' real weight in range.
   claim every real: Contents {
-    is_true = count == real.count and (real.stray_mg == 0 or not no_strays)
-    if (old self).is_true_to(real) and net_mg.includes(real.total_mg()) and is_true {
+    if (old self).is_true_to(real)
+        and net_mg.includes(real.total_mg())
+        and real.is_counted_as(count, no_strays) {
       succeeds and @is_true_to(real)
     }
   }
