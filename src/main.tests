@@ -100,6 +100,20 @@ test "a refused command stays refused, and its id can't be used for another" {
   })
 }
 
+test "an id is free again after a minute, and a later command's is still remembered" {
+  with_screws(["--manual-clock"], () => {
+    first = `{"id":"t1","op":"take","bin":"A","count":1}`
+    second = `{"id":"t2","op":"take","bin":"A","count":3}`
+    expect send("ann", first).contains(`"ok":true`)
+    wait(40s)
+    expect send("ann", second).contains(`"ok":true`)
+    wait(40s)
+    for request in [first, second, first] { expect send("ann", request).contains(`"ok":true`) }
+
+    expect count_by("peek") == 5
+  })
+}
+
 test "when clients reach for the same parts at once, only as many as there are get taken" {
   with_screws(() => {
     replies = simulate(only: [], () => tasks.map_index(3, i => {

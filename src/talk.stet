@@ -64,6 +64,10 @@ fn carry_out(request: protocol.Request) -> Text {
 
 // Nothing here may wait, or a second copy of the datagram could get in before the receipt does.
 fn run_once(id: Name, op: protocol.Op) -> Outcome {
+  // **Retries.** A command runs only if it has no receipt, and then it gets one.
+  claim before commands.run(_, _) { last receipts.Receipts.look_up(id: id) returned none }
+  claim after commands.run(_, _) returned _ { receipts.Receipts.add(id: id, outcome: :done) called }
+
   now = Clock.monotonic()
   earlier = shared_state.change(Shared, (state, _) => state.receipts.look_up(id, op, now))
   if earlier is some(outcome) { return outcome }
