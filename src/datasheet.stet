@@ -19,7 +19,7 @@ pub data Scale {
   steady: Size,  // how many readings there have been since the last jump, counting that one
 }
 
-pub const min_jump_mg = 131
+pub const min_jump_mg = 131  // from one reading to the next
 
 // Whether a scale could be like this a tick after `before`. A touch, a bump or a lean may do
 // anything to its readings, as long as it makes them jump. So after five steady readings the load

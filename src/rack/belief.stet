@@ -46,8 +46,8 @@ pub spec fn Belief.ignores_drift(self, was: Belief, reading_mg: Int) -> Bool {
   }
 }
 
-// **Drift, bumps and leans.** The gauge stays right whatever happens. So if the load is what it was
-// when the bin last settled, the count's estimate stays as it is, and no change is reported.
+// **Drift, bumps and leans.** The gauge stays right about any scale that keeps to its datasheet. If
+// the load is what it was when the bin last settled, the estimate stays, and no change is reported.
 pub spec fn Belief.ignores_disturbances(self, was: Belief, reading_mg: Int) -> Bool {
   opaque
 

@@ -88,7 +88,8 @@ spec fn Run.follows(self, ideal: Int) -> Bool {
   is_explained(@low - ideal, @size) and is_explained(@high - ideal, @size)
 }
 
-// What's true of any gauge once its scale has done nothing but drift for this many ticks.
+// What's true of any gauge once its scale has done nothing but drift for this many ticks. Its run
+// still has older readings in it, or began soon after they ended, or has given it a sound level.
 pub spec fn Gauge.is_left_alone(self, ticks: Int, ideal: Int) -> Bool {
   claim if ticks == 0 { result }
   claim if result and ticks >= ticks_to_recover { @phase is :settled and @follows(ideal) }

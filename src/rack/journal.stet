@@ -61,17 +61,10 @@ pub fn Journal.record(edit self, tick: Size, bin: Size, reports: [Report]) {
   }
 
   for done, report in reports {
-    invariant @history
-      == old @history + reports[..done].map(each => Event { tick, bin, report: each })
     invariant every other: Int {
       @total_for(other)
         == (old self).total_for(other)
           + if other == bin { total_change(reports[..done]) } else { 0 }
-    }
-
-    invariant every other: Int {
-      before = (old self).level_for(other)
-      @level_for(other) == if other == bin { level_after(before, reports[..done]) } else { before }
     }
 
     @append(Event { tick, bin, report })

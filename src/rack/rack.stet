@@ -80,7 +80,6 @@ pub fn Rack.observe(edit self, readings_mg: [Int]) {
 
   @tick += 1
   for position, mg in readings_mg {
-    invariant @bins.size == old @bins.size
     invariant every at in 0..@bins.size {
       was = (old self).belief(at)
       if at < position {

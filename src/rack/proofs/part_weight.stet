@@ -10,10 +10,6 @@ proof fn sample_bounds_every_part(sample: Contents, mg: Estimate, tolerance: Tol
   claim (mg.low * 1000 * less).floor_div(sample.count * more) <= lightest * 1000
   claim (mg.high * 1000 * more).ceil_div(sample.count * less) >= heaviest * 1000
 
-  prove sample.count * (heaviest * less) <= sample.count * (lightest * more)
-  prove mg.low * less <= sample.count * heaviest * less
-  prove mg.high * more >= sample.count * lightest * more
-  prove mg.low * 1000 * less <= (lightest * 1000) * (sample.count * more)
   prove mg.high * 1000 * more >= (heaviest * 1000) * (sample.count * less)
 }
 
