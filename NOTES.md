@@ -3,6 +3,7 @@
 ## Open questions
 - Should the rack survive a restart? SPEC.md describes a simulator for tests and never mentions saving, so each run starts with an empty rack.
 - Who may call it? SPEC.md names no sign-in, so there's none, and the server listens on the loopback address alone.
+- Should a `lean` that starts during another be refused? A client that sends one at every tick, each chosen to cancel the sway, makes a steady force. No scale could tell that from parts, so rule 1 doesn't hold for it.
 - Rule 4 can hold only as far as weight shows what happened. README.md lists the cases where it doesn't. Would a wider range after every addition be better than an exact count that is now and then wrong?
 
 ## Rules that must always hold
@@ -23,5 +24,5 @@
 - A recount that the bin is too light for is refused. If the bin is too heavy for it, the rest is reported as misplaced.
 - Each step since a bin was zeroed adds about 0.2 g of doubt to its net weight, so a part is best learned again in a freshly zeroed bin.
 - A gain that fits the bin's own parts, and also another bin's whole handful, is reported as misplaced, unless it matches a handful of the bin's own part too. One that could be another bin's leftovers is an addition. In each case the range allows for both.
-- Misplaced parts that weren't traced to one kind of part leave about 0.3 g of doubt behind each time they come and go. Once that adds up to one of the bin's own parts, small withdrawals are ranges, until a `recount` with `no_strays`.
+- Misplaced parts count as one kind only if no other part fits, among the bins that were lately taken from if there are any. Otherwise any withdrawal that could be them is a range, and they leave about 0.3 g of doubt behind each time they come and go. Once that adds up to one of the bin's own parts, small withdrawals are ranges, until a `recount` with `no_strays`.
 - A low bin stays low while its estimate is at or below the reorder point, even if its range widens. `low_only` includes `maybe_low`.
