@@ -16,14 +16,16 @@ pub data Scale {
   reading_mg: Int,
   empty_mg: Int,  // what it would show with no load and no noise
   load_mg: Int,
-  steady: Size,  // how many readings there have been since the last jump, counting that one
+  steady: Size,      // how many readings there have been since the last jump, counting that one
+  has_rested: Bool,  // whether it has been at rest for all of those but the first four
 }
 
 pub const min_jump_mg = 131  // from one reading to the next
 
 // Whether a scale could be like this a tick after `before`. A touch, a bump or a lean may do
-// anything to its readings, as long as it makes them jump. So after five steady readings the load
-// isn't changing, and there's at most 10 mg of ringing, which is gone by the ninth.
+// anything to its readings, as long as it makes them jump. So if 14 in a row are steady, it has
+// been at rest since the fifth: the load hasn't changed, and there was at most 10 mg of ringing,
+// which was gone by the ninth.
 pub spec fn Scale.can_follow(self, before: Scale) -> Bool {
   has_jumped = (@reading_mg - before.reading_mg).abs() >= min_jump_mg
   max_error_mg = max_noise_mg + if @steady < 9 { 10 } else { 0 }
@@ -31,7 +33,8 @@ pub spec fn Scale.can_follow(self, before: Scale) -> Bool {
     @load_mg == before.load_mg and (@reading_mg - @empty_mg - @load_mg).abs() <= max_error_mg
   (@empty_mg - before.empty_mg).abs() <= max_drift_mg_per_tick
     and @steady == (if has_jumped { 1 } else { before.steady + 1 })
-    and (@steady < 5 or is_at_rest)
+    and @has_rested == (@steady < 5 or (before.has_rested and is_at_rest))
+    and (@steady < 14 or @has_rested)
 }
 
 // Whether it's the same scale at the same tick, with its load now taken as part of its empty
@@ -41,4 +44,5 @@ pub spec fn Scale.is_zeroed(self, before: Scale) -> Bool {
     and @empty_mg == before.empty_mg + before.load_mg
     and @reading_mg == before.reading_mg
     and @steady == before.steady
+    and @has_rested == before.has_rested
 }

@@ -72,7 +72,9 @@ pub fn Gauge.new(reading_mg: Int) -> Gauge {
 
   claim every scale: Scale {
     is_empty = scale.load_mg == 0 and (reading_mg - scale.empty_mg).abs() <= max_noise_mg
-    if is_empty and scale.reading_mg == reading_mg and scale.steady >= 5 { result.tracks(scale, 0) }
+    if is_empty and scale.reading_mg == reading_mg and scale.steady >= 14 {
+      result.tracks(scale, 0)
+    }
   }
 
   Gauge { level_mg: reading_mg, run: Run(reading_mg) }
@@ -114,14 +116,15 @@ pub spec fn Gauge.tracks(self, scale: Scale, weighed_mg: Int) -> Bool {
   is_run_right = if @phase is :ringing {
     @run.size <= scale.steady
   } else {
-    @run.size + 4 <= scale.steady and @run.averages(scale.empty_mg + scale.load_mg)
+    @run.size + 4 <= scale.steady
+      and (not scale.has_rested or @run.averages(scale.empty_mg + scale.load_mg))
   }
 
   is_run_right
     and @run.low <= scale.reading_mg <= @run.high
     and is_explained(@level_mg - scale.empty_mg - weighed_mg, @level_age)
     and @net_mg.low <= weighed_mg <= @net_mg.high
-    and (@phase is not :settled or weighed_mg == scale.load_mg)
+    and (@phase is not :settled or (weighed_mg == scale.load_mg and scale.steady >= 14))
 }
 
 // The margins allow for every reading being as old as the first. That the later ones have drifted
