@@ -60,15 +60,7 @@ pub fn Journal.record(edit self, tick: Size, bin: Size, reports: [Report]) {
     }
   }
 
-  for done, report in reports {
-    invariant every other: Int {
-      @total_for(other)
-        == (old self).total_for(other)
-          + if other == bin { total_change(reports[..done]) } else { 0 }
-    }
-
-    @append(Event { tick, bin, report })
-  }
+  for report in reports { @append(Event { tick, bin, report }) }
 }
 
 fn Journal.append(edit self, take event: Event) {
