@@ -443,3 +443,25 @@ test "parts that move between two bins of the same part aren't misplaced" {
   bench.act("A2", "put", 4)
   expect bench.news() == "A2 opened, A withdrawal -4, A2 addition 4"
 }
+
+test "a handful is still known after someone else has taken from its bin" {
+  var bench = three_bins()
+  bench.act("B", "take", 12)
+  bench.act("B", "take", 3)
+  bench.poll()
+  bench.move("A", "put", 12, "bolt")
+  expect bench.news() == "A misplaced from B (same_handful)"
+  expect bench.bin("A").range == Range { low: 20, high: 44, estimate: 20 }
+}
+
+test "old withdrawals from a busy bin don't make a delivery look misplaced" {
+  var bench = three_bins()
+  for _ in 0..4 {
+    bench.act("B", "take", 1)
+    bench.wait(240)
+  }
+
+  bench.poll()
+  bench.act("A", "put", 8)  // These weigh as much as all four bolts.
+  expect bench.news() == "A addition 8" and bench.bin("A").count == 28
+}
