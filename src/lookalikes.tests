@@ -1,0 +1,72 @@
+// Random cases in which one part weighs just as much as a few of another. Weight can't tell those
+// apart, so the rack has to go by what else it has seen.
+import random { Rng }
+import ./bench { Bench }
+
+const stock = 500
+
+// Each bin is named after its part, and one "heavy" weighs as much as `ratio` of "light".
+type Pair { bench: Bench, rng: Rng, ratio: Int }
+
+fn Pair.new(seed: Int) -> Pair {
+  var bench = Bench(seed), rng = random.new(seed)
+  (grams, ratio) = (rng.between(2, 9), rng.between(1, 4))
+  for (name, weight) in [("light", grams), ("heavy", grams * ratio)] {
+    bench.send("add_part", "\"part\":\"{name}\",\"grams\":{weight}")
+    bench.open(name, name, stock)
+  }
+
+  bench.poll()
+  Pair { bench, rng, ratio }
+}
+
+// Takes handfuls of heavy parts at odd times. Returns those of the last five minutes.
+fn Pair.take_handfuls(edit self) -> List<Int> {
+  var recent = List<Int>()
+  for turns_left in reverse 0..20 {
+    if @rng.chance(0.4) {
+      count = @rng.between(1, 20)
+      @bench.on("heavy", "take", "\"count\":{count}")
+      if (turns_left + 1) * 40 < 300 { recent.push(count) }
+    }
+
+    @bench.wait(40)
+  }
+
+  @bench.poll()
+  recent
+}
+
+test "every handful of the last five minutes is traced, in whatever order they turn up" (
+  seed: u32,
+) {
+  var pair = Pair(seed)
+  var handfuls = pair.take_handfuls()
+  pair.rng.shuffle(edit handfuls)
+  for count in handfuls {
+    pair.bench.move("light", "put", count, "heavy")
+    expect pair.bench.news() == "light misplaced from heavy (same_handful)"
+    expect pair.bench.bin("light").counted().estimate == stock
+  }
+}
+
+test "a handful is traced after part of another has been put back" (seed: u32) {
+  var pair = Pair(seed)
+  var handfuls = pair.take_handfuls()
+  pair.rng.shuffle(edit handfuls)
+  [dropped, other, ..] = handfuls else return
+  returned = pair.rng.between(1, other)
+  if returned == dropped { return }  // That would be the handful itself coming back.
+  pair.bench.act("heavy", "put", returned)
+  pair.bench.poll()
+  pair.bench.move("light", "put", dropped, "heavy")
+  expect pair.bench.news() == "light misplaced from heavy (same_handful)"
+}
+
+test "a delivery that outweighs all of the last five minutes' handfuls isn't doubted" (seed: u32) {
+  var pair = Pair(seed)
+  missing = pair.take_handfuls().sum()
+  pair.bench.act("light", "put", (missing + pair.rng.between(1, 10)) * pair.ratio)
+  expect pair.bench.poll().map(event => event.kind) == ["addition"]
+  expect pair.bench.bin("light").counted().low > stock
+}
