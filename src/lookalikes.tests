@@ -20,17 +20,18 @@ fn Pair.new(seed: Int) -> Pair {
   Pair { bench, rng, ratio }
 }
 
-// Takes handfuls of heavy parts at odd times. Returns those of the last five minutes.
+// Takes handfuls of heavy parts at odd times. Returns those of the last five minutes, which will
+// all stay recent for long enough to be put down.
 fn Pair.take_handfuls(edit self) -> List<Int> {
   var recent = List<Int>()
   for turns_left in reverse 0..20 {
     if @rng.chance(0.4) {
       count = @rng.between(1, 20)
       @bench.on("heavy", "take", "\"count\":{count}")
-      if (turns_left + 1) * 40 < 300 { recent.push(count) }
+      if (turns_left + 1) * 52 < 300 { recent.push(count) }
     }
 
-    @bench.wait(40)
+    @bench.wait(52)
   }
 
   @bench.poll()
@@ -50,12 +51,12 @@ test "every handful of the last five minutes is traced, in whatever order they t
   }
 }
 
-test "a handful is traced after part of another has been put back" (seed: u32) {
+test "a handful is traced after part of a later one has been put back" (seed: u32) {
   var pair = Pair(seed)
   var handfuls = pair.take_handfuls()
-  pair.rng.shuffle(edit handfuls)
-  [dropped, other, ..] = handfuls else return
-  returned = pair.rng.between(1, other)
+  latest = handfuls.pop() else return
+  dropped = pair.rng.choice(handfuls) else return
+  returned = pair.rng.between(1, latest)
   if returned == dropped { return }  // That would be the handful itself coming back.
   pair.bench.act("heavy", "put", returned)
   pair.bench.poll()

@@ -158,7 +158,7 @@ fn Shift.misplace(edit self) {
   if dropped < taken and wrong.could_mistake(dropped, home.part) { return }
 
   // A later and heavier withdrawal mustn't take the blame for a whole handful. It's of another
-  // part, or the simulator would drop some of those in place of the handful.
+  // part, or the simulator might drop some of those in place of the handful.
   decoy = @bins[other]
   is_heavier = F64(decoy.count) * decoy.part.lightest_mg()
     > F64(taken) * home.part.heaviest_mg() + 4.0 * doubt_mg

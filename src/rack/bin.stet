@@ -4,8 +4,9 @@ import /src/units { HandCount, Name, Quantity, Tolerance }
 import ./contents { Contents }
 import ./estimate { Estimate }
 import ./gauge { Gauge }
+import ./handfuls { Handfuls }
 import ./level { Level }
-import ./origin { Handful, Origin, Suspects }
+import ./origin { Origin, Suspects }
 import ./part_weight
 import ./report { Report, level_after, total_change }
 import ./stock { Stock }
@@ -17,7 +18,7 @@ pub type Bin {
   pub readonly stock: Stock? = none,  // none until its part's weight has been learned
   pub readonly reorder_at: HandCount = 0,
   pub readonly level: Level = :stocked,
-  handful: Handful? = none,
+  handfuls: Handfuls = Handfuls(),
 }
   // **Low bins.** The level always agrees with the count and the reorder point.
   claim if @stock is some(stock) {
@@ -140,29 +141,22 @@ fn with_level(
 
 // ## Tracing parts that turn up elsewhere
 
-fn Bin.recent_handful(self, now: Size) -> Handful? {
-  handful = try @handful
-  if handful.is_recent(now) { handful } else { none }
-}
-
 pub fn Bin.note_taken(edit self, mg: Estimate, now: Size) {
-  @handful = Handful(@recent_handful(now), mg, is_doubtful: false, now: now)
+  @handfuls.add(mg, is_doubtful: false, now: now)
 }
 
 // What seemed to be strays going out may have been the bin's own parts, if it weighs like them.
 pub fn Bin.note_cleared(edit self, mg: Estimate, now: Size) {
   if @stock?.part_weight.count_in(mg) is none { return }
-  @handful = Handful(@recent_handful(now), mg, is_doubtful: true, now: now)
+  @handfuls.add(mg, is_doubtful: true, now: now)
 }
 
-pub fn Bin.note_turned_up(edit self, mg: Estimate) { @handful = @handful?.without(mg) }
+pub fn Bin.note_turned_up(edit self, mg: Estimate, now: Size) { @handfuls.remove(mg, now) }
 
 // Returns none if the weight can't be this bin's parts.
 pub fn Bin.as_origin(self, position: Size, mg: Estimate, now: Size) -> Origin? {
   weight = try @stock?.part_weight
   count = try weight.count_in(mg)
-  handful = @recent_handful(now)
-  evidence = handful?.evidence_for(mg, count) else :weight_only
-  taken_at = if evidence is :weight_only { none } else { handful?.taken_at }
+  (evidence, taken_at) = @handfuls.evidence_for(mg, count, now)
   Origin { position, part: @part, part_weight: weight, count, evidence, taken_at }
 }

@@ -1,13 +1,10 @@
 // Where the weight that a bin gained may have come from.
-import /src/datasheet { tick_ms }
 import /src/units { Name }
 import ./estimate { Estimate }
 import ./part_weight { PartWeight }
 
-const memory_ticks = 5m.ms() / tick_ms
-
 // Almost any large weight fits some number of any part, so only a few count as leftovers.
-const max_leftovers = 10
+pub const max_leftovers = 10
 
 // Why a bin is suspected. In every case, the weight fits a whole number of its parts.
 pub table Evidence  | strength: Int {
@@ -53,33 +50,4 @@ pub data Suspects {
 // Whether the weight is a handful that was taken from another part's bin, or its leftovers.
 pub spec fn Suspects.point_to_strays(self) -> Bool {
   @other_part?.evidence is some(:same_handful | :leftovers)
-}
-
-// What has been taken from a bin lately, and hasn't been seen since.
-pub type Handful {
-  total_mg: Estimate,
-  latest_mg: Estimate,
-  is_doubtful: Bool,  // The latest was more likely strays than the bin's own parts.
-  pub readonly taken_at: Size,
-}
-
-pub fn Handful.new(earlier: Handful?, mg: Estimate, is_doubtful: Bool, now: Size) -> Handful {
-  total_mg = if earlier is some(handful) { handful.total_mg.plus(mg) } else { mg }
-  Handful { total_mg, latest_mg: mg, is_doubtful, taken_at: now }
-}
-
-pub fn Handful.is_recent(self, now: Size) -> Bool { now - @taken_at <= memory_ticks }
-
-pub fn Handful.evidence_for(self, mg: Estimate, count: Estimate) -> Evidence {
-  is_same = mg.overlaps(@latest_mg) or mg.allows(@total_mg.best)
-  if is_same and not @is_doubtful { return :same_handful }
-  if mg.low > @total_mg.high { return :weight_only }
-  if count.low <= max_leftovers { :leftovers } else { :recent_withdrawal }
-}
-
-// Returns none if that was all of it.
-pub fn Handful.without(self, mg: Estimate) -> Handful? {
-  rest = @total_mg.minus(mg)
-  if rest.low <= 0 { return none }
-  Handful { ..self, total_mg: rest, latest_mg: rest }
 }

@@ -142,7 +142,7 @@ fn Rack.suspects_for(self, gainer: Size, mg: Estimate) -> Suspects {
 // Parts that have turned up can't explain a second gain.
 fn Rack.note_turned_up(edit self, source: origin.Origin?, mg: Estimate) {
   if source is some(found) and found.evidence is not :weight_only {
-    @bins[found.position].note_turned_up(mg)
+    @bins[found.position].note_turned_up(mg, @tick)
   }
 }
 

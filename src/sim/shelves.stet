@@ -4,6 +4,7 @@ import shared_state { Table, Visitor }
 import /src/datasheet { only_drifts }
 import /src/refusal { Refusal }
 import /src/units { Celsius, DriftRate, Name, Quantity }
+import ./hands { Hands }
 import ./load_cell { LoadCell }
 import ./pile { Part, Pile }
 
@@ -20,10 +21,7 @@ data Bin {
   position: Size,  // of its load cell
 }
 
-data CatalogEntry {
-  part: Part,
-  in_hand: Pile = Pile {},  // the latest ones to be taken, which are the first to be put back
-}
+data CatalogEntry { part: Part, hands: Hands = Hands() }
 
 pub type Shelves {
   catalog: Table<Name, CatalogEntry> = Table(),
@@ -31,6 +29,7 @@ pub type Shelves {
   piles: Table<(Name, Name), Pile> = Table(),  // by bin and part
   cells: List<LoadCell> = [],  // Every tick changes them all, so a Table would save nothing.
   rng: Rng,
+  now: Size = 0,  // in ticks
 
   // Both are in thousandths of a degree above 20 °C.
   room_warmth: Int = 0,
@@ -75,6 +74,7 @@ pub fn Shelves.tick(edit self) -> List<Int> {
     }
   }
 
+  @now += 1
   @warmth += (@room_warmth - @warmth).clamp(-max_warming_per_tick, max_warming_per_tick)
   for edit cell in @cells { cell.tick(@warmth, edit @rng) }
 
@@ -103,8 +103,7 @@ pub fn Shelves.put_parts(edit self, name: Name, part: Name?, count: Quantity) {
   kind = part else bin.part
   edit entry = @catalog.get_to_edit(kind) else fail Refusal.no_such_part
 
-  var added = entry.in_hand.draw(min(count, entry.in_hand.count), entry.part, edit @rng)
-  added.add(entry.part.make(count - added.count, edit @rng))
+  added = entry.hands.put_down(count, entry.part, edit @rng)
   if @cells[bin.position].load_mg + added.mg > capacity_mg { fail Refusal.too_heavy }
   @piles.get_or_insert((name, kind), Pile {}).add(added)
   @cells[bin.position].add_load(added.mg, edit @rng)
@@ -117,9 +116,10 @@ pub fn Shelves.take_parts(edit self, name: Name, part: Name?, count: Quantity) {
   edit source = @piles.get_to_edit((name, kind)) else fail Refusal.not_enough
   if source.count < count { fail Refusal.not_enough }
 
-  entry.in_hand = source.draw(count, entry.part, edit @rng)
+  taken = source.draw(count, entry.part, edit @rng)
+  entry.hands.pick_up(taken, @now)
   if source.count == 0 { @piles.remove((name, kind)) }
-  @cells[bin.position].add_load(-entry.in_hand.mg, edit @rng)
+  @cells[bin.position].add_load(-taken.mg, edit @rng)
 }
 
 // How many of a part are really in a bin.
