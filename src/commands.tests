@@ -465,3 +465,12 @@ test "old withdrawals from a busy bin don't make a delivery look misplaced" {
   bench.act("A", "put", 8)  // These weigh as much as all four bolts.
   expect bench.news() == "A addition 8" and bench.bin("A").count == 28
 }
+
+test "bolts that land before their own bin has settled aren't taken for screws without doubt" {
+  var bench = three_bins()
+  bench.on("B", "lean", `"seconds":3`)
+  bench.on("B", "take", `"count":2`)
+  bench.move("A", "put", 2, "bolt")
+  expect bench.news() == "A addition 4, B withdrawal -2"
+  expect bench.bin("A").range == Range { low: 20, high: 24, estimate: 24 }
+}
