@@ -71,3 +71,42 @@ test "a delivery that outweighs all of the last five minutes' handfuls isn't dou
   expect pair.bench.poll().map(event => event.kind) == ["addition"]
   expect pair.bench.bin("light").counted().low > stock
 }
+
+// Leans on the heavy parts, bumps them, takes one, or just lets a moment pass.
+fn Pair.fidget(edit self) {
+  for _ in 0..@rng.below(5) {
+    match @rng.below(4) {
+      0 => _ = @bench.on("heavy", "lean", "\"seconds\":{@rng.below(9)}.{@rng.below(10)}")
+      1 => _ = @bench.on("heavy", "bump")
+      2 => _ = @bench.on("heavy", "take", `"count":1`)
+      else => _ = @bench.send("advance", "\"seconds\":{@rng.below(3)}.{@rng.below(10)}")
+    }
+  }
+}
+
+test "a few strays keep the count in range, whichever bin settles first" (seed: u32) {
+  var pair = Pair(seed)
+  dropped = pair.rng.between(1, 10)
+  pair.bench.send("temperature", "\"celsius\":{pair.rng.between(-40, 80)}")
+  pair.fidget()
+  pair.bench.on("heavy", "take", "\"count\":{pair.rng.between(dropped, 12)}")
+  pair.fidget()
+  pair.bench.on("light", "put", "\"count\":{dropped},\"part\":\"heavy\"")
+  pair.fidget()
+  pair.bench.wait(15)
+  expect pair.bench.bin("light").counted().low == stock
+}
+
+test "bins that are restocked one after the other don't doubt each other" (seed: u32) {
+  var pair = Pair(seed)
+  count = pair.rng.between(1, 3)
+  var deliveries: List<(Text, Int)> = [("heavy", count), ("light", count * pair.ratio)]
+  pair.rng.shuffle(edit deliveries)
+  for (bin, added) in deliveries {
+    pair.bench.on(bin, "put", "\"count\":{added}")
+    pair.bench.send("advance", "\"seconds\":{pair.rng.below(4)}.{pair.rng.below(10)}")
+  }
+
+  pair.bench.wait()
+  for (bin, added) in deliveries { expect pair.bench.bin(bin).count == stock + added }
+}
