@@ -24,6 +24,6 @@
 - A recount that the bin is too light for is refused. If the bin is too heavy for it, the rest is reported as misplaced.
 - Each step since a bin was zeroed adds about 0.2 g of doubt to its net weight, so a part is best learned again in a freshly zeroed bin.
 - A `put` uses parts that were lately taken: a whole handful of just that many if there is one, or else the latest ones, and then new ones.
-- A gain that fits the bin's own parts, and also another bin's whole handful, is reported as misplaced, unless it matches a handful of the bin's own part too. One that could be another bin's leftovers is an addition. In each case the range allows for both.
+- A gain that fits the bin's own parts, and also another bin's whole handful, is reported as misplaced, unless it matches a handful of the bin's own part too. One that could be another bin's leftovers is an addition, and so is one that could be up to ten parts from a bin that's still being disturbed. In each case the range allows for both.
 - Misplaced parts count as one kind only if no other part fits, among the bins that were lately taken from if there are any. Otherwise any withdrawal that could be them is a range, and they leave about 0.3 g of doubt behind each time they come and go. Once that adds up to one of the bin's own parts, small withdrawals are ranges, until a `recount` with `no_strays`.
 - A low bin stays low while its estimate is at or below the reorder point, even if its range widens. `low_only` includes `maybe_low`.

@@ -6,7 +6,7 @@ import ./estimate { Estimate }
 import ./gauge { Gauge }
 import ./handfuls { Handfuls }
 import ./level { Level }
-import ./origin { Origin, Suspects }
+import ./origin { Origin, Suspects, max_leftovers }
 import ./part_weight
 import ./report { Report, level_after, total_change }
 import ./stock { Stock }
@@ -158,5 +158,6 @@ pub fn Bin.as_origin(self, position: Size, mg: Estimate, now: Size) -> Origin? {
   weight = try @stock?.part_weight
   count = try weight.count_in(mg)
   (evidence, taken_at) = @handfuls.evidence_for(mg, count, now)
-  Origin { position, part: @part, part_weight: weight, count, evidence, taken_at }
+  is_pending = count.low <= max_leftovers and @gauge.may_hide_loss()
+  Origin { position, part: @part, part_weight: weight, count, evidence, taken_at, is_pending }
 }

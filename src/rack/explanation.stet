@@ -36,6 +36,7 @@ pub fn of_gain(mg: Estimate, own: PartWeight, suspects: Suspects) -> Explanation
     (some(:same_handful), some(:same_handful)) | (_, some(:leftovers)) =>
       as_own.or_perhaps(as_strays)
     (_, some(:same_handful)) => as_strays.or_perhaps(as_own)
+    _ if suspects.any_pending => as_own.or_perhaps(as_strays)
     (_, some(:recent_withdrawal) | some(:weight_only) | none) => as_own
   }
 }

@@ -51,12 +51,17 @@ fn error_after(ticks: Size) -> Int { max_noise_mg + ticks * max_drift_mg_per_tic
 
 type Phase = settled | ringing | measuring
 
+fn is_gain(phase: Phase, run: Run, level_mg: Int) -> Bool {
+  phase is :measuring and run.low > level_mg
+}
+
 pub type Gauge {
   phase: Phase = :settled,
   pub readonly net_mg: Estimate = exactly(0),  // the sum of the steps since it was zeroed
   level_mg: Int,
   level_age: Size = 0,  // ticks since the first reading that went into the level
   run: Run,
+  unsettled_ticks: Size = 0,
 }
   claim @run.high - @run.low <= calm_band_mg
   claim @run.size < match @phase {
@@ -186,8 +191,13 @@ pub fn Gauge.observe(edit self, reading_mg: Int) -> Estimate? {
     @run = Run(reading_mg)
   }
 
-  is_gain = @phase is :measuring and @run.low > @level_mg
-  if @run.size < (if is_gain { readings_to_settle_gain } else { readings_to_settle }) {
+  if @phase is not :settled { @unsettled_ticks += 1 }
+  if @run.size
+      < (if is_gain(@phase, @run, @level_mg) {
+        readings_to_settle_gain
+      } else {
+        readings_to_settle
+      }) {
     return none
   }
 
@@ -200,10 +210,17 @@ pub fn Gauge.observe(edit self, reading_mg: Int) -> Estimate? {
   if @phase is :settled { return none }
 
   @phase = :settled
+  @unsettled_ticks = 0
   @net_mg = @net_mg.plus(step)
   step
 }
 
 pub fn Gauge.is_settled(self) -> Bool { @phase is :settled }
+
+// Whether something could have left this scale unseen, and already settled on another.
+pub fn Gauge.may_hide_loss(self) -> Bool {
+  @unsettled_ticks >= readings_to_ring_out + readings_to_settle_gain
+    and not is_gain(@phase, @run, @level_mg)
+}
 
 pub fn Gauge.zero(edit self) { @net_mg = exactly(0) }

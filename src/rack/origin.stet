@@ -21,19 +21,29 @@ pub data Origin {
   count: Estimate,
   evidence: Evidence,
   taken_at: Size?,
+  is_pending: Bool,  // It's only a few parts, and the bin hasn't settled to show if it lost them.
 }
 
-// Between equal evidence, the latest withdrawal wins, and then the fewest parts.
+// Between equal evidence, the latest withdrawal wins, then a pending one, and then the fewest
+// parts.
 pub fn likeliest(origins: [Origin]) -> Origin? {
-  origins.max_by(origin => (origin.evidence.strength, origin.taken_at else 0, -origin.count.best))
+  origins.max_by(
+    origin => (
+      origin.evidence.strength,
+      origin.taken_at else 0,
+      origin.is_pending,
+      -origin.count.best,
+    )
+  )
 }
 
-// Returns none unless these all keep one part. Bins that were taken from lately rule out the rest.
+// Returns none unless these all keep one part. Bins that were taken from lately rule out those
+// that surely weren't.
 pub fn only_kind(origins: [Origin]) -> PartWeight? {
   best = try likeliest(origins)
   has_rival = origins.any(other => {
     other.part != best.part
-      and (other.evidence is not :weight_only or best.evidence is :weight_only)
+      and (other.evidence is not :weight_only or other.is_pending or best.evidence is :weight_only)
   })
 
   if has_rival { none } else { best.part_weight }
@@ -45,9 +55,11 @@ pub data Suspects {
   same_part: Origin? = none,
   other_part: Origin? = none,
   stray_kind: PartWeight? = none,  // Counts will rely on this, so a likely guess won't do.
+  any_pending: Bool = false,       // among all the bins of other parts
 }
 
-// Whether the weight is a handful that was taken from another part's bin, or its leftovers.
+// Whether the weight is a handful that was taken from another part's bin, or its leftovers, or may
+// turn out to be when that bin settles.
 pub spec fn Suspects.point_to_strays(self) -> Bool {
-  @other_part?.evidence is some(:same_handful | :leftovers)
+  @other_part?.evidence is some(:same_handful | :leftovers) or @any_pending
 }

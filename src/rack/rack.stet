@@ -136,6 +136,7 @@ fn Rack.suspects_for(self, gainer: Size, mg: Estimate) -> Suspects {
     same_part: origin.likeliest(origins.filter(found => found.part == part)),
     other_part: origin.likeliest(others),
     stray_kind: origin.only_kind(others),
+    any_pending: others.any(found => found.is_pending),
   }
 }
 
