@@ -474,3 +474,12 @@ test "bolts that land before their own bin has settled aren't taken for screws w
   expect bench.news() == "A addition 4, B withdrawal -2"
   expect bench.bin("A").range == Range { low: 20, high: 24, estimate: 24 }
 }
+
+test "a recount that shows that strays passed for parts doesn't forget them in a full bin" {
+  var bench = Bench()
+  bench.open("A", "screw", 200)
+  bench.move("A", "put", 1, "bolt")  // No scale could tell this from two screws.
+  bench.act("A", "recount", 200)
+  bench.move("A", "take", 1, "bolt")
+  expect bench.bin("A").range == Range { low: 198, high: 200, estimate: 198 }
+}
