@@ -121,7 +121,8 @@ pub spec fn Belief.learns(self, was: Belief, count: Int, tolerance: Tolerance) -
   }
 }
 
-// **Ranges.** A true recount keeps it right, and makes the count exact.
+// **Ranges.** A true recount makes the count exact. It keeps the rack right about the bin, or if
+// the count was out of range, makes it right.
 pub spec fn Belief.takes_recount(self, was: Belief, count: Int, no_strays: Bool) -> Bool {
   @gauge == was.gauge
     and @gauge.is_settled()
@@ -129,7 +130,11 @@ pub spec fn Belief.takes_recount(self, was: Belief, count: Int, no_strays: Bool)
     and stock.count.low == count == stock.count.high
     and every scale: Scale {
       every real: Contents {
-        if was.is_true_to(scale, real) and real.is_counted_as(count, no_strays) {
+        was_miscounted = was.gauge.tracks(scale, real.total_mg())
+          and was.stock is some(held)
+          and held.is_miscount_of(real)
+        if (was.is_true_to(scale, real) or was_miscounted)
+            and real.is_counted_as(count, no_strays) {
           @is_true_to(scale, real)
         }
       }

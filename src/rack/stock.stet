@@ -31,6 +31,11 @@ pub spec fn Stock.is_true_to(self, real: Contents) -> Bool {
     and @strays.mg.includes(real.stray_mg)
 }
 
+// Whether the real weight of a part is within its bounds, but the real count isn't.
+pub spec fn Stock.is_miscount_of(self, real: Contents) -> Bool {
+  real.is_possible() and @part_weight.covers(real.part) and not @count.includes(real.count)
+}
+
 // Whether only strays moved, in a step that shows what they are. Those that arrive have to weigh
 // like none of the bin's own parts, or be missing from another bin. Those that leave, and those
 // that stay, have to be of any kind that they were traced to.
@@ -206,6 +211,15 @@ pub fn Stock.recount(
   // **Ranges.** A true count is always accepted, and leaves the strays' real weight in range.
   claim every real: Contents {
     if (old self).is_true_to(real)
+        and net_mg.includes(real.total_mg())
+        and real.is_counted_as(count, no_strays) {
+      succeeds and @is_true_to(real)
+    }
+  }
+
+  // So does one that shows that the rack was wrong, whatever it believed about the strays.
+  claim every real: Contents {
+    if (old self).is_miscount_of(real)
         and net_mg.includes(real.total_mg())
         and real.is_counted_as(count, no_strays) {
       succeeds and @is_true_to(real)
