@@ -22,6 +22,7 @@
 - A scale can't follow its drift while it's disturbed, so each second of a lean adds 10 mg of doubt. A step inside that doubt widens the range and isn't reported. A larger loss is booked without the doubtful part, so its estimate may be too small.
 - Parts of under about 0.2 g can be taken singly without a report. Each time widens the range.
 - A recount that the bin is too light for is refused. If the bin is too heavy for it, the rest is reported as misplaced.
+- After a recount that's outside the bin's range, it may hold as many strays as its weight could hide. Withdrawals that could be those are ranges, until a `recount` with `no_strays`.
 - Each step since a bin was zeroed adds about 0.2 g of doubt to its net weight, so a part is best learned again in a freshly zeroed bin.
 - A `put` uses parts that were lately taken: a whole handful of just that many if there is one, or else the latest ones, and then new ones.
 - A gain that fits the bin's own parts, and also another bin's whole handful, is reported as misplaced, unless it matches a handful of the bin's own part too. One that could be another bin's leftovers is an addition, and so is one that could be up to ten parts from a bin that's still being disturbed. In each case the range allows for both.

@@ -228,10 +228,12 @@ pub fn Stock.recount(
 
   surplus_mg = net_mg.minus(@part_weight.times(count))
   if surplus_mg.high < 0 or (no_strays and surplus_mg.low > 0) { fail Refusal.weight_disagrees }
-  strays = if no_strays {
-    Strays()
-  } else {
-    @strays.after_recount(surplus_mg, found_more: count > @count.best)
+  if no_strays { return @set_by_hand(count, Strays()) }
+
+  var strays = @strays.after_recount(surplus_mg, found_more: count > @count.best)
+  if not @count.allows(count) {
+    // Strays may have passed for the bin's own parts, so now only its weight limits them.
+    strays = Strays(between(max(surplus_mg.low, 0), surplus_mg.high, strays.mg.best))
   }
 
   @set_by_hand(count, strays)
