@@ -483,3 +483,14 @@ test "a recount that shows that strays passed for parts doesn't forget them in a
   bench.move("A", "take", 1, "bolt")
   expect bench.bin("A").range == Range { low: 198, high: 200, estimate: 198 }
 }
+
+test "drift that a long lean hides doesn't clear a stray, or let its bin be zeroed" {
+  var bench = screws()
+  bench.move("A", "put", 1, "nut")
+  bench.send("temperature", `"celsius":0`)
+  bench.on("A", "lean", `"seconds":400`)
+  bench.wait(410)
+  bench.act("A", "take", 20)
+  expect bench.news() == "A misplaced, A withdrawal -20, A low"
+  expect bench.on("A", "zero") fails Refusal.holds_stock
+}
