@@ -141,6 +141,24 @@ test "no mix of drift, bumps and leans changes any count" (seed: u32) {
   expect shift.bench.poll().all(event => event.kind is "opened" | "level" and event.change == 0)
 }
 
+test "nor does it clear a stray, even once the bin's own parts are gone" (seed: u32) {
+  var shift = Shift(seed)
+  bins = ["rivet", "stud", "clip", "casting"]  // Each of these outweighs four washers.
+  for bin in bins {
+    shift.bench.move(bin, "put", shift.rng.between(1, 4), "washer")
+  }
+
+  for _ in 0..30 { shift.disturb() }
+
+  shift.bench.wait(410)
+  for bin in bins {
+    shift.bench.act(bin, "take", 30)
+    if shift.rng.chance(0.5) { shift.bench.act(bin, "recount", 0) }
+    expect shift.bench.poll().all(event => event.kind != "cleared")
+    expect shift.bench.on(bin, "zero") fails Refusal.holds_stock
+  }
+}
+
 test "the books balance, and the real count is in range, while bins are used and disturbed" (
   seed: u32,
 ) {
