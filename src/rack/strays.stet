@@ -55,7 +55,9 @@ pub fn Strays.remove(edit self, mg: Estimate, net_mg: Estimate, own: PartWeight)
 
   rest = @mg.minus(mg)
   high = max(min(rest.high, net_mg.high), 0)
-  best = min(rest.best, net_mg.best)
+
+  // The net weight's best value has drift in it, so only its bounds can show that they're gone.
+  best = if rest.best > net_mg.high { net_mg.best } else { rest.best }
   if best > negligible_mg {
     @mg = between(rest.low.clamp(0, best), high, best)
   } else if mg.low > 0 and @is_less_than_one(high) and own.most_within(high) == 0 {
