@@ -3,8 +3,14 @@
 ## Open questions
 - Should the rack survive a restart? SPEC.md describes a simulator for tests and never mentions saving, so each run starts with an empty rack.
 - Who may call it? SPEC.md names no sign-in, so there's none, and the server listens on the loopback address alone.
-- Should a `lean` that starts during another be refused? A client that sends one at every tick, each chosen to cancel the sway, makes a steady force. No scale could tell that from parts, so rule 1 doesn't hold for it.
+- Should a `lean` on a bin that hasn't settled be refused? A client that sends one at every tick, each chosen to cancel the sway, makes a steady force, even if no two overlap. No scale could tell that from parts, so rule 1 doesn't hold for it.
 - Rule 4 can hold only as far as weight shows what happened. README.md lists the cases where it doesn't. Would a wider range after every addition be better than an exact count that is now and then wrong?
+- Should the rack remember what a bin was zeroed with? Taking a 31 g liner from under ten screws shows exactly 0. A true recount is then refused, and zeroing is allowed. If it remembered, withdrawals that weigh like the liner would be ranges.
+- Should `learn` be refused while a bin is believed to hold strays? It takes the operator's word, so with three nuts among 20 screws, it learns a weight that's 22% too high.
+- Should a bin that isn't learned yet refuse to be zeroed under a load? It's allowed for a liner, so it's allowed for 100 screws too.
+- Should there be a lightest part? When 100 parts of 0.1 g are taken singly, the empty bin shows 0 to 100 with an estimate of 100, and is only `maybe_low`.
+- Should a busy bin have to be zeroed now and then? After 400 touches, 50 g is within its net weight's doubt. So `learn` calls 20 screws too light, and a false `recount` of 0 lets them be zeroed.
+- Should hidden drift be kept out of an addition's estimate, as it is out of a withdrawal's? Three screws that go in during a 15-minute lean on a warming scale are booked as 7, with a range of 3 to 10.
 
 ## Rules that must always hold
 1. Slow drift never becomes a withdrawal, and neither does a bump or a lean.
