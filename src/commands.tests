@@ -494,3 +494,21 @@ test "drift that a long lean hides doesn't clear a stray, or let its bin be zero
   expect bench.news() == "A misplaced, A withdrawal -20, A low"
   expect bench.on("A", "zero") fails Refusal.holds_stock
 }
+
+test "a dozen leftover bolts aren't taken for screws without doubt" {
+  var bench = three_bins()
+  bench.act("B", "take", 15)
+  bench.poll()
+  bench.move("A", "put", 12, "bolt")
+  expect bench.poll().map(event => (event.kind, event.change, event.change_range))
+    == [("addition", 24, some(Range { low: 0, high: 24, estimate: 24 }))]
+  expect bench.bin("A").range == Range { low: 20, high: 44, estimate: 44 }
+}
+
+test "a delivery is exact once the bolts that it weighs like are old, or have come back" {
+  var bench = three_bins()
+  bench.act("B", "take", 15)
+  if each(true, false) { bench.wait(310) } else { bench.act("B", "put", 15) }
+  bench.act("A", "put", 24)
+  expect bench.bin("A").count == 44
+}
