@@ -110,3 +110,40 @@ test "bins that are restocked one after the other don't doubt each other" (seed:
   pair.bench.wait()
   for (bin, added) in deliveries { expect pair.bench.bin(bin).count == stock + added }
 }
+
+// ## Parts that are kept in several bins
+
+// Takes a few handfuls of a part, from up to three of its bins. Returns how many parts that was.
+fn Pair.gather(edit self, part: Str) -> Int {
+  bins: List<Text> = [part, "{part}2", "{part}3"]
+  for bin in bins[1..] { @bench.open(bin, part, stock) }
+
+  var total = 0
+  for _ in 0..@rng.between(1, 4) {
+    count = @rng.between(1, if @rng.chance(0.5) { 8 } else { 100 })
+    @bench.act(bins[@rng.below(3)], "take", count)
+    total += count
+  }
+
+  @bench.poll()
+  total
+}
+
+test "any number of parts that are carried to the wrong bin keep its count in range" (seed: u32) {
+  var pair = Pair(seed)
+  var carried = pair.gather("heavy")
+  while carried > 0 {
+    count = pair.rng.between(1, carried)
+    pair.bench.move(if pair.rng.chance(0.7) { "light" } else { "heavy" }, "put", count, "heavy")
+    carried -= count
+    expect pair.bench.bin("light").counted().low == stock
+  }
+}
+
+test "a delivery isn't doubted once the parts that it weighs like are all back" (seed: u32) {
+  var pair = Pair(seed)
+  carried = pair.gather("heavy")
+  pair.bench.act("heavy", "put", carried)
+  pair.bench.act("light", "put", pair.rng.between(1, carried) * pair.ratio)
+  expect pair.bench.bin("light").counted().low > stock
+}
