@@ -19,6 +19,7 @@
 4. A count that's too uncertain to trust is given as a range, and the real count is inside it.
 5. When I poll, I miss no change and get none under two numbers.
 6. A request that I send again because its reply was lost is carried out only once.
+7. However many parts I carry from their own bin to a wrong one within five minutes, that bin's real count is in its range, apart from the limits that README.md gives.
 
 ## Other rules
 - There's room for 1,000 parts, 500 bins of 100 kg each, and 500,000 commands with ids in a minute.
@@ -31,7 +32,8 @@
 - After a recount that's outside the bin's range, it may hold as many strays as its weight could hide. Withdrawals that could be those are ranges, until a `recount` with `no_strays`.
 - Each step since a bin was zeroed adds about 0.2 g of doubt to its net weight, so a part is best learned again in a freshly zeroed bin.
 - A `put` uses parts that were lately taken: a whole handful of just that many if there is one, or else the latest ones, and then new ones.
-- A gain that fits the bin's own parts, and also another bin's whole handful, is reported as misplaced, unless it matches a handful of the bin's own part too. One that could be another bin's leftovers is an addition, and so is one that could be up to ten parts from a bin that's still being disturbed. In each case the range allows for both.
+- A part is missing if it was taken in the last five minutes and hasn't turned up. What's missing is added up over all of the part's bins, but an origin's `evidence` is about one bin.
+- A gain that fits the bin's own parts, and also another bin's whole handful, is reported as misplaced, unless it matches a handful of the bin's own part too. One that could be any number of another part that's missing is an addition, and so is one that could be up to ten parts from a bin that's still being disturbed. In each case the range allows for both.
 - Misplaced parts count as one kind only if no other part fits, among the bins that were lately taken from if there are any. Otherwise any withdrawal that could be them is a range, and they leave about 0.3 g of doubt behind each time they come and go. Once that adds up to one of the bin's own parts, small withdrawals are ranges, until a `recount` with `no_strays`.
 - Strays that are tipped out among many of a bin's own parts are cleared only if its net weight, with all its doubt, rules them out. Otherwise it takes a `recount` with `no_strays`.
 - A low bin stays low while its estimate is at or below the reorder point, even if its range widens. `low_only` includes `maybe_low`.

@@ -372,9 +372,9 @@ test "what was taken for strays may have been a bin's own parts, and turn up els
   expect bench.bin("B").range == Range { low: 19, high: 20, estimate: 20 }
 }
 
-test "an addition that could be another bin's leftovers is a range, but a delivery isn't" {
+test "an addition that could be another bin's leftovers is a range, but a larger one isn't" {
   var bench = three_bins()
-  bench.act("B", "take", 15)
+  bench.act("B", "take", 11)
   bench.act("A", "put", 24)
   expect bench.bin("A").count == 44
   bench.act("A", "put", 2)

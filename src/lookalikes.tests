@@ -129,7 +129,8 @@ fn Pair.gather(edit self, part: Str) -> Int {
   total
 }
 
-test "any number of parts that are carried to the wrong bin keep its count in range" (seed: u32) {
+// Gathers heavy parts, and puts them down a few at a time, mostly in the wrong bin.
+fn carry_to_wrong_bin(seed: Int) {
   var pair = Pair(seed)
   var carried = pair.gather("heavy")
   while carried > 0 {
@@ -138,6 +139,15 @@ test "any number of parts that are carried to the wrong bin keep its count in ra
     carried -= count
     expect pair.bench.bin("light").counted().low == stock
   }
+}
+
+test "any number of parts that are carried to the wrong bin keep its count in range" (seed: u32) {
+  carry_to_wrong_bin(seed)
+}
+
+// Two bins are each short of three, and the lighter three are taken for the heavier.
+test "so do the last few, after others were traced to the wrong handful" {
+  carry_to_wrong_bin(2_380_204_857)
 }
 
 test "a delivery isn't doubted once the parts that it weighs like are all back" (seed: u32) {

@@ -18,7 +18,7 @@ pub type Bin {
   pub readonly stock: Stock? = none,  // none until its part's weight has been learned
   pub readonly reorder_at: HandCount = 0,
   pub readonly level: Level = :stocked,
-  handfuls: Handfuls = Handfuls(),
+  pub readonly handfuls: Handfuls = Handfuls(),
 }
   // **Low bins.** The level always agrees with the count and the reorder point.
   claim if @stock is some(stock) {
@@ -151,13 +151,33 @@ pub fn Bin.note_cleared(edit self, mg: Estimate, now: Size) {
   @handfuls.add(mg, is_doubtful: true, now: now)
 }
 
-pub fn Bin.note_turned_up(edit self, mg: Estimate, now: Size) { @handfuls.remove(mg, now) }
+// Returns the weight that wasn't missing from this bin.
+pub fn Bin.note_turned_up(edit self, mg: Estimate, now: Size) -> ignorable Estimate {
+  @handfuls.remove(mg, now)
+}
 
-// Returns none if the weight can't be this bin's parts.
-pub fn Bin.as_origin(self, position: Size, mg: Estimate, now: Size) -> Origin? {
+// Returns none if the weight can't be this bin's parts. `missing_mg` is from all of its part's
+// bins.
+pub fn Bin.as_origin(
+  self,
+  position: Size,
+  mg: Estimate,
+  missing_mg: Estimate,
+  now: Size,
+) -> Origin? {
   weight = try @stock?.part_weight
   count = try weight.count_in(mg)
   (evidence, taken_at) = @handfuls.evidence_for(mg, count, now)
+  is_missing = missing_mg.best > 0 and mg.low <= missing_mg.high
   is_pending = count.low <= max_leftovers and @gauge.may_hide_loss()
-  Origin { position, part: @part, part_weight: weight, count, evidence, taken_at, is_pending }
+  Origin {
+    position,
+    part: @part,
+    part_weight: weight,
+    count,
+    evidence,
+    taken_at,
+    is_missing,
+    is_pending,
+  }
 }

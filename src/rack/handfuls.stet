@@ -1,6 +1,6 @@
 // What has been taken from a bin lately, and hasn't been seen since.
 import /src/datasheet { tick_ms }
-import ./estimate { Estimate, exactly }
+import ./estimate { Estimate, between, exactly }
 import ./origin { Evidence, max_leftovers }
 
 const memory_ticks = 5m.ms() / tick_ms
@@ -8,11 +8,25 @@ const memory_ticks = 5m.ms() / tick_ms
 data Handful {
   taken_mg: Estimate,
   missing_mg: Estimate,
+  most_mg: Int,  // `missing_mg` goes by the likeliest match, but this drops only by what was seen.
+  is_found: Bool = false,
   is_doubtful: Bool,  // It was more likely strays than the bin's own parts.
   taken_at: Size,
 }
 
 fn Handful.weighs(self, mg: Estimate) -> Bool { mg.overlaps(@taken_mg) or mg.overlaps(@missing_mg) }
+
+fn Handful.is_recent(self, now: Size) -> Bool { now - @taken_at <= memory_ticks }
+
+fn Handful.is_sought(self, now: Size) -> Bool { @is_recent(now) and not @is_found }
+
+// Returns what's left of `found_mg`.
+fn Handful.reduce(edit self, found_mg: Estimate) -> Estimate {
+  @most_mg -= min(found_mg.low, @missing_mg.high)
+  rest_mg = @missing_mg.minus(found_mg)
+  @missing_mg = if rest_mg.low > 0 and not @is_found { rest_mg } else { exactly(0) }
+  rest_mg.negated()
+}
 
 // Every request and tick copies the bins, so their copies share this list.
 pub type Handfuls { oldest_first: Frozen<List<Handful>> }
@@ -24,16 +38,32 @@ fn of(take oldest_first: List<Handful>) -> Handfuls {
 }
 
 fn Handfuls.recent(self, now: Size) -> List<Handful> {
-  @oldest_first.value.filter(handful => now - handful.taken_at <= memory_ticks)
+  @oldest_first.value.filter(handful => handful.is_recent(now))
+}
+
+fn Handfuls.sought(self, now: Size) -> List<Handful> {
+  @oldest_first.value.filter(handful => handful.is_sought(now))
 }
 
 pub fn Handfuls.add(edit self, mg: Estimate, is_doubtful: Bool, now: Size) {
-  self = of(@recent(now) + [Handful { taken_mg: mg, missing_mg: mg, is_doubtful, taken_at: now }])
+  taken = Handful { taken_mg: mg, missing_mg: mg, most_mg: mg.high, is_doubtful, taken_at: now }
+  self = of(@recent(now) + [taken])
+}
+
+// Its best value is 0 once everything seems to have turned up.
+pub fn Handfuls.missing_mg(self, now: Size) -> Estimate {
+  recent = @recent(now)
+  between(0, recent.sum(handful => handful.most_mg), recent.sum(handful => handful.missing_mg.best))
+}
+
+// The most that's still sought, of the handfuls that were reported as withdrawals.
+pub fn Handfuls.withdrawn_mg(self, now: Size) -> Int {
+  @sought(now).sum(handful => if handful.is_doubtful { 0 } else { handful.missing_mg.high })
 }
 
 // Why a gain that weighs like `count` of the bin's parts may be them, and when they were taken.
 pub fn Handfuls.evidence_for(self, mg: Estimate, count: Estimate, now: Size) -> (Evidence, Size?) {
-  recent = @recent(now)
+  recent = @sought(now)
   var missing_mg = exactly(0)
   for handful in recent { missing_mg = missing_mg.plus(handful.missing_mg) }
 
@@ -51,19 +81,18 @@ pub fn Handfuls.evidence_for(self, mg: Estimate, count: Estimate, now: Size) -> 
 }
 
 // Forgets a handful that has turned up whole. Any other weight could be from any of them, so it's
-// taken off the oldest, which leaves the rest missing for longest.
-pub fn Handfuls.remove(edit self, mg: Estimate, now: Size) {
-  var recent = @recent(now), found_mg = mg
-  if recent.find_last_where(handful => handful.weighs(mg)) is some(at) {
-    found_mg = found_mg.minus(recent.remove(at).missing_mg)
+// taken off the oldest, which leaves the rest missing for longest. Returns what's left of `mg`.
+pub fn Handfuls.remove(edit self, mg: Estimate, now: Size) -> Estimate {
+  var handfuls = copy @oldest_first.value, found_mg = mg
+  if edit handfuls.last_where(one => one.is_sought(now) and one.weighs(mg)) is some(whole) {
+    whole.is_found = true
+    found_mg = whole.reduce(found_mg)
   }
 
-  for edit handful in recent {
-    if found_mg.low <= 0 { break }
-    rest_mg = handful.missing_mg.minus(found_mg)
-    handful.missing_mg = if rest_mg.low > 0 { rest_mg } else { exactly(0) }
-    found_mg = rest_mg.negated()
+  for edit handful in handfuls {
+    if found_mg.low > 0 and handful.is_sought(now) { found_mg = handful.reduce(found_mg) }
   }
 
-  self = of(recent)
+  self = of(handfuls)
+  found_mg
 }

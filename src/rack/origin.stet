@@ -21,8 +21,12 @@ pub data Origin {
   count: Estimate,
   evidence: Evidence,
   taken_at: Size?,
+  is_missing: Bool,  // At least this much of its part is missing, from all of that part's bins.
   is_pending: Bool,  // It's only a few parts, and the bin hasn't settled to show if it lost them.
 }
+
+// Whether someone may have been holding this much of its part.
+pub fn Origin.may_be_carried(self) -> Bool { @is_missing or @is_pending }
 
 // Between equal evidence, the latest withdrawal wins, then a pending one, and then the fewest
 // parts.
@@ -37,13 +41,12 @@ pub fn likeliest(origins: [Origin]) -> Origin? {
   )
 }
 
-// Returns none unless these all keep one part. Bins that were taken from lately rule out those
-// that surely weren't.
+// Returns none unless these all keep one part. Bins that were taken from lately rule out parts
+// that surely weren't being carried.
 pub fn only_kind(origins: [Origin]) -> PartWeight? {
   best = try likeliest(origins)
   has_rival = origins.any(other => {
-    other.part != best.part
-      and (other.evidence is not :weight_only or other.is_pending or best.evidence is :weight_only)
+    other.part != best.part and (other.may_be_carried() or best.evidence is :weight_only)
   })
 
   if has_rival { none } else { best.part_weight }
@@ -55,11 +58,11 @@ pub data Suspects {
   same_part: Origin? = none,
   other_part: Origin? = none,
   stray_kind: PartWeight? = none,  // Counts will rely on this, so a likely guess won't do.
-  any_pending: Bool = false,       // among all the bins of other parts
+  any_carried: Bool = false,       // among all the bins of other parts
 }
 
-// Whether the weight is a handful that was taken from another part's bin, or its leftovers, or may
-// turn out to be when that bin settles.
+// Whether the weight is any number of another part that's missing from its bins, or may turn out to
+// be when one of them settles.
 pub spec fn Suspects.point_to_strays(self) -> Bool {
-  @other_part?.evidence is some(:same_handful | :leftovers) or @any_pending
+  @other_part?.evidence is some(:same_handful | :leftovers | :recent_withdrawal) or @any_carried
 }

@@ -4,7 +4,7 @@ import /src/refusal { Refusal }
 import /src/units { HandCount, Name, Quantity, Tolerance }
 import ./belief { Belief }
 import ./bin { Bin }
-import ./estimate { Estimate }
+import ./estimate { Estimate, exactly }
 import ./journal { Journal }
 import ./origin { Suspects }
 
@@ -125,9 +125,11 @@ fn Rack.weigh(edit self, position: Size, step_mg: Estimate) {
 }
 
 fn Rack.suspects_for(self, gainer: Size, mg: Estimate) -> Suspects {
+  missing = @missing_mg_by_part()
   var origins = List<origin.Origin>()
   for position, bin in @bins {
-    if bin.as_origin(position, mg, @tick) is some(found) { origins.push(found) }
+    missing_mg = missing.get(bin.part) else exactly(0)
+    if bin.as_origin(position, mg, missing_mg, @tick) is some(found) { origins.push(found) }
   }
 
   part = @bins[gainer].part
@@ -136,14 +138,38 @@ fn Rack.suspects_for(self, gainer: Size, mg: Estimate) -> Suspects {
     same_part: origin.likeliest(origins.filter(found => found.part == part)),
     other_part: origin.likeliest(others),
     stray_kind: origin.only_kind(others),
-    any_pending: others.any(found => found.is_pending),
+    any_carried: others.any(found => found.may_be_carried()),
   }
+}
+
+fn Rack.missing_mg_by_part(self) -> Map<Name, Estimate> {
+  var missing = Map<Name, Estimate>()
+  for bin in @bins {
+    mg = bin.handfuls.missing_mg(@tick)
+    if mg.high > 0 {
+      missing[bin.part] = mg.plus(missing.get(bin.part) else exactly(0))
+    }
+  }
+
+  missing
+}
+
+// Whether at least this much of a part was lately withdrawn from its bins, and hasn't turned up.
+fn Rack.awaits(self, part: Name, mg: Estimate) -> Bool {
+  mg.low <= @bins.sum(bin => if bin.part == part { bin.handfuls.withdrawn_mg(@tick) } else { 0 })
 }
 
 // Parts that have turned up can't explain a second gain.
 fn Rack.note_turned_up(edit self, source: origin.Origin?, mg: Estimate) {
-  if source is some(found) and found.evidence is not :weight_only {
+  found = source else return
+  if found.evidence is not :weight_only {
     @bins[found.position].note_turned_up(mg, @tick)
+  } else if @awaits(found.part, mg) {
+    // They were gathered from several bins.
+    var rest_mg = mg
+    for edit bin in @bins {
+      if bin.part == found.part and rest_mg.low > 0 { rest_mg = bin.note_turned_up(rest_mg, @tick) }
+    }
   }
 }
 
