@@ -512,3 +512,12 @@ test "a delivery is exact once the bolts that it weighs like are old, or have co
   bench.act("A", "put", 24)
   expect bench.bin("A").count == 44
 }
+
+test "screws are still looked for after bolts have passed for some of them" {
+  var bench = three_bins()
+  bench.act("B", "take", each(3, 2))
+  bench.act("A", "take", 10)
+  bench.move("A", "put", 2, "bolt")
+  bench.move("B", "put", 10, "screw")
+  expect bench.bin("B").counted().low == bench.real_count("B")
+}
