@@ -157,3 +157,19 @@ test "a delivery isn't doubted once the parts that it weighs like are all back" 
   pair.bench.act("light", "put", pair.rng.between(1, carried) * pair.ratio)
   expect pair.bench.bin("light").counted().low > stock
 }
+
+test "parts stay suspected when others have passed for some of them, in any bin" (seed: u32) {
+  var pair = Pair(seed)
+  pair.bench.send("add_part", `"part":"anvil","grams":20000`)  // No handful weighs like this.
+  pair.bench.open("anvil", "anvil", 1)
+  var carried = Map<Text, Int>(), parts: List<Text> = ["light", "heavy"]
+  pair.rng.shuffle(edit parts)
+  for part in parts { carried[part] = pair.gather(part) }
+
+  most = min(carried["heavy"], carried["light"] * 9 / 10 / pair.ratio)
+  if most == 0 { return }
+  bin = if pair.rng.chance(0.5) { "light" } else { "anvil" }
+  pair.bench.move(bin, "put", pair.rng.between(1, most), "heavy")
+  pair.bench.move("heavy", "put", carried["light"], "light")
+  expect pair.bench.bin("heavy").counted().low <= pair.bench.real_count("heavy")
+}
