@@ -521,3 +521,11 @@ test "screws are still looked for after bolts have passed for some of them" {
   bench.move("B", "put", 10, "screw")
   expect bench.bin("B").counted().low == bench.real_count("B")
 }
+
+test "a new bin's sample isn't taken for missing bolts" {
+  var bench = three_bins()
+  bench.act("B", "take", 15)
+  bench.open("A2", "screw", each(20, 30))
+  bench.move("A", "put", 12, "bolt")
+  expect bench.bin("A").range == Range { low: 20, high: 44, estimate: 44 }
+}

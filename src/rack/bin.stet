@@ -152,8 +152,8 @@ pub fn Bin.note_cleared(edit self, mg: Estimate, now: Size) {
 }
 
 // Returns the weight that wasn't missing from this bin.
-pub fn Bin.note_turned_up(edit self, mg: Estimate, now: Size) -> ignorable Estimate {
-  @handfuls.remove(mg, now)
+pub fn Bin.note_turned_up(edit self, mg: Estimate, is_sure: Bool, now: Size) -> ignorable Estimate {
+  @handfuls.remove(mg, is_sure, now)
 }
 
 // Returns none if the weight can't be this bin's parts. `missing_mg` is from all of its part's

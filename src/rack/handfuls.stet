@@ -8,7 +8,7 @@ const memory_ticks = 5m.ms() / tick_ms
 data Handful {
   taken_mg: Estimate,
   missing_mg: Estimate,
-  most_mg: Int,  // `missing_mg` goes by the likeliest match, but this drops only by what was seen.
+  most_mg: Int,  // This much may be missing, if what seemed to turn up was something else.
   is_found: Bool = false,
   is_doubtful: Bool,  // It was more likely strays than the bin's own parts.
   taken_at: Size,
@@ -21,8 +21,8 @@ fn Handful.is_recent(self, now: Size) -> Bool { now - @taken_at <= memory_ticks 
 fn Handful.is_sought(self, now: Size) -> Bool { @is_recent(now) and not @is_found }
 
 // Returns what's left of `found_mg`.
-fn Handful.reduce(edit self, found_mg: Estimate) -> Estimate {
-  @most_mg -= min(found_mg.low, @missing_mg.high)
+fn Handful.reduce(edit self, found_mg: Estimate, is_sure: Bool) -> Estimate {
+  if is_sure { @most_mg -= min(found_mg.low, @missing_mg.high) }
   rest_mg = @missing_mg.minus(found_mg)
   @missing_mg = if rest_mg.low > 0 and not @is_found { rest_mg } else { exactly(0) }
   rest_mg.negated()
@@ -82,15 +82,16 @@ pub fn Handfuls.evidence_for(self, mg: Estimate, count: Estimate, now: Size) -> 
 
 // Forgets a handful that has turned up whole. Any other weight could be from any of them, so it's
 // taken off the oldest, which leaves the rest missing for longest. Returns what's left of `mg`.
-pub fn Handfuls.remove(edit self, mg: Estimate, now: Size) -> Estimate {
+// `is_sure` is false if the weight could also be another part that's being carried.
+pub fn Handfuls.remove(edit self, mg: Estimate, is_sure: Bool, now: Size) -> Estimate {
   var handfuls = copy @oldest_first.value, found_mg = mg
   if edit handfuls.last_where(one => one.is_sought(now) and one.weighs(mg)) is some(whole) {
     whole.is_found = true
-    found_mg = whole.reduce(found_mg)
+    found_mg = whole.reduce(found_mg, is_sure)
   }
 
   for edit handful in handfuls {
-    if found_mg.low > 0 and handful.is_sought(now) { found_mg = handful.reduce(found_mg) }
+    if found_mg.low > 0 and handful.is_sought(now) { found_mg = handful.reduce(found_mg, is_sure) }
   }
 
   self = of(handfuls)

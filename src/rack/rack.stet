@@ -115,8 +115,10 @@ fn Rack.weigh(edit self, position: Size, step_mg: Estimate) {
   @journal.record(@tick, position, reports)
 
   were_own_parts = reports.any(report => report is :moved(_))
-  if step_mg.low > 0 {
-    @note_turned_up(if were_own_parts { suspects.same_part } else { suspects.other_part }, step_mg)
+  if step_mg.low > 0 and were_own_parts {
+    @note_turned_up(suspects.same_part, step_mg, is_sure: not suspects.any_carried)
+  } else if step_mg.low > 0 and reports.any(report => report is :misplaced(_, _)) {
+    @note_turned_up(suspects.other_part, step_mg, is_sure: suspects.stray_kind is not none)
   } else if were_own_parts {
     @bins[position].note_taken(step_mg.negated(), @tick)
   } else if step_mg.high < 0 {
@@ -160,15 +162,17 @@ fn Rack.awaits(self, part: Name, mg: Estimate) -> Bool {
 }
 
 // Parts that have turned up can't explain a second gain.
-fn Rack.note_turned_up(edit self, source: origin.Origin?, mg: Estimate) {
+fn Rack.note_turned_up(edit self, source: origin.Origin?, mg: Estimate, is_sure: Bool) {
   found = source else return
   if found.evidence is not :weight_only {
-    @bins[found.position].note_turned_up(mg, @tick)
+    @bins[found.position].note_turned_up(mg, is_sure, @tick)
   } else if @awaits(found.part, mg) {
     // They were gathered from several bins.
     var rest_mg = mg
     for edit bin in @bins {
-      if bin.part == found.part and rest_mg.low > 0 { rest_mg = bin.note_turned_up(rest_mg, @tick) }
+      if bin.part == found.part and rest_mg.low > 0 {
+        rest_mg = bin.note_turned_up(rest_mg, is_sure, @tick)
+      }
     }
   }
 }
