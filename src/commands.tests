@@ -529,3 +529,13 @@ test "a new bin's sample isn't taken for missing bolts" {
   bench.move("A", "put", 12, "bolt")
   expect bench.bin("A").range == Range { low: 20, high: 44, estimate: 44 }
 }
+
+test "bolts that land within five minutes are allowed for, though their new bin settles later" {
+  var bench = three_bins()
+  bench.act("B", "take", 15)
+  bench.wait(270)
+  bench.on("A", "lean", `"seconds":60`)
+  bench.move("A", "put", 12, "bolt")
+  bench.wait(60)
+  expect bench.bin("A").range == Range { low: 20, high: 44, estimate: 44 }
+}
