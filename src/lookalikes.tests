@@ -173,3 +173,20 @@ test "parts stay suspected when others have passed for some of them, in any bin"
   pair.bench.move("heavy", "put", carried["light"], "light")
   expect pair.bench.bin("heavy").counted().low <= pair.bench.real_count("heavy")
 }
+
+test "the five minutes end when parts land, however late that bin settles" (seed: u32) {
+  var pair = Pair(seed)
+  taken = pair.rng.between(1, 100)
+  pair.bench.on("heavy", "take", "\"count\":{taken}")
+  ticks = pair.rng.between(if pair.rng.chance(0.5) { 0 } else { 2980 }, 2999)
+  pair.bench.send("advance", "\"seconds\":{ticks / 10}.{ticks % 10}")
+  pair.bench.on("light", "put", "\"count\":{pair.rng.between(1, taken)},\"part\":\"heavy\"")
+  for _ in 0..pair.rng.below(3) {
+    pair.bench.on("light", "lean", `"seconds":205`)
+    pair.bench.wait(200)
+    pair.bench.act("heavy", "take", 1)
+  }
+
+  pair.bench.wait()
+  expect pair.bench.bin("light").counted().low <= stock
+}
