@@ -151,6 +151,8 @@ pub fn Bin.note_cleared(edit self, mg: Estimate, now: Size) {
   @handfuls.add(mg, is_doubtful: true, now: now)
 }
 
+pub fn Bin.forget_old_handfuls(edit self, as_of: Size) { @handfuls.forget_old(as_of) }
+
 // Returns the weight that wasn't missing from this bin.
 pub fn Bin.note_turned_up(edit self, mg: Estimate, is_sure: Bool, now: Size) -> ignorable Estimate {
   @handfuls.remove(mg, is_sure, now)

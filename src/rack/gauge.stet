@@ -61,7 +61,7 @@ pub type Gauge {
   level_mg: Int,
   level_age: Size = 0,  // ticks since the first reading that went into the level
   run: Run,
-  unsettled_ticks: Size = 0,
+  pub readonly unsettled_ticks: Size = 0,
 }
   claim @run.high - @run.low <= calm_band_mg
   claim @run.size < match @phase {

@@ -47,12 +47,15 @@ fn Handfuls.sought(self, now: Size) -> List<Handful> {
 
 pub fn Handfuls.add(edit self, mg: Estimate, is_doubtful: Bool, now: Size) {
   taken = Handful { taken_mg: mg, missing_mg: mg, most_mg: mg.high, is_doubtful, taken_at: now }
-  self = of(@recent(now) + [taken])
+  @oldest_first.edit_value(handfuls => handfuls.push(taken))
 }
 
-// Its best value is 0 once everything seems to have turned up.
-pub fn Handfuls.missing_mg(self, now: Size) -> Estimate {
-  recent = @recent(now)
+pub fn Handfuls.forget_old(edit self, as_of: Size) { self = of(@recent(as_of)) }
+
+// This counts each handful that was recent at any tick from `since` on. Its best value is 0 once
+// they all seem to have turned up.
+pub fn Handfuls.missing_mg(self, since: Size) -> Estimate {
+  recent = @recent(since)
   between(0, recent.sum(handful => handful.most_mg), recent.sum(handful => handful.missing_mg.best))
 }
 

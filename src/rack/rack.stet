@@ -101,16 +101,20 @@ fn Rack.observe_bin(edit self, position: Size, reading_mg: Int) {
   claim @belief(position).ignores_disturbances((old self).belief(position), reading_mg)
   claim @belief(position).stays_true((old self).belief(position), reading_mg)
 
-  if @bins[position].observe(reading_mg) is some(step_mg) { @weigh(position, step_mg) }
+  unsettled_ticks = @bins[position].gauge.unsettled_ticks
+  if @bins[position].observe(reading_mg) is some(step_mg) {
+    @weigh(position, step_mg, @tick - unsettled_ticks)
+  }
 }
 
-fn Rack.weigh(edit self, position: Size, step_mg: Estimate) {
+// The weight may have moved at any tick from `since` on.
+fn Rack.weigh(edit self, position: Size, step_mg: Estimate, since: Size) {
   require position < @bins.size
   claim @bins.size == old @bins.size
   claim every at in 0..@bins.size { at == position or @belief(at) == (old self).belief(at) }
   claim @belief(position).takes_step((old self).belief(position), step_mg)
 
-  suspects = if step_mg.low > 0 { @suspects_for(position, step_mg) } else { Suspects {} }
+  suspects = if step_mg.low > 0 { @suspects_for(position, step_mg, since) } else { Suspects {} }
   reports = @bins[position].weigh(step_mg, suspects)
   @journal.record(@tick, position, reports)
 
@@ -124,10 +128,18 @@ fn Rack.weigh(edit self, position: Size, step_mg: Estimate) {
   } else if step_mg.high < 0 {
     @bins[position].note_cleared(step_mg.negated(), @tick)
   }
+
+  // An old handful may still be lying in a bin that hasn't settled since it landed.
+  var longest_unsettled = 0
+  for bin in @bins {
+    longest_unsettled = max(longest_unsettled, bin.gauge.unsettled_ticks)
+  }
+
+  @bins[position].forget_old_handfuls(@tick - longest_unsettled)
 }
 
-fn Rack.suspects_for(self, gainer: Size, mg: Estimate) -> Suspects {
-  missing = @missing_mg_by_part()
+fn Rack.suspects_for(self, gainer: Size, mg: Estimate, since: Size) -> Suspects {
+  missing = @missing_mg_by_part(since)
   var origins = List<origin.Origin>()
   for position, bin in @bins {
     missing_mg = missing.get(bin.part) else exactly(0)
@@ -144,10 +156,10 @@ fn Rack.suspects_for(self, gainer: Size, mg: Estimate) -> Suspects {
   }
 }
 
-fn Rack.missing_mg_by_part(self) -> Map<Name, Estimate> {
+fn Rack.missing_mg_by_part(self, since: Size) -> Map<Name, Estimate> {
   var missing = Map<Name, Estimate>()
   for bin in @bins {
-    mg = bin.handfuls.missing_mg(@tick)
+    mg = bin.handfuls.missing_mg(since)
     if mg.high > 0 {
       missing[bin.part] = mg.plus(missing.get(bin.part) else exactly(0))
     }
