@@ -539,3 +539,33 @@ test "bolts that land within five minutes are allowed for, though their new bin 
   bench.wait(60)
   expect bench.bin("A").range == Range { low: 20, high: 44, estimate: 44 }
 }
+
+// ## Returns
+
+test "screws that are put back aren't taken for someone else's bolts" {
+  var bench = three_bins()
+  bench.act("B", "take", 2)
+  bench.wait(200)
+  bench.act("A", "take", 10)
+  bench.poll()
+  bench.act("A", "put", 4)
+  expect bench.news() == "A addition 4"
+  expect bench.bin("A").range == Range { low: 10, high: 14, estimate: 14 }
+  expect not bench.on("A", "bin").contains("stray_grams")
+}
+
+test "bolts are misplaced if no screws are out, even just after others were fished out" {
+  var bench = three_bins()
+  for round in 0..2 {
+    bench.act("B", "take", 2)
+    bench.poll()
+    bench.move("A", "put", 2, "bolt")
+    expect bench.news() == "A misplaced from B (same_handful)"
+    if round == 0 {
+      expect bench.bin("A").range == Range { low: 20, high: 24, estimate: 20 }
+    }
+
+    bench.move("A", "take", 2, "bolt")
+    bench.act("B", "put", 2)
+  }
+}
