@@ -190,3 +190,28 @@ test "the five minutes end when parts land, however late that bin settles" (seed
   pair.bench.wait()
   expect pair.bench.bin("light").counted().low <= stock
 }
+
+// ## Returns
+
+test "a gain is an addition while that much of its part is out, and misplaced after" (seed: u32) {
+  var pair = Pair(seed)
+  var carried = pair.gather("light")
+  while carried >= pair.ratio {
+    count = pair.rng.between(1, carried / pair.ratio)
+    pair.bench.act("heavy", "take", count)
+    pair.bench.poll()
+    var mistaken = copy pair.bench
+    mistaken.move("light", "put", count, "heavy")
+    expect mistaken.bin("light").counted().low <= mistaken.real_count("light")
+
+    pair.bench.act("light", "put", count * pair.ratio)
+    carried -= count * pair.ratio
+    expect pair.bench.poll().map(event => event.kind) == ["addition"]
+  }
+
+  count = pair.rng.between(3, 20)
+  pair.bench.act("heavy", "take", count)
+  pair.bench.poll()
+  pair.bench.move("light", "put", count, "heavy")
+  expect pair.bench.news() == "light misplaced from heavy (same_handful)"
+}
