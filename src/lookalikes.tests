@@ -193,7 +193,8 @@ test "the five minutes end when parts land, however late that bin settles" (seed
 
 // ## Returns
 
-test "a gain is an addition while that much of its part is out, and misplaced after" (seed: u32) {
+// Puts light parts back a few at a time, each after a heavy handful of the same weight is taken.
+fn put_back(seed: Int) {
   var pair = Pair(seed)
   var carried = pair.gather("light")
   while carried >= pair.ratio {
@@ -214,4 +215,12 @@ test "a gain is an addition while that much of its part is out, and misplaced af
   pair.bench.poll()
   pair.bench.move("light", "put", count, "heavy")
   expect pair.bench.news() == "light misplaced from heavy (same_handful)"
+}
+
+test "a gain is an addition while that much of its part is out, and misplaced after" (seed: u32) {
+  put_back(seed)
+}
+
+test "so is the last one, after lighter parts were taken for a whole handful" {
+  put_back(2_019_553_887)
 }

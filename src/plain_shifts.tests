@@ -158,11 +158,17 @@ fn Shift.misplace(edit self) {
   if dropped < taken and wrong.could_mistake(dropped, home.part) { return }
 
   // A later and heavier withdrawal mustn't take the blame for a whole handful. It's of another
-  // part, or the simulator might drop some of those in place of the handful.
+  // part, or the simulator might drop some of those in place of the handful. If it were of the
+  // wrong bin's part, a handful that weighs like that part would be a return.
   decoy = @bins[other]
   is_heavier = F64(decoy.count) * decoy.part.lightest_mg()
     > F64(taken) * home.part.heaviest_mg() + 4.0 * doubt_mg
-  if dropped == taken and is_heavier and decoy.part != home.part and other != to {
+  may_be_return = decoy.part == wrong.part and wrong.could_mistake(dropped, home.part)
+  if dropped == taken
+      and is_heavier
+      and not may_be_return
+      and decoy.part != home.part
+      and other != to {
     @change(other, -decoy.count)
   }
 

@@ -4,7 +4,7 @@ import /src/units { HandCount, Name, Quantity, Tolerance }
 import ./contents { Contents }
 import ./estimate { Estimate }
 import ./gauge { Gauge }
-import ./handfuls { Handfuls }
+import ./handfuls { Handfuls, Missing }
 import ./level { Level }
 import ./origin { Origin, Suspects, max_leftovers }
 import ./part_weight
@@ -158,19 +158,13 @@ pub fn Bin.note_turned_up(edit self, mg: Estimate, is_sure: Bool, now: Size) -> 
   @handfuls.remove(mg, is_sure, now)
 }
 
-// Returns none if the weight can't be this bin's parts. `missing_mg` is from all of its part's
+// Returns none if the weight can't be this bin's parts. `missing` is from all of its part's
 // bins.
-pub fn Bin.as_origin(
-  self,
-  position: Size,
-  mg: Estimate,
-  missing_mg: Estimate,
-  now: Size,
-) -> Origin? {
+pub fn Bin.as_origin(self, position: Size, mg: Estimate, missing: Missing, now: Size) -> Origin? {
   weight = try @stock?.part_weight
   count = try weight.count_in(mg)
   (evidence, taken_at) = @handfuls.evidence_for(mg, count, now)
-  is_missing = missing_mg.best > 0 and mg.low <= missing_mg.high
+  is_missing = missing.covers(mg)
   is_pending = count.low <= max_leftovers and @gauge.may_hide_loss()
   Origin {
     position,

@@ -32,12 +32,10 @@ pub fn of_gain(mg: Estimate, own: PartWeight, suspects: Suspects) -> Explanation
 
   as_strays = Explanation { stray_mg: mg }
   as_own = Explanation { parts: own.count_in(mg) else return as_strays }
-  match (suspects.same_part?.evidence, suspects.other_part?.evidence) {
-    (some(:same_handful), some(:same_handful)) | (_, some(:leftovers | :recent_withdrawal)) =>
-      as_own.or_perhaps(as_strays)
-    (_, some(:same_handful)) => as_strays.or_perhaps(as_own)
-    _ if suspects.any_carried => as_own.or_perhaps(as_strays)
-    (_, some(:weight_only) | none) => as_own
+  match suspects.other_part?.evidence {
+    some(:same_handful) if not suspects.is_return => as_strays.or_perhaps(as_own)
+    some(:weight_only) | none if not suspects.any_carried => as_own
+    else => as_own.or_perhaps(as_strays)
   }
 }
 

@@ -1,14 +1,26 @@
 // What has been taken from a bin lately, and hasn't been seen since.
 import /src/datasheet { tick_ms }
-import ./estimate { Estimate, between, exactly }
+import ./estimate { Estimate, exactly }
 import ./origin { Evidence, max_leftovers }
 
 const memory_ticks = 5m.ms() / tick_ms
 
+// How much of one part is missing.
+pub data Missing { likely_mg: Int = 0, most_mg: Int = 0 }
+
+pub fn Missing.add(edit self, other: Missing) {
+  @likely_mg += other.likely_mg
+  @most_mg += other.most_mg
+}
+
+// Any doubt ends once all of the part seems to have turned up.
+pub fn Missing.covers(self, mg: Estimate) -> Bool { @likely_mg > 0 and mg.low <= @most_mg }
+
 data Handful {
   taken_mg: Estimate,
   missing_mg: Estimate,
-  most_mg: Int,  // This much may be missing, if what seemed to turn up was something else.
+  unseen_mg: Int,      // the most that hasn't turned up, even once it's taken as found
+  unsure_mg: Int = 0,  // what did turn up, but may have been another part
   is_found: Bool = false,
   is_doubtful: Bool,  // It was more likely strays than the bin's own parts.
   taken_at: Size,
@@ -22,7 +34,9 @@ fn Handful.is_sought(self, now: Size) -> Bool { @is_recent(now) and not @is_foun
 
 // Returns what's left of `found_mg`.
 fn Handful.reduce(edit self, found_mg: Estimate, is_sure: Bool) -> Estimate {
-  if is_sure { @most_mg -= min(found_mg.low, @missing_mg.high) }
+  seen_mg = min(found_mg.low, @missing_mg.high)
+  @unseen_mg -= seen_mg
+  if not is_sure { @unsure_mg += seen_mg }
   rest_mg = @missing_mg.minus(found_mg)
   @missing_mg = if rest_mg.low > 0 and not @is_found { rest_mg } else { exactly(0) }
   rest_mg.negated()
@@ -46,22 +60,28 @@ fn Handfuls.sought(self, now: Size) -> List<Handful> {
 }
 
 pub fn Handfuls.add(edit self, mg: Estimate, is_doubtful: Bool, now: Size) {
-  taken = Handful { taken_mg: mg, missing_mg: mg, most_mg: mg.high, is_doubtful, taken_at: now }
+  taken = Handful { taken_mg: mg, missing_mg: mg, unseen_mg: mg.high, is_doubtful, taken_at: now }
   @oldest_first.edit_value(handfuls => handfuls.push(taken))
 }
 
 pub fn Handfuls.forget_old(edit self, as_of: Size) { self = of(@recent(as_of)) }
 
-// This counts each handful that was recent at any tick from `since` on. Its best value is 0 once
-// they all seem to have turned up.
-pub fn Handfuls.missing_mg(self, since: Size) -> Estimate {
+// This counts each handful that was recent at any tick from `since` on.
+pub fn Handfuls.perhaps_missing(self, since: Size) -> Missing {
   recent = @recent(since)
-  between(0, recent.sum(handful => handful.most_mg), recent.sum(handful => handful.missing_mg.best))
+  Missing {
+    likely_mg: recent.sum(handful => handful.missing_mg.best),
+    most_mg: recent.sum(handful => handful.unseen_mg + handful.unsure_mg),
+  }
 }
 
-// The most that's still sought, of the handfuls that were reported as withdrawals.
-pub fn Handfuls.withdrawn_mg(self, now: Size) -> Int {
-  @sought(now).sum(handful => if handful.is_doubtful { 0 } else { handful.missing_mg.high })
+// This takes each withdrawal and each gain to be what it was reported as.
+pub fn Handfuls.reported_missing(self, now: Size) -> Missing {
+  withdrawn = @recent(now).filter(handful => not handful.is_doubtful)
+  Missing {
+    likely_mg: withdrawn.sum(handful => handful.missing_mg.best),
+    most_mg: withdrawn.sum(handful => handful.unseen_mg),
+  }
 }
 
 // Why a gain that weighs like `count` of the bin's parts may be them, and when they were taken.

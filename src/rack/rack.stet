@@ -4,7 +4,8 @@ import /src/refusal { Refusal }
 import /src/units { HandCount, Name, Quantity, Tolerance }
 import ./belief { Belief }
 import ./bin { Bin }
-import ./estimate { Estimate, exactly }
+import ./estimate { Estimate }
+import ./handfuls { Missing }
 import ./journal { Journal }
 import ./origin { Suspects }
 
@@ -139,11 +140,11 @@ fn Rack.weigh(edit self, position: Size, step_mg: Estimate, since: Size) {
 }
 
 fn Rack.suspects_for(self, gainer: Size, mg: Estimate, since: Size) -> Suspects {
-  missing = @missing_mg_by_part(since)
+  by_part = @missing_by_part(since)
   var origins = List<origin.Origin>()
   for position, bin in @bins {
-    missing_mg = missing.get(bin.part) else exactly(0)
-    if bin.as_origin(position, mg, missing_mg, @tick) is some(found) { origins.push(found) }
+    missing = by_part.get(bin.part) else Missing {}
+    if bin.as_origin(position, mg, missing, @tick) is some(found) { origins.push(found) }
   }
 
   part = @bins[gainer].part
@@ -153,24 +154,28 @@ fn Rack.suspects_for(self, gainer: Size, mg: Estimate, since: Size) -> Suspects 
     other_part: origin.likeliest(others),
     stray_kind: origin.only_kind(others),
     any_carried: others.any(found => found.may_be_carried()),
+    is_return: @awaits(part, mg),
   }
 }
 
-fn Rack.missing_mg_by_part(self, since: Size) -> Map<Name, Estimate> {
-  var missing = Map<Name, Estimate>()
+fn Rack.missing_by_part(self, since: Size) -> Map<Name, Missing> {
+  var by_part = Map<Name, Missing>()
   for bin in @bins {
-    mg = bin.handfuls.missing_mg(since)
-    if mg.high > 0 {
-      missing[bin.part] = mg.plus(missing.get(bin.part) else exactly(0))
-    }
+    missing = bin.handfuls.perhaps_missing(since)
+    if missing.most_mg > 0 { by_part.get_or_insert(bin.part, Missing {}).add(missing) }
   }
 
-  missing
+  by_part
 }
 
 // Whether at least this much of a part was lately withdrawn from its bins, and hasn't turned up.
 fn Rack.awaits(self, part: Name, mg: Estimate) -> Bool {
-  mg.low <= @bins.sum(bin => if bin.part == part { bin.handfuls.withdrawn_mg(@tick) } else { 0 })
+  var missing = Missing {}
+  for bin in @bins {
+    if bin.part == part { missing.add(bin.handfuls.reported_missing(@tick)) }
+  }
+
+  missing.covers(mg)
 }
 
 // Parts that have turned up can't explain a second gain.

@@ -69,6 +69,12 @@ pub fn Stock.weigh(
   // **Drift.** A step that may be nothing is never reported.
   claim if step_mg.low <= 0 <= step_mg.high { result.is_empty() }
 
+  // **Returns.** A gain that fits the bin's own parts while that many are out is never misplaced.
+  claim if step_mg.low > 0 and suspects.is_return and @part_weight.count_in(step_mg) is not none {
+    result.any(report => report is :moved(parts) and parts.best > 0)
+      and result.all(report => report is not :misplaced(_, _))
+  }
+
   // **Ranges.** If a bin with no strays has its real count in range, it still does after its own
   // parts go in or come out.
   claim every had: Int {
