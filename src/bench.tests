@@ -61,6 +61,9 @@ pub data Range { low: Int, high: Int, estimate: Int }
 pub data SeenBin is json.Json {
   bin: Text,
   settled: Bool,
+  grams: F64,
+  part_grams: F64?,
+  stray_grams: F64?,
   opening: Int?,
   count: Int?,
   range: Range?,

@@ -569,3 +569,21 @@ test "bolts are misplaced if no screws are out, even just after others were fish
     bench.act("B", "put", 2)
   }
 }
+
+// ## Careless learning and zeroing
+
+fn Bench.knows_screws(edit self, bin: Str) -> Bool {
+  @bin(bin).part_grams is some(grams) and (grams - 2.5).abs() <= 0.05
+}
+
+test "a bin isn't learned until its strays are taken out" {
+  var bench = three_bins()
+  bench.act("N", "take", 3)
+  bench.move("A", "put", 3, "nut")
+  bench.poll()
+  expect bench.act("A", "learn", 20) fails Refusal(_)
+  expect bench.news() == ""
+  bench.move("A", "take", 3, "nut")
+  bench.act("A", "learn", 20)
+  expect bench.knows_screws("A")
+}
