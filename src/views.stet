@@ -58,9 +58,10 @@ pub data BinView is Json {
 }
 
 // Whether this has the bin's name, and once it's learned, its opening count, its count and its
-// level.
+// level, and says whether it holds strays.
 spec fn BinView.shows(self, bin: Bin) -> Bool {
   @bin == bin.name
+    and (@stray_grams is not none) == bin.shows_strays()
     and if bin.stock is some(stock) {
       @opening == stock.opening
         and @counted.value.shows(stock.count)

@@ -55,6 +55,8 @@ pub fn Bin.weigh(edit self, step_mg: Estimate, suspects: Suspects) -> List<Repor
   with_level(reports, edit @level, stock.count, @reorder_at)
 }
 
+pub spec fn Bin.shows_strays(self) -> Bool { @stock is some(held) and held.strays.mg.best > 0 }
+
 // Takes all that's on the scale to be `count` of the bin's parts.
 pub fn Bin.learn(edit self, count: Quantity, tolerance: Tolerance) -> List<Report> {
   claim @change_since_opening()

@@ -197,6 +197,8 @@ fn Rack.note_turned_up(edit self, source: origin.Origin?, mg: Estimate, is_sure:
 // ## What operators say
 
 pub fn Rack.learn(edit self, name: Name, count: Quantity, tolerance: Tolerance) {
+  // **Learning.** A bin that shows strays is never taken for a sample.
+  claim if (old @bins).any(was => was.name == name and was.shows_strays()) { fails }
   claim every at, was in old @bins {
     if succeeds and was.name == name {
       @belief(at).learns((old self).belief(at), count, tolerance)
