@@ -28,7 +28,7 @@ pub fn run(edit state: State, op: Op) {
     :lean(args) => state.shelves.lean(args.bin, args.grams.units, args.seconds.units)
     :temperature(args) => state.shelves.set_temperature(args.celsius)
     :advance(args) => for _ in 0..args.seconds.units { state.tick() }
-    :learn(args) => state.rack.learn(args.bin, args.count, args.tolerance_percent)
+    :learn(args) => state.rack.learn(args.bin, args.count, args.tolerance_percent, args.no_strays)
     :recount(args) => state.rack.recount(args.bin, args.count, args.no_strays)
     :zero(args) => state.rack.zero(args.bin)
     :reorder_at(args) => state.rack.set_reorder_point(args.bin, args.count)

@@ -581,9 +581,35 @@ test "a bin isn't learned until its strays are taken out" {
   bench.act("N", "take", 3)
   bench.move("A", "put", 3, "nut")
   bench.poll()
-  expect bench.act("A", "learn", 20) fails Refusal(_)
+  expect bench.act("A", "learn", 20) fails Refusal.holds_strays
   expect bench.news() == ""
   bench.move("A", "take", 3, "nut")
   bench.act("A", "learn", 20)
   expect bench.knows_screws("A")
 }
+
+test "a miscounted sample that makes parts look like strays is mended by vouching" {
+  var bench = Bench()
+  bench.on("A", "add_bin", `"part":"screw"`)
+  bench.act("A", "put", 20)
+  bench.act("A", "learn", 23)
+  bench.act("A", "put", 3)
+  expect bench.news() == "A opened, A misplaced"
+  expect bench.act("A", "learn", 23) fails Refusal.holds_strays
+  bench.on("A", "learn", `"count":23,"no_strays":true`)
+  expect bench.bin("A").count == 23 and bench.knows_screws("A")
+  expect bench.bin("A").stray_grams is none
+}
+
+test "a sample's strays are refused after its being unsettled, and before its being too light" {
+  var bench = screws()
+  bench.send("add_part", `"part":"clip","grams":1`)
+  bench.act("A", "take", 20)
+  bench.move("A", "put", 1, "clip")
+  expect bench.act("A", "learn", 10_000_000) fails Refusal.holds_strays
+  expect bench.on("A", "learn", `"count":10000000,"no_strays":true`) fails Refusal.sample_too_light
+  bench.on("A", "bump")
+  expect bench.act("A", "learn", 1) fails Refusal.unsettled
+}
+
+expect Refusal.holds_strays.message.contains("no_strays")

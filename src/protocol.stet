@@ -41,7 +41,14 @@ pub data Lean { bin: Name, seconds: Seconds, grams: Force = 5000 }
 pub data Temperature { celsius: Celsius }
 pub data Advance { seconds: Seconds }
 pub data OneBin { bin: Name }
-pub data Learn { bin: Name, count: Quantity, tolerance_percent: Tolerance = 1 }
+
+pub data Learn {
+  bin: Name,
+  count: Quantity,
+  tolerance_percent: Tolerance = 1,
+  no_strays: Bool = false,
+}
+
 pub data Events { after: Size = 0 }
 pub data Recount { bin: Name, count: HandCount, no_strays: Bool = false }
 pub data ReorderAt { bin: Name, count: HandCount }

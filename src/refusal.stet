@@ -8,6 +8,7 @@ pub table Refusal  | message: Str {
   too_heavy        | "a bin holds at most 100 kg"
   not_enough       | "the bin doesn't hold that many"
   unsettled        | "the bin's readings haven't settled yet"
+  holds_strays     | "the bin is believed to hold strays, so set no_strays if it has none"
   sample_too_light | "the sample is too light to tell from an empty bin"
   no_such_event    | "no event has that number yet, so the server may have restarted"
   not_learned      | "the bin's part hasn't been learned yet"

@@ -83,7 +83,7 @@ fn Shift.work(edit self) {
       _ = @bench.on(
         bin,
         "learn",
-        "\"count\":{real},\"tolerance_percent\":{percent}",
+        "\"count\":{real},\"tolerance_percent\":{percent},\"no_strays\":true",
       ) catch Refusal(:unsettled | :sample_too_light) {
         return
       }

@@ -57,14 +57,27 @@ pub fn Bin.weigh(edit self, step_mg: Estimate, suspects: Suspects) -> List<Repor
 
 pub spec fn Bin.shows_strays(self) -> Bool { @stock is some(held) and held.strays.mg.best > 0 }
 
-// Takes all that's on the scale to be `count` of the bin's parts.
-pub fn Bin.learn(edit self, count: Quantity, tolerance: Tolerance) -> List<Report> {
+// Takes all that's on the scale to be `count` of the bin's parts. `no_strays` vouches for that.
+pub fn Bin.learn(
+  edit self,
+  count: Quantity,
+  tolerance: Tolerance,
+  no_strays: Bool,
+) -> List<Report> {
   claim @change_since_opening()
     == (old self).change_since_opening() + if succeeds { total_change(result) } else { 0 }
   claim @level == if succeeds { level_after(old @level, result) } else { old @level }
-  claim if old @gauge.is_settled() and old @gauge.net_mg.low * 10 >= count { succeeds }
+  claim if old @gauge.is_settled()
+      and (no_strays or not (old self).shows_strays())
+      and old @gauge.net_mg.low * 10 >= count {
+    succeeds
+  }
 
   if not @gauge.is_settled() { fail Refusal.unsettled }
+  if @stock is some(held) and held.strays.are_likely() and not no_strays {
+    fail Refusal.holds_strays
+  }
+
   weight = part_weight.learn(@gauge.net_mg, count, tolerance) else fail Refusal.sample_too_light
   if edit @stock is some(stock) {
     reports = stock.relearn(weight, count)

@@ -196,9 +196,12 @@ fn Rack.note_turned_up(edit self, source: origin.Origin?, mg: Estimate, is_sure:
 
 // ## What operators say
 
-pub fn Rack.learn(edit self, name: Name, count: Quantity, tolerance: Tolerance) {
-  // **Learning.** A bin that shows strays is never taken for a sample.
-  claim if (old @bins).any(was => was.name == name and was.shows_strays()) { fails }
+pub fn Rack.learn(edit self, name: Name, count: Quantity, tolerance: Tolerance, no_strays: Bool) {
+  // **Learning.** A bin that shows strays is never taken for a sample, unless someone vouches.
+  claim if not no_strays and (old @bins).any(was => was.name == name and was.shows_strays()) {
+    fails
+  }
+
   claim every at, was in old @bins {
     if succeeds and was.name == name {
       @belief(at).learns((old self).belief(at), count, tolerance)
@@ -208,7 +211,7 @@ pub fn Rack.learn(edit self, name: Name, count: Quantity, tolerance: Tolerance) 
   }
 
   position = @position_of(name)
-  reports = @bins[position].learn(count, tolerance)
+  reports = @bins[position].learn(count, tolerance, no_strays)
   @journal.record(@tick, position, reports)
 }
 
