@@ -613,3 +613,36 @@ test "a sample's strays are refused after its being unsettled, and before its be
 }
 
 expect Refusal.holds_strays.message.contains("no_strays")
+
+test "a full bin that isn't learned yet can't be zeroed" {
+  var bench = Bench()
+  bench.on("A", "add_bin", `"part":"screw"`)
+  bench.act("A", "put", 100)
+  expect bench.on("A", "zero") fails Refusal(_)
+}
+
+test "nor can a much-used bin, after a mistaken recount of 0" {
+  var bench = three_bins()
+  for _ in 0..400 {
+    bench.on("A", "bump")
+    bench.wait()
+  }
+
+  bench.act("A", "recount", 0)
+  expect bench.on("A", "zero") fails Refusal(_)
+  bench.act("B", "take", 20)
+  expect bench.on("B", "zero") == `{}`
+}
+
+test "nor can ten screws whose liner was pulled out" {
+  var bench = Bench()
+  bench.send("add_part", `"part":"liner","grams":31`)
+  bench.on("C", "add_bin", `"part":"screw"`)
+  bench.move("C", "put", 1, "liner")
+  bench.on("C", "zero")
+  bench.act("C", "put", 10)
+  bench.act("C", "learn", 10)
+  bench.move("C", "take", 1, "liner")
+  expect -7.0 < bench.bin("C").grams < -5.0
+  expect bench.on("C", "zero") fails Refusal(_)
+}
