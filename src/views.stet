@@ -57,10 +57,11 @@ pub data BinView is Json {
   stray_grams: Grams? = none,
 }
 
-// Whether this has the bin's name, and once it's learned, its opening count, its count and its
-// level, and says whether it holds strays.
+// Whether this has the bin's name and weight, and once it's learned, its opening count, its count
+// and its level, and says whether it holds strays.
 spec fn BinView.shows(self, bin: Bin) -> Bool {
   @bin == bin.name
+    and @grams.units == bin.gauge.net_mg.best
     and (@stray_grams is not none) == bin.shows_strays()
     and if bin.stock is some(stock) {
       @opening == stock.opening

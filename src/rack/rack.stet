@@ -230,6 +230,11 @@ pub fn Rack.recount(edit self, name: Name, count: HandCount, no_strays: Bool) {
 }
 
 pub fn Rack.zero(edit self, name: Name) {
+  // **Zeroing.** It never moves a bin's weight by more than a gram.
+  claim every at, was in old @bins {
+    (@bins[at].gauge.net_mg.best - was.gauge.net_mg.best).abs() <= 1000
+  }
+
   claim succeeds == (old @bins).any(was => was.name == name and was.can_be_zeroed())
   claim every at, was in old @bins {
     if succeeds and was.name == name {
