@@ -30,7 +30,7 @@ pub fn run(edit state: State, op: Op) {
     :advance(args) => for _ in 0..args.seconds.units { state.tick() }
     :learn(args) => state.rack.learn(args.bin, args.count, args.tolerance_percent, args.no_strays)
     :recount(args) => state.rack.recount(args.bin, args.count, args.no_strays)
-    :zero(args) => state.rack.zero(args.bin)
+    :zero(args) => state.rack.zero(args.bin, args.no_parts)
     :reorder_at(args) => state.rack.set_reorder_point(args.bin, args.count)
     :peek(_) | :bin(_) | :bins(_) | :events(_) => {}
   }

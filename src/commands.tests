@@ -170,7 +170,7 @@ test "zeroing keeps a liner out of the sample" {
   bench.on("A", "add_bin", `"part":"screw"`)
   bench.on("A", "put", `"count":1,"part":"liner"`)
   bench.wait()
-  bench.on("A", "zero")
+  bench.on("A", "zero", `"no_parts":true`)
   bench.act("A", "put", 10)
   bench.act("A", "learn", 10)
   bench.act("A", "take", 7)
@@ -618,7 +618,7 @@ test "a full bin that isn't learned yet can't be zeroed" {
   var bench = Bench()
   bench.on("A", "add_bin", `"part":"screw"`)
   bench.act("A", "put", 100)
-  expect bench.on("A", "zero") fails Refusal(_)
+  expect bench.on("A", "zero") fails Refusal.not_empty
 }
 
 test "nor can a much-used bin, after a mistaken recount of 0" {
@@ -629,7 +629,7 @@ test "nor can a much-used bin, after a mistaken recount of 0" {
   }
 
   bench.act("A", "recount", 0)
-  expect bench.on("A", "zero") fails Refusal(_)
+  expect bench.on("A", "zero") fails Refusal.not_empty
   bench.act("B", "take", 20)
   expect bench.on("B", "zero") == `{}`
 }
@@ -639,10 +639,23 @@ test "nor can ten screws whose liner was pulled out" {
   bench.send("add_part", `"part":"liner","grams":31`)
   bench.on("C", "add_bin", `"part":"screw"`)
   bench.move("C", "put", 1, "liner")
-  bench.on("C", "zero")
+  expect bench.on("C", "zero") fails Refusal.not_empty
+  bench.on("C", "zero", `"no_parts":true`)
   bench.act("C", "put", 10)
   bench.act("C", "learn", 10)
   bench.move("C", "take", 1, "liner")
   expect -7.0 < bench.bin("C").grams < -5.0
-  expect bench.on("C", "zero") fails Refusal(_)
+  expect bench.on("C", "zero") fails Refusal.not_empty
 }
+
+test "stock and an unsettled scale are refused first, whatever is vouched for" {
+  var bench = screws()
+  fields = each("", `"no_parts":true`)
+  expect bench.on("A", "zero", fields) fails Refusal.holds_stock
+  bench.on("C", "add_bin", `"part":"screw"`)
+  bench.act("C", "put", 10)
+  bench.on("C", "bump")
+  expect bench.on("C", "zero", fields) fails Refusal.unsettled
+}
+
+expect Refusal.not_empty.message.contains("no_parts")

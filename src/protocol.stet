@@ -21,7 +21,7 @@ pub type Op =
   | learn(Learn)
   | events(Events)
   | recount(Recount)
-  | zero(OneBin)
+  | zero(Zero)
   | reorder_at(ReorderAt)
   | bins(Bins)
 
@@ -51,6 +51,7 @@ pub data Learn {
 
 pub data Events { after: Size = 0 }
 pub data Recount { bin: Name, count: HandCount, no_strays: Bool = false }
+pub data Zero { bin: Name, no_parts: Bool = false }
 pub data ReorderAt { bin: Name, count: HandCount }
 pub data Bins { after: Name?, low_only: Bool = false }
 

@@ -92,7 +92,11 @@ fn Shift.work(edit self) {
       @swapped.swap_remove(bin)
     }
     else => {
-      _ = @bench.on(bin, "zero") catch Refusal(:unsettled | :holds_stock) { return }
+      // This vouches without looking, which mustn't be enough to zero a part away.
+      _ = @bench.on(bin, "zero", `"no_parts":true`) catch Refusal(:unsettled | :holds_stock) {
+        return
+      }
+
       expect real == 0
     }
   }

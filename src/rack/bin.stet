@@ -11,6 +11,8 @@ import ./part_weight
 import ./report { Report, level_after, total_change }
 import ./stock { Stock }
 
+const max_empty_mg = 1000
+
 pub type Bin {
   pub readonly name: Name,
   pub readonly part: Name,
@@ -109,14 +111,15 @@ pub fn Bin.recount(edit self, count: HandCount, no_strays: Bool) -> List<Report>
 }
 
 // **Zeroing.** It's refused if the bin may hold even one of its own parts, or is believed to hold
-// another bin's. Any other bin that has settled is zeroed.
-pub spec fn Bin.can_be_zeroed(self) -> Bool {
+// another bin's. Any other bin that has settled is zeroed, if it's within a gram of empty or
+// `no_parts` vouches for it.
+pub spec fn Bin.can_be_zeroed(self, no_parts: Bool) -> Bool {
   may_hold_stock = @stock is some(held) and (held.count.high > 0 or held.strays.mg.best > 0)
-  @gauge.is_settled() and not may_hold_stock
+  @gauge.is_settled() and not may_hold_stock and (no_parts or -1000 <= @gauge.net_mg.best <= 1000)
 }
 
-pub fn Bin.zero(edit self) {
-  claim succeeds == (old self).can_be_zeroed()
+pub fn Bin.zero(edit self, no_parts: Bool) {
+  claim succeeds == (old self).can_be_zeroed(no_parts)
   claim if fails { self == old self } else { @gauge.net_mg.best == 0 }
 
   if @stock is some(stock) and (stock.count.high > 0 or stock.strays.are_likely()) {
@@ -124,6 +127,7 @@ pub fn Bin.zero(edit self) {
   }
 
   if not @gauge.is_settled() { fail Refusal.unsettled }
+  if @gauge.net_mg.best.abs() > max_empty_mg and not no_parts { fail Refusal.not_empty }
   @gauge.zero()
 }
 

@@ -229,13 +229,13 @@ pub fn Rack.recount(edit self, name: Name, count: HandCount, no_strays: Bool) {
   @journal.record(@tick, position, reports)
 }
 
-pub fn Rack.zero(edit self, name: Name) {
-  // **Zeroing.** It never moves a bin's weight by more than a gram.
+pub fn Rack.zero(edit self, name: Name, no_parts: Bool) {
+  // **Zeroing.** It never moves a bin's weight by more than a gram, unless someone vouches.
   claim every at, was in old @bins {
-    (@bins[at].gauge.net_mg.best - was.gauge.net_mg.best).abs() <= 1000
+    no_parts or (@bins[at].gauge.net_mg.best - was.gauge.net_mg.best).abs() <= 1000
   }
 
-  claim succeeds == (old @bins).any(was => was.name == name and was.can_be_zeroed())
+  claim succeeds == (old @bins).any(was => was.name == name and was.can_be_zeroed(no_parts))
   claim every at, was in old @bins {
     if succeeds and was.name == name {
       @belief(at).is_zeroed((old self).belief(at))
@@ -244,7 +244,7 @@ pub fn Rack.zero(edit self, name: Name) {
     }
   }
 
-  @bins[@position_of(name)].zero()
+  @bins[@position_of(name)].zero(no_parts)
 }
 
 pub fn Rack.set_reorder_point(edit self, name: Name, count: HandCount) {
