@@ -51,42 +51,42 @@ fn of(take oldest_first: List<Handful>) -> Handfuls {
   Handfuls { oldest_first: Frozen.of(oldest_first) }
 }
 
-fn Handfuls.recent(self, now: Size) -> List<Handful> {
-  @oldest_first.value.filter(handful => handful.is_recent(now))
-}
-
-fn Handfuls.sought(self, now: Size) -> List<Handful> {
-  @oldest_first.value.filter(handful => handful.is_sought(now))
-}
-
 pub fn Handfuls.add(edit self, mg: Estimate, is_doubtful: Bool, now: Size) {
   taken = Handful { taken_mg: mg, missing_mg: mg, unseen_mg: mg.high, is_doubtful, taken_at: now }
   @oldest_first.edit_value(handfuls => handfuls.push(taken))
 }
 
-pub fn Handfuls.forget_old(edit self, as_of: Size) { self = of(@recent(as_of)) }
+pub fn Handfuls.forget_old(edit self, as_of: Size) {
+  self = of(@oldest_first.value.filter(handful => handful.is_recent(as_of)))
+}
 
 // This counts each handful that was recent at any tick from `since` on.
 pub fn Handfuls.perhaps_missing(self, since: Size) -> Missing {
-  recent = @recent(since)
-  Missing {
-    likely_mg: recent.sum(handful => handful.missing_mg.best),
-    most_mg: recent.sum(handful => handful.unseen_mg + handful.unsure_mg),
+  var missing = Missing {}
+  for handful in @oldest_first.value {
+    if not handful.is_recent(since) { continue }
+    missing.likely_mg += handful.missing_mg.best
+    missing.most_mg += handful.unseen_mg + handful.unsure_mg
   }
+
+  missing
 }
 
 // This takes each withdrawal and each gain to be what it was reported as.
 pub fn Handfuls.reported_missing(self, now: Size) -> Missing {
-  withdrawn = @recent(now).filter(handful => not handful.is_doubtful)
-  Missing {
-    likely_mg: withdrawn.sum(handful => handful.missing_mg.best),
-    most_mg: withdrawn.sum(handful => handful.unseen_mg),
+  var missing = Missing {}
+  for handful in @oldest_first.value {
+    if not handful.is_recent(now) or handful.is_doubtful { continue }
+    missing.likely_mg += handful.missing_mg.best
+    missing.most_mg += handful.unseen_mg
   }
+
+  missing
 }
 
 // Why a gain that weighs like `count` of the bin's parts may be them, and when they were taken.
 pub fn Handfuls.evidence_for(self, mg: Estimate, count: Estimate, now: Size) -> (Evidence, Size?) {
-  recent = @sought(now)
+  recent = @oldest_first.value.filter(handful => handful.is_sought(now))
   var missing_mg = exactly(0)
   for handful in recent { missing_mg = missing_mg.plus(handful.missing_mg) }
 
@@ -103,9 +103,9 @@ pub fn Handfuls.evidence_for(self, mg: Estimate, count: Estimate, now: Size) -> 
   (if count.low <= max_leftovers { :leftovers } else { :recent_withdrawal }, latest)
 }
 
-// Forgets a handful that has turned up whole. Any other weight could be from any of them, so it's
-// taken off the oldest, which leaves the rest missing for longest. Returns what's left of `mg`.
-// `is_sure` is false if the weight could also be another part that's being carried.
+// Stops seeking a handful that has turned up whole. Any other weight could be from any of them, so
+// it's taken off the oldest, which leaves the rest missing for longest. Returns what's left of
+// `mg`. `is_sure` is false if the weight could also be another part that's being carried.
 pub fn Handfuls.remove(edit self, mg: Estimate, is_sure: Bool, now: Size) -> Estimate {
   var handfuls = copy @oldest_first.value, found_mg = mg
   if edit handfuls.last_where(one => one.is_sought(now) and one.weighs(mg)) is some(whole) {
