@@ -1,7 +1,7 @@
 # Notes
 
 ## Open questions
-- Has a part "turned up" when the gain could have been a lookalike? Take 2 bolts and 4 screws, and put each in the other's bin. The screws' bin shows a range, but the screws then count as back, so the bolts' bin shows exactly 20 for 18. Doubting it would also give a range when both are put back properly.
+None.
 
 ## Rules that must always hold
 1. Slow drift never becomes a withdrawal, and neither does a bump or a lean.
@@ -12,6 +12,9 @@
 6. A request that I send again because its reply was lost is carried out only once.
 7. However many parts I carry from their own bin to a wrong one within five minutes, that bin's real count is in its range, apart from the limits that README.md gives.
 8. The rack never learns from a bin that it believes holds strays, or zeroes away more than a gram, unless I vouch for it.
+9. With ordering on, I never see a learned bin's position at or below its reorder point, and no order opens while it's above. So drift, bumps, leans and retries never order anything.
+10. A bin's `on_order` is the sum of its orders' `outstanding`, and I can rebuild every order from the events alone. No addition is received twice.
+11. A true `receive` never widens a range or puts the real count outside it.
 
 ## Other rules
 - There's room for 1,000 parts, 500 bins of 100 kg each, and 500,000 commands with ids in a minute.
@@ -29,3 +32,7 @@
 - Misplaced parts count as one kind only if no other part fits, among the missing parts if one bin is short of that much. Otherwise any withdrawal that could be them is a range, and they leave about 0.3 g of doubt behind each time they come and go. Once that adds up to one of the bin's own parts, small withdrawals are ranges, until a `recount` with `no_strays`.
 - Strays that are tipped out among many of a bin's own parts are cleared only if its net weight, with all its doubt, rules them out. Otherwise it takes a `recount` with `no_strays`.
 - A low bin stays low while its estimate is at or below the reorder point, even if its range widens. `low_only` includes `maybe_low`.
+- A bin can be given a target before it's learned, and orders once it is. An `order_up_to` with no `pack` sets the pack back to 1.
+- For `receive`, a bin is disturbed from the moment that it's touched, bumped or leaned on, even if nothing moves. Receiving another of its additions doesn't disturb it.
+- A `receive` doesn't change which parts are missing.
+- `orders` gives an empty page if `after` is past the last order.
