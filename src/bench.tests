@@ -69,6 +69,8 @@ pub data SeenBin is json.Json {
   range: Range?,
   reorder_at: Int?,
   level: Text?,
+  order_up_to: Int?,
+  pack: Int?,
 }
 
 // The count as a range, even if it's exact.

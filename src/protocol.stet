@@ -24,6 +24,7 @@ pub type Op =
   | zero(Zero)
   | reorder_at(ReorderAt)
   | bins(Bins)
+  | order_up_to(OrderUpTo)
 
 pub Op is Json {
   tag = :member("op")
@@ -54,6 +55,7 @@ pub data Recount { bin: Name, count: HandCount, no_strays: Bool = false }
 pub data Zero { bin: Name, no_parts: Bool = false }
 pub data ReorderAt { bin: Name, count: HandCount }
 pub data Bins { after: Name?, low_only: Bool = false }
+pub data OrderUpTo { bin: Name, count: HandCount, pack: Quantity = 1 }
 
 // Whether a datagram is meant as a request, though it may be a bad one.
 pub fn is_request(datagram: [u8]) -> Bool {

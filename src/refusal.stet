@@ -15,6 +15,7 @@ pub table Refusal  | message: Str {
   weight_disagrees | "the bin's weight rules out that count"
   holds_stock      | "the bin is believed to hold stock"
   not_empty        | "the bin is over a gram from empty, so set no_parts if it holds no parts"
+  target_too_low   | "a target has to be 0, or above the reorder point"
   id_reused        | "a different command had that id in the last minute"
   busy             | "too many commands in the last minute, so send this one again later"
   history_full     | "the rack has no room for more events, so restart the server"

@@ -55,10 +55,12 @@ pub data BinView is Json {
   reorder_at: Int? = none,
   level: Level? = none,
   stray_grams: Grams? = none,
+  order_up_to: Int? = none,
+  pack: Int? = none,
 }
 
-// Whether this has the bin's name and weight, and once it's learned, its opening count, its count
-// and its level, and says whether it holds strays.
+// Whether this has the bin's name and weight, and once it's learned, its opening count, its count,
+// its level and its target, and says whether it holds strays.
 spec fn BinView.shows(self, bin: Bin) -> Bool {
   @bin == bin.name
     and @grams.units == bin.gauge.net_mg.best
@@ -68,6 +70,8 @@ spec fn BinView.shows(self, bin: Bin) -> Bool {
         and @counted.value.shows(stock.count)
         and @reorder_at == bin.reorder_at
         and @level == bin.level
+        and @order_up_to == bin.target
+        and @pack == bin.pack
     } else {
       @opening is none and @counted.value == CountView {} and @level is none
     }
@@ -89,6 +93,8 @@ pub fn of_bin(bin: Bin) -> BinView {
     view.counted = Flat(of_count(stock.count))
     view.reorder_at = bin.reorder_at
     view.level = bin.level
+    view.order_up_to = bin.target
+    view.pack = bin.pack
     if stock.strays.are_likely() { view.stray_grams = Grams.units(stock.strays.mg.best) }
   }
 

@@ -19,6 +19,8 @@ pub type Bin {
   pub readonly gauge: Gauge,
   pub readonly stock: Stock? = none,  // none until its part's weight has been learned
   pub readonly reorder_at: HandCount = 0,
+  pub readonly target: HandCount = 0,  // 0 turns ordering off.
+  pub readonly pack: Quantity = 1,
   pub readonly level: Level = :stocked,
   pub readonly handfuls: Handfuls = Handfuls(),
 }
@@ -28,6 +30,8 @@ pub type Bin {
   } else {
     @level is :stocked
   }
+
+  claim @target == 0 or @target > @reorder_at
 
 pub fn Bin.new(name: Name, part: Name, reading_mg: Int) -> Bin {
   claim result.name == name and result.gauge == Gauge(reading_mg) and result.stock is none
@@ -132,12 +136,24 @@ pub fn Bin.zero(edit self, no_parts: Bool) {
 }
 
 pub fn Bin.set_reorder_point(edit self, count: HandCount) -> List<Report> {
-  claim @reorder_at == count and @stock == old @stock
-  claim @level == level_after(old @level, result)
+  claim succeeds == (old @target == 0 or count < old @target)
+  claim if succeeds { @reorder_at == count and @stock == old @stock } else { self == old self }
+  claim if succeeds { @level == level_after(old @level, result) }
 
+  check_target(@target, count)
   @reorder_at = count
   stock = @stock else return []
   with_level([], edit @level, stock.count, count)
+}
+
+pub fn Bin.set_target(edit self, target: HandCount, pack: Quantity) {
+  check_target(target, @reorder_at)
+  @target = target
+  @pack = pack
+}
+
+fn check_target(target: HandCount, reorder_at: HandCount) {
+  if 0 < target <= reorder_at { fail Refusal.target_too_low }
 }
 
 // Updates the level, and if it has changed, adds a report of that to the others.

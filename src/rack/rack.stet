@@ -248,7 +248,8 @@ pub fn Rack.zero(edit self, name: Name, no_parts: Bool) {
 }
 
 pub fn Rack.set_reorder_point(edit self, name: Name, count: HandCount) {
-  claim succeeds == (old @bins).any(was => was.name == name)
+  claim succeeds
+    == (old @bins).any(was => was.name == name and (was.target == 0 or count < was.target))
   claim every at, was in old @bins {
     if succeeds and was.name == name {
       @bins[at].reorder_at == count and @belief(at) == (old self).belief(at)
@@ -260,4 +261,19 @@ pub fn Rack.set_reorder_point(edit self, name: Name, count: HandCount) {
   position = @position_of(name)
   reports = @bins[position].set_reorder_point(count)
   @journal.record(@tick, position, reports)
+}
+
+pub fn Rack.set_target(edit self, name: Name, count: HandCount, pack: Quantity) {
+  claim succeeds
+    == (old @bins).any(was => was.name == name and (count == 0 or count > was.reorder_at))
+  claim every at, was in old @bins {
+    if succeeds and was.name == name {
+      @bins[at].target == count and @bins[at].pack == pack and @belief(at) == (old self).belief(at)
+    } else {
+      @bins[at] == was
+    }
+  }
+
+  position = @position_of(name)
+  @bins[position].set_target(count, pack)
 }
