@@ -71,6 +71,7 @@ pub data SeenBin is json.Json {
   level: Text?,
   order_up_to: Int?,
   pack: Int?,
+  on_order: Int?,
 }
 
 // The count as a range, even if it's exact.
@@ -106,6 +107,8 @@ pub data SeenEvent {
   count: Int?,
   level: Text?,
   origin: SeenOrigin?,
+  order: Int?,
+  quantity: Int?,
 }
 
 pub data SeenOrigin { bin: Text, part: Text, count: Int?, evidence: Text }
@@ -128,5 +131,7 @@ fn SeenEvent.summary(self) -> Text {
   var summary = "{@bin} {@level else @kind}"
   if @change != 0 { summary.add(" {@change}") }
   if @origin is some(origin) { summary.add(" from {origin.bin} ({origin.evidence})") }
+  if @order is some(order) { summary.add(" #{order}") }
+  if @quantity is some(quantity) { summary.add(" for {quantity}") }
   summary
 }

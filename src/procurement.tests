@@ -33,3 +33,61 @@ test "a target stays above the reorder point, unless it's 0" {
   bench.act("A", "reorder_at", 30)
   expect bench.bin("A").reorder_at == 30
 }
+
+// ## Ordering
+
+// A has 6 screws left, and order 1 is for 400.
+fn awaiting_400() -> Bench {
+  var bench = two_bins()
+  bench.on("A", "order_up_to", `"count":400,"pack":50`)
+  bench.act("A", "take", 9)
+  expect bench.news() == "A withdrawal -9"
+  bench.act("A", "take", 3)
+  expect bench.news() == "A withdrawal -3, A low, A ordered #1 for 400"
+  bench.act("A", "take", 2)
+  bench.on("A", "bump")
+  bench.wait()
+  bench.send("temperature", `"celsius":5`)
+  bench.wait(3600)
+  expect bench.news() == "A withdrawal -2"
+  bench
+}
+
+test "a bin orders whole packs once, as it reaches its reorder point" {
+  var bench = awaiting_400()
+  expect bench.bins().map(bin => bin.on_order) == [some(400), some(0)]
+}
+
+test "raising the reorder point orders at once" {
+  var bench = two_bins()
+  bench.act("A", "order_up_to", 30)
+  bench.on("A", "reorder_at", `"count":20`)
+  expect bench.news() == "A low, A ordered #1 for 10"
+}
+
+test "a bin that's still low orders again when what's coming isn't enough" {
+  var bench = two_bins()
+  bench.act("A", "take", 10)
+  bench.poll()
+  bench.on("A", "order_up_to", `"count":13`)
+  expect bench.news() == "A ordered #1 for 3"
+  bench.act("A", "take", 2)
+  bench.act("A", "take", 1)
+  expect bench.news() == "A withdrawal -2, A withdrawal -1, A ordered #2 for 3"
+  expect bench.bin("A").on_order == 6
+}
+
+test "learning and recounting can order, and the numbers run across the rack" {
+  var bench = two_bins()
+  bench.on("N", "add_bin", `"part":"nut"`)
+  bench.act("N", "reorder_at", 5)
+  bench.act("N", "order_up_to", 9)
+  bench.act("N", "put", 5)
+  expect bench.news() == "" and not bench.on("N", "bin").contains("order")
+  bench.act("N", "learn", 5)
+  expect bench.news() == "N opened, N low, N ordered #1 for 4"
+
+  bench.act("A", "order_up_to", 30)
+  bench.act("A", "recount", 10)
+  expect bench.news() == "A recount -10, A misplaced, A low, A ordered #2 for 20"
+}

@@ -3,7 +3,6 @@ part proofs/books
 
 import format { Flat }
 import json { Json }
-import ./rack/bin { Bin }
 import ./rack/estimate { Estimate }
 import ./rack/journal { Event }
 import ./rack/level { Level }
@@ -57,11 +56,13 @@ pub data BinView is Json {
   stray_grams: Grams? = none,
   order_up_to: Int? = none,
   pack: Int? = none,
+  on_order: Int? = none,
 }
 
 // Whether this has the bin's name and weight, and once it's learned, its opening count, its count,
-// its level and its target, and says whether it holds strays.
-spec fn BinView.shows(self, bin: Bin) -> Bool {
+// its level, its target and what's on order, and says whether it holds strays.
+spec fn BinView.shows(self, rack: Rack, position: Int) -> Bool {
+  bin = rack.bins.get(position) else return false
   @bin == bin.name
     and @grams.units == bin.gauge.net_mg.best
     and (@stray_grams is not none) == bin.shows_strays()
@@ -72,14 +73,17 @@ spec fn BinView.shows(self, bin: Bin) -> Bool {
         and @level == bin.level
         and @order_up_to == bin.target
         and @pack == bin.pack
+        and @on_order == rack.journal.orders.on_order(position)
     } else {
       @opening is none and @counted.value == CountView {} and @level is none
     }
 }
 
-pub fn of_bin(bin: Bin) -> BinView {
-  claim result.shows(bin)
+pub fn of_bin(rack: Rack, position: Int) -> BinView {
+  require 0 <= position < rack.bins.size
+  claim result.shows(rack, position)
 
+  bin = rack.bins[position]
   var view = BinView {
     bin: bin.name,
     part: bin.part,
@@ -95,6 +99,7 @@ pub fn of_bin(bin: Bin) -> BinView {
     view.level = bin.level
     view.order_up_to = bin.target
     view.pack = bin.pack
+    view.on_order = rack.journal.orders.on_order(position)
     if stock.strays.are_likely() { view.stray_grams = Grams.units(stock.strays.mg.best) }
   }
 
@@ -110,25 +115,39 @@ pub fn bins_after(rack: Rack, after: Name?, low_only: Bool) -> BinPage {
   claim succeeds == (after is none or rack.bins.any(bin => bin.name == after))
   claim if succeeds {
     first = rack.bins.find_where(bin => bin.name == after).map(at => at + 1) else 0
-    rest = rack.bins[first..].filter(bin => not low_only or bin.level is not :stocked)
+    rest = range_list(first, rack.bins.size)
+      .filter(at => not low_only or rack.bins.get(at)?.level != :stocked)
     result.latest == rack.journal.history.size
       and result.bins.size == min(rest.size, 20)
-      and (every at, shown in result.bins { shown.shows(rest[at]) })
-      and if rest.size > 20 { result.next == rest[19].name } else { result.next is none }
+      and (every at, shown in result.bins { shown.shows(rack, rest[at]) })
+      and if rest.size > 20 { result.next == result.bins[19].bin } else { result.next is none }
   }
 
   start = if after is some(name) { rack.position_of(name) + 1 } else { 0 }
-  wanted = rack.bins[start..].filter(bin => not low_only or bin.level is not :stocked)
+  var wanted = List<Int>()
+  for at in start..rack.bins.size {
+    if not low_only or rack.bins[at].level is not :stocked { wanted.push(at) }
+  }
+
   BinPage {
     latest: rack.journal.latest(),
-    bins: wanted.first_items(page_size).map(of_bin),
-    next: if wanted.size > page_size { wanted[page_size - 1].name } else { none },
+    bins: wanted.first_items(page_size).map(at => of_bin(rack, at)),
+    next: if wanted.size > page_size { rack.bins[wanted[page_size - 1]].name } else { none },
   }
 }
 
 // ## Events
 
-type Kind = opened | withdrawal | addition | correction | recount | level | misplaced | cleared
+type Kind =
+  | opened
+  | withdrawal
+  | addition
+  | correction
+  | recount
+  | level
+  | misplaced
+  | cleared
+  | ordered
 
 data EventView {
   number: Int,
@@ -146,6 +165,8 @@ data Detail {
   counted: Flat<CountView> = Flat(CountView {}),
   grams: Grams? = none,
   origin: OriginView? = none,
+  order: Int? = none,
+  quantity: Int? = none,
 }
 
 data OriginView { bin: Name, part: Name, counted: Flat<CountView>, evidence: Evidence }
@@ -159,7 +180,7 @@ fn of_origin(rack: Rack, source: Origin) -> OriginView {
   }
 }
 
-// Whether this names the event's bin, and has its change, and any level or opening count.
+// Whether this names the event's bin, and has its change, and any level, opening count or order.
 spec fn EventView.tells_of(self, rack: Rack, event: Event) -> Bool {
   detail = @detail.value
   rack.bins.get(event.bin)?.name == @bin and match event.report {
@@ -170,6 +191,8 @@ spec fn EventView.tells_of(self, rack: Rack, event: Event) -> Bool {
     :reached(level, _) => @change == 0 and detail.kind is :level and detail.level == level
     :misplaced(_, _) => @change == 0 and detail.kind is :misplaced
     :cleared(_) => @change == 0 and detail.kind is :cleared
+    :ordered(order, quantity) => @change == 0
+      and detail == Detail { kind: :ordered, order, quantity }
   }
 }
 
@@ -191,6 +214,7 @@ fn of_event(rack: Rack, number: Int, event: Event) -> EventView {
       origin: source.map(found => of_origin(rack, found)),
     }
     :cleared(mg) => Detail { kind: :cleared, grams: Grams.units(mg) }
+    :ordered(order, quantity) => Detail { kind: :ordered, order, quantity }
   }
 
   bin = rack.bins[event.bin]

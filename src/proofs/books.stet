@@ -4,7 +4,7 @@ part of views
 // **The books balance.** Take a bin as it's shown, and every event as it's sent. The `opening` plus
 // each `change` that names the bin is its `count`, or its range's `estimate`.
 pub proof fn books_balance_as_sent(rack: Rack, position: Size, shown: BinView, sent: [EventView]) {
-  require position < rack.bins.size and shown.shows(rack.bins[position])
+  require shown.shows(rack, position)
   require sent.size == rack.journal.history.size
   require every at, event in sent { event.tells_of(rack, rack.journal.history[at]) }
 

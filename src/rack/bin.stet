@@ -156,6 +156,13 @@ fn check_target(target: HandCount, reorder_at: HandCount) {
   if 0 < target <= reorder_at { fail Refusal.target_too_low }
 }
 
+// Returns none unless the bin has to order now, with `on_order` parts already on their way.
+pub fn Bin.quantity_to_order(self, on_order: Int) -> Size? {
+  stock_position = (try @stock?.count.best) + on_order
+  if @target == 0 or stock_position > @reorder_at { return none }
+  (@target - stock_position).round_up(@pack)
+}
+
 // Updates the level, and if it has changed, adds a report of that to the others.
 fn with_level(
   take reports: List<Report>,

@@ -1,6 +1,7 @@
-// Every report that the rack has made, numbered from 1.
+// Every report that the rack has made, numbered from 1, and the orders that they add up to.
 import shared_state { Table, Visitor }
 import ./level { Level }
+import ./orders { Orders }
 import ./report { Report, level_after, total_change }
 
 // `bin` is a position in the rack.
@@ -9,6 +10,7 @@ pub data Event { tick: Size, bin: Size, report: Report }
 pub type Journal {
   events: Table<Int, Event> = Table(),                            // by number
   pub readonly history: ProofOnly<List<Event>> = proof_only([]),  // for claims to read
+  pub readonly orders: Orders = Orders(),
 }
   // **Polling.** The stored events are the history, numbered from 1 with no gaps.
   claim @events.size() == @history.size
@@ -66,6 +68,7 @@ pub fn Journal.record(edit self, tick: Size, bin: Size, reports: [Report]) {
 fn Journal.append(edit self, take event: Event) {
   claim @history == old @history + [old event]
 
+  @orders.enter(event.tick, event.bin, event.report)
   @history = proof_only(@history + [event])
   @events.put(@events.size() + 1, event)
 }
@@ -88,4 +91,5 @@ pub fn Journal.visit_tables(edit self, edit visitor: Visitor) {
   claim @history == old @history
 
   @events.visit(edit visitor)
+  @orders.visit_tables(edit visitor)
 }

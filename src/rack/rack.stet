@@ -8,6 +8,7 @@ import ./estimate { Estimate }
 import ./handfuls { Missing }
 import ./journal { Journal }
 import ./origin { Suspects }
+import ./report { Report }
 
 pub type Rack {
   pub readonly bins: List<Bin> = [],
@@ -51,14 +52,10 @@ pub fn Rack.add_bin(edit self, take bin: Bin) {
   @bins.push(bin)
 }
 
-pub fn Rack.bin(self, name: Name) -> Bin {
-  claim succeeds == @bins.any(bin => bin.name == name)
-  claim if succeeds { result.name == name and @bins.has(result) }
-
-  @bins[@position_of(name)]
-}
-
 pub fn Rack.position_of(self, name: Name) -> Size {
+  claim succeeds == @bins.any(bin => bin.name == name)
+  claim if succeeds { @bins.get(result)?.name == name }
+
   @bins.find_where(bin => bin.name == name) else fail Refusal.no_such_bin
 }
 
@@ -67,6 +64,14 @@ spec fn Rack.belief(self, position: Int) -> Belief {
 
   bin = @bins[position]
   Belief { gauge: bin.gauge, stock: bin.stock, stock_events: @journal.stock_events_for(position) }
+}
+
+// Records a bin's reports, and then any order that it needs.
+fn publish(edit journal: Journal, tick: Size, position: Size, bin: Bin, reports: [Report]) {
+  journal.record(tick, position, reports)
+  if bin.quantity_to_order(journal.orders.on_order(position)) is some(quantity) {
+    journal.record(tick, position, [:ordered(journal.orders.latest() + 1, quantity)])
+  }
 }
 
 // ## What the scales say
@@ -117,7 +122,7 @@ fn Rack.weigh(edit self, position: Size, step_mg: Estimate, since: Size) {
 
   suspects = if step_mg.low > 0 { @suspects_for(position, step_mg, since) } else { Suspects {} }
   reports = @bins[position].weigh(step_mg, suspects)
-  @journal.record(@tick, position, reports)
+  publish(edit @journal, @tick, position, @bins[position], reports)
 
   were_own_parts = reports.any(report => report is :moved(_))
   if step_mg.low > 0 and were_own_parts {
@@ -212,7 +217,7 @@ pub fn Rack.learn(edit self, name: Name, count: Quantity, tolerance: Tolerance, 
 
   position = @position_of(name)
   reports = @bins[position].learn(count, tolerance, no_strays)
-  @journal.record(@tick, position, reports)
+  publish(edit @journal, @tick, position, @bins[position], reports)
 }
 
 pub fn Rack.recount(edit self, name: Name, count: HandCount, no_strays: Bool) {
@@ -226,7 +231,7 @@ pub fn Rack.recount(edit self, name: Name, count: HandCount, no_strays: Bool) {
 
   position = @position_of(name)
   reports = @bins[position].recount(count, no_strays)
-  @journal.record(@tick, position, reports)
+  publish(edit @journal, @tick, position, @bins[position], reports)
 }
 
 pub fn Rack.zero(edit self, name: Name, no_parts: Bool) {
@@ -247,12 +252,21 @@ pub fn Rack.zero(edit self, name: Name, no_parts: Bool) {
   @bins[@position_of(name)].zero(no_parts)
 }
 
+// Whether a bin is believed to be as it was, and has reported nothing but levels and new orders.
+spec fn Rack.only_ordered(self, was: Rack, position: Int) -> Bool {
+  require 0 <= position < @bins.size and position < was.bins.size
+
+  before = was.belief(position)
+  new_orders = @journal.orders.latest() - was.journal.orders.latest()
+  @belief(position) == Belief { ..before, stock_events: before.stock_events + new_orders }
+}
+
 pub fn Rack.set_reorder_point(edit self, name: Name, count: HandCount) {
   claim succeeds
     == (old @bins).any(was => was.name == name and (was.target == 0 or count < was.target))
   claim every at, was in old @bins {
     if succeeds and was.name == name {
-      @bins[at].reorder_at == count and @belief(at) == (old self).belief(at)
+      @bins[at].reorder_at == count and @only_ordered(old self, at)
     } else {
       @bins[at] == was
     }
@@ -260,7 +274,7 @@ pub fn Rack.set_reorder_point(edit self, name: Name, count: HandCount) {
 
   position = @position_of(name)
   reports = @bins[position].set_reorder_point(count)
-  @journal.record(@tick, position, reports)
+  publish(edit @journal, @tick, position, @bins[position], reports)
 }
 
 pub fn Rack.set_target(edit self, name: Name, count: HandCount, pack: Quantity) {
@@ -268,7 +282,7 @@ pub fn Rack.set_target(edit self, name: Name, count: HandCount, pack: Quantity) 
     == (old @bins).any(was => was.name == name and (count == 0 or count > was.reorder_at))
   claim every at, was in old @bins {
     if succeeds and was.name == name {
-      @bins[at].target == count and @bins[at].pack == pack and @belief(at) == (old self).belief(at)
+      @bins[at].target == count and @bins[at].pack == pack and @only_ordered(old self, at)
     } else {
       @bins[at] == was
     }
@@ -276,4 +290,5 @@ pub fn Rack.set_target(edit self, name: Name, count: HandCount, pack: Quantity) 
 
   position = @position_of(name)
   @bins[position].set_target(count, pack)
+  publish(edit @journal, @tick, position, @bins[position], [])
 }

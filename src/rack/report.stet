@@ -11,6 +11,7 @@ pub type Report =
   | reached(Level, Estimate)  // The bin is at a new level, with this count.
   | misplaced(Int, Origin?)   // This many milligrams of something else are in the bin.
   | cleared(Int)              // This many of those milligrams are gone.
+  | ordered(Size, Size)       // The order with this number was opened, for this many parts.
 
 // How much this changed the bin's count.
 pub fn Report.change(self) -> Int {
@@ -18,6 +19,7 @@ pub fn Report.change(self) -> Int {
     :moved(parts) => parts.best
     :corrected(change) | :recounted(change) => change
     :opened(_) | :reached(_, _) | :misplaced(_, _) | :cleared(_) => 0
+    :ordered(_, _) => 0
   }
 }
 

@@ -1,0 +1,31 @@
+// Every order that the rack has opened, numbered from 1. Only the journal's events change them.
+import shared_state { Table, Visitor }
+import ./report { Report }
+
+// `bin` is a position in the rack, and `tick` is when the order was opened.
+pub data Order { bin: Size, tick: Size, quantity: Size }
+
+pub type Orders {
+  by_number: Table<Int, Order> = Table(),
+  outstanding_by_bin: Table<Int, Int> = Table(),
+}
+
+pub fn Orders.new() -> Orders { Orders {} }
+
+pub fn Orders.visit_tables(edit self, edit visitor: Visitor) {
+  @by_number.visit(edit visitor)
+  @outstanding_by_bin.visit(edit visitor)
+}
+
+// The number of the latest order, or 0 if there's none.
+pub fn Orders.latest(self) -> Size { @by_number.size() }
+
+pub fn Orders.on_order(self, bin: Int) -> Int { @outstanding_by_bin.get(bin) else 0 }
+
+// Brings the orders up to date with one of a bin's reports.
+pub fn Orders.enter(edit self, tick: Size, bin: Size, report: Report) {
+  if report is :ordered(number, quantity) {
+    @by_number.put(number, Order { bin, tick, quantity })
+    @outstanding_by_bin.put(bin, @on_order(bin) + quantity)
+  }
+}
