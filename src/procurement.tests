@@ -91,3 +91,26 @@ test "learning and recounting can order, and the numbers run across the rack" {
   bench.act("A", "recount", 10)
   expect bench.news() == "A recount -10, A misplaced, A low, A ordered #2 for 20"
 }
+
+// ## Cancelling
+
+// A has 8 screws left and a target of 30, and order 1 is for 22.
+fn awaiting_22() -> Bench {
+  var bench = two_bins()
+  bench.act("A", "order_up_to", 30)
+  bench.act("A", "take", 12)
+  expect bench.news() == "A withdrawal -12, A low, A ordered #1 for 22"
+  bench
+}
+
+test "a cancelled order is replaced, unless ordering is off" {
+  var bench = awaiting_22()
+  bench.send("cancel_order", `"order":1`)
+  expect bench.news() == "A cancelled #1 for 22, A ordered #2 for 22"
+  bench.act("A", "order_up_to", 0)
+  expect bench.bin("A").on_order == 22
+  bench.send("cancel_order", `"order":2`)
+  expect bench.news() == "A cancelled #2 for 22" and bench.bin("A").on_order == 0
+  expect bench.send("cancel_order", `"order":2`) fails Refusal.order_closed
+  expect bench.send("cancel_order", "\"order\":{each(0, 3)}") fails Refusal.no_such_order
+}

@@ -25,6 +25,7 @@ pub type Op =
   | reorder_at(ReorderAt)
   | bins(Bins)
   | order_up_to(OrderUpTo)
+  | cancel_order(CancelOrder)
 
 pub Op is Json {
   tag = :member("op")
@@ -56,6 +57,7 @@ pub data Zero { bin: Name, no_parts: Bool = false }
 pub data ReorderAt { bin: Name, count: HandCount }
 pub data Bins { after: Name?, low_only: Bool = false }
 pub data OrderUpTo { bin: Name, count: HandCount, pack: Quantity = 1 }
+pub data CancelOrder { order: Size }
 
 // Whether a datagram is meant as a request, though it may be a bad one.
 pub fn is_request(datagram: [u8]) -> Bool {

@@ -148,6 +148,7 @@ type Kind =
   | misplaced
   | cleared
   | ordered
+  | cancelled
 
 data EventView {
   number: Int,
@@ -193,6 +194,8 @@ spec fn EventView.tells_of(self, rack: Rack, event: Event) -> Bool {
     :cleared(_) => @change == 0 and detail.kind is :cleared
     :ordered(order, quantity) => @change == 0
       and detail == Detail { kind: :ordered, order, quantity }
+    :cancelled(order, quantity) => @change == 0
+      and detail == Detail { kind: :cancelled, order, quantity }
   }
 }
 
@@ -215,6 +218,7 @@ fn of_event(rack: Rack, number: Int, event: Event) -> EventView {
     }
     :cleared(mg) => Detail { kind: :cleared, grams: Grams.units(mg) }
     :ordered(order, quantity) => Detail { kind: :ordered, order, quantity }
+    :cancelled(order, quantity) => Detail { kind: :cancelled, order, quantity }
   }
 
   bin = rack.bins[event.bin]

@@ -292,3 +292,10 @@ pub fn Rack.set_target(edit self, name: Name, count: HandCount, pack: Quantity) 
   @bins[position].set_target(count, pack)
   publish(edit @journal, @tick, position, @bins[position], [])
 }
+
+pub fn Rack.cancel_order(edit self, number: Size) {
+  order = @journal.orders.get(number) else fail Refusal.no_such_order
+  if order.status() is not :open { fail Refusal.order_closed }
+  cancelled = Report.cancelled(number, order.outstanding())
+  publish(edit @journal, @tick, order.bin, @bins[order.bin], [cancelled])
+}

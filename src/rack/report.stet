@@ -12,6 +12,7 @@ pub type Report =
   | misplaced(Int, Origin?)   // This many milligrams of something else are in the bin.
   | cleared(Int)              // This many of those milligrams are gone.
   | ordered(Size, Size)       // The order with this number was opened, for this many parts.
+  | cancelled(Size, Size)     // The order with this number was cancelled, with this many to come.
 
 // How much this changed the bin's count.
 pub fn Report.change(self) -> Int {
@@ -19,7 +20,7 @@ pub fn Report.change(self) -> Int {
     :moved(parts) => parts.best
     :corrected(change) | :recounted(change) => change
     :opened(_) | :reached(_, _) | :misplaced(_, _) | :cleared(_) => 0
-    :ordered(_, _) => 0
+    :ordered(_, _) | :cancelled(_, _) => 0
   }
 }
 
