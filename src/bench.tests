@@ -98,6 +98,29 @@ pub fn Bench.bins(edit self, low_only: Bool = false) -> List<SeenBin> {
   }
 }
 
+pub data SeenOrder {
+  order: Int,
+  bin: Text,
+  part: Text,
+  seconds: F64,
+  quantity: Int,
+  received: Int,
+  outstanding: Int,
+  status: Text,
+}
+
+data OrderListing is json.Json { orders: List<SeenOrder>, next: Int? }
+
+// Returns the orders on all of the pages.
+pub fn Bench.orders(edit self, open_only: Bool = false) -> List<SeenOrder> {
+  var orders = List<SeenOrder>(), after = 0
+  loop {
+    page = json.decode<OrderListing>(@send("orders", "\"open_only\":{open_only},\"after\":{after}"))
+    orders.extend(page.orders)
+    after = page.next else return orders
+  }
+}
+
 pub data SeenEvent {
   number: Int,
   bin: Text,

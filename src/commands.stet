@@ -34,7 +34,7 @@ pub fn run(edit state: State, op: Op) {
     :reorder_at(args) => state.rack.set_reorder_point(args.bin, args.count)
     :order_up_to(args) => state.rack.set_target(args.bin, args.count, args.pack)
     :cancel_order(args) => state.rack.cancel_order(args.order)
-    :peek(_) | :bin(_) | :bins(_) | :events(_) => {}
+    :peek(_) | :bin(_) | :bins(_) | :events(_) | :orders(_) => {}
   }
 
   // Touching a bin takes a tick, so the next request already finds it unsettled.
@@ -51,6 +51,7 @@ pub fn result_of(state: State, op: Op) -> RawJson {
     :bin(args) => json.encode_raw(views.of_bin(state.rack, state.rack.position_of(args.bin)))
     :bins(args) => json.encode_raw(views.bins_after(state.rack, args.after, args.low_only))
     :events(args) => json.encode_raw(views.events_after(state.rack, state.run, args.after))
+    :orders(args) => json.encode_raw(views.orders_after(state.rack, args.after, args.open_only))
     else => json.encode_raw(Done {})
   }
 }

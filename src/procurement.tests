@@ -12,6 +12,11 @@ fn two_bins() -> Bench {
   bench
 }
 
+// Describes each order.
+fn Bench.progress(edit self) -> List<Text> {
+  @orders().map(order => "{order.status}, {order.received} in, {order.outstanding} to come")
+}
+
 // ## Targets
 
 test "a learned bin shows its target and its pack" {
@@ -113,4 +118,22 @@ test "a cancelled order is replaced, unless ordering is off" {
   expect bench.news() == "A cancelled #2 for 22" and bench.bin("A").on_order == 0
   expect bench.send("cancel_order", `"order":2`) fails Refusal.order_closed
   expect bench.send("cancel_order", "\"order\":{each(0, 3)}") fails Refusal.no_such_order
+  expect bench.progress() == ["cancelled, 0 in, 0 to come", "cancelled, 0 in, 0 to come"]
+  expect bench.orders(open_only: true).is_empty()
+}
+
+// ## Polling
+
+test "orders are listed in pages, and the open ones can be listed alone" {
+  var bench = awaiting_22()
+  for order in 1..=20 { bench.send("cancel_order", "\"order\":{order}") }
+
+  first = bench.send("orders")
+  expect first.count(`"status"`) == 20 and first.ends_with(`"next":20}`)
+  expect not bench.send("orders", `"after":1`).contains("next")
+  expect bench.orders().map(seen => seen.order) == List.filled_by(21, index => index + 1)
+  expect bench.send("orders", each(`"after":20`, `"open_only":true`))
+    == `{"latest":45,"orders":[{"order":21,"bin":"A","part":"screw","seconds":35.3,"quantity":22,`
+      + `"received":0,"outstanding":22,"status":"open"}]}`
+  expect bench.send("orders", "\"after\":{each(21, 1 << 56)}") == `{"latest":45,"orders":[]}`
 }

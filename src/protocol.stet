@@ -26,13 +26,16 @@ pub type Op =
   | bins(Bins)
   | order_up_to(OrderUpTo)
   | cancel_order(CancelOrder)
+  | orders(Orders)
 
 pub Op is Json {
   tag = :member("op")
   take_out as "take"
 }
 
-pub fn Op.is_query(self) -> Bool { self is :peek(_) | :bin(_) | :bins(_) | :events(_) }
+pub fn Op.is_query(self) -> Bool {
+  self is :peek(_) | :bin(_) | :bins(_) | :events(_) | :orders(_)
+}
 
 pub data AddPart { part: Name, grams: PartGrams, tolerance_percent: Tolerance = 1 }
 pub data AddBin { bin: Name, part: Name, drift_mg_per_celsius: DriftRate = 300 }
@@ -58,6 +61,7 @@ pub data ReorderAt { bin: Name, count: HandCount }
 pub data Bins { after: Name?, low_only: Bool = false }
 pub data OrderUpTo { bin: Name, count: HandCount, pack: Quantity = 1 }
 pub data CancelOrder { order: Size }
+pub data Orders { after: Size = 0, open_only: Bool = false }
 
 // Whether a datagram is meant as a request, though it may be a bad one.
 pub fn is_request(datagram: [u8]) -> Bool {

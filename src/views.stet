@@ -6,6 +6,7 @@ import json { Json }
 import ./rack/estimate { Estimate }
 import ./rack/journal { Event }
 import ./rack/level { Level }
+import ./rack/orders { Order, Status }
 import ./rack/origin { Evidence, Origin }
 import ./rack/rack { Rack }
 import ./refusal { Refusal }
@@ -254,4 +255,49 @@ pub fn events_after(rack: Rack, run: Str, after: Size) -> EventPage {
   }
 
   EventPage { run, latest, events }
+}
+
+// ## Orders
+
+data OrderView {
+  order: Int,
+  bin: Name,
+  part: Name,
+  seconds: Tenths,
+  quantity: Int,
+  received: Int,
+  outstanding: Int,
+  status: Status,
+}
+
+fn of_order(rack: Rack, number: Int) -> OrderView {
+  order = rack.journal.orders.get(number) else panic("the numbers have no gaps")
+  bin = rack.bins[order.bin]
+  OrderView {
+    order: number,
+    bin: bin.name,
+    part: bin.part,
+    seconds: Tenths.units(order.tick),
+    quantity: order.quantity,
+    received: order.received,
+    outstanding: order.outstanding(),
+    status: order.status(),
+  }
+}
+
+// These orders include every event up to `latest`. `next` is the following page's `after`.
+pub data OrderPage is Json { latest: Int, orders: List<OrderView>, next: Int? }
+
+pub fn orders_after(rack: Rack, after: Size, open_only: Bool) -> OrderPage {
+  var wanted = List<Int>()
+  for number in after + 1..rack.journal.orders.latest() + 1 {
+    if wanted.size > page_size { break }
+    if not open_only or rack.journal.orders.get(number)?.status() == :open { wanted.push(number) }
+  }
+
+  OrderPage {
+    latest: rack.journal.latest(),
+    orders: wanted.first_items(page_size).map(number => of_order(rack, number)),
+    next: if wanted.size > page_size { wanted[page_size - 1] } else { none },
+  }
 }

@@ -3,7 +3,13 @@ import shared_state { Table, Visitor }
 import ./report { Report }
 
 // `bin` is a position in the rack, and `tick` is when the order was opened.
-pub data Order { bin: Size, tick: Size, quantity: Size, is_cancelled: Bool = false }
+pub data Order {
+  bin: Size,
+  tick: Size,
+  quantity: Size,
+  received: Size = 0,
+  is_cancelled: Bool = false,
+}
 
 pub type Status = open | cancelled
 
