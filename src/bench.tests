@@ -54,6 +54,11 @@ pub fn Bench.open(edit self, bin: Str, part: Str, count: Int) {
   @act(bin, "learn", count)
 }
 
+pub fn Bench.receive(edit self, event: Int, count: Int, order: Int? = none) {
+  for_order = if order is some(number) { ",\"order\":{number}" } else { "" }
+  @send("receive", "\"event\":{event},\"count\":{count}{for_order}")
+}
+
 // ## Replies, as a client reads them
 
 pub data Range { low: Int, high: Int, estimate: Int }

@@ -33,6 +33,7 @@ pub fn run(edit state: State, op: Op) {
     :zero(args) => state.rack.zero(args.bin, args.no_parts)
     :reorder_at(args) => state.rack.set_reorder_point(args.bin, args.count)
     :order_up_to(args) => state.rack.set_target(args.bin, args.count, args.pack)
+    :receive(delivery) => state.rack.receive(delivery)
     :cancel_order(args) => state.rack.cancel_order(args.order)
     :peek(_) | :bin(_) | :bins(_) | :events(_) | :orders(_) => {}
   }

@@ -1,5 +1,5 @@
 // Orders and deliveries, as a client sees them.
-import ./bench { Bench }
+import ./bench { Bench, Range }
 import ./refusal { Refusal }
 
 // A has 20 screws and a reorder point of 10, B has 20 bolts, and there's no news.
@@ -136,4 +136,99 @@ test "orders are listed in pages, and the open ones can be listed alone" {
     == `{"latest":45,"orders":[{"order":21,"bin":"A","part":"screw","seconds":35.3,"quantity":22,`
       + `"received":0,"outstanding":22,"status":"open"}]}`
   expect bench.send("orders", "\"after\":{each(21, 1 << 56)}") == `{"latest":45,"orders":[]}`
+}
+
+// ## Receiving
+
+// Polls, and returns the number of the latest event of this kind.
+fn Bench.latest(edit self, kind: Str) -> Int {
+  @poll().last_where(event => event.kind == kind)?.number else panic("expected such an event")
+}
+
+// Puts in some of a bin's own parts, and returns the number of their addition.
+fn Bench.deliver(edit self, bin: Str, count: Int) -> Int {
+  @act(bin, "put", count)
+  @latest("addition")
+}
+
+test "a delivery that's received after a withdrawal fills its order, and leaves the range" {
+  var bench = awaiting_400()
+  addition = bench.deliver("A", 400)
+  bench.act("A", "take", 5)
+  bench.poll()
+  range = bench.bin("A").range else panic("expected a range")
+  bench.receive(addition, 400, 1)
+  expect bench.news() == "A received #1" and bench.bin("A").range == range
+  expect bench.progress() == ["filled, 400 in, 0 to come"]
+  expect bench.receive(addition, 400, 1) fails Refusal.already_received
+}
+
+test "an order stays open until it has its quantity, and keeps any more" {
+  var bench = awaiting_22()
+  first = bench.deliver("A", 10)
+  expect bench.receive(first, 15, 1) fails Refusal.weight_disagrees
+  bench.receive(first, 10, 1)
+  expect bench.send("events")
+    .ends_with(`"change":0,"kind":"received","count":10,"event":6,"order":1}]}`)
+  expect bench.progress() == ["open, 10 in, 12 to come"] and bench.bin("A").on_order == 12
+
+  var abandoned = copy bench
+  abandoned.send("cancel_order", `"order":1`)
+  expect abandoned.news() == "A received #1, A cancelled #1 for 12"
+  expect abandoned.progress() == ["cancelled, 10 in, 0 to come"]
+
+  second = bench.deliver("A", 14)
+  bench.receive(second, 14, 1)
+  expect bench.progress() == ["filled, 24 in, 0 to come"] and bench.bin("A").count == 32
+  expect bench.send("cancel_order", `"order":1`) fails Refusal.order_closed
+}
+
+test "a range orders by its estimate, and only its bin's additions can fill the order" {
+  var bench = two_bins()
+  bench.act("B", "take", 2)
+  bench.move("A", "put", 2, "bolt")
+  expect bench.bin("A").range == Range { low: 20, high: 24, estimate: 20 }
+  misplaced = bench.latest("misplaced")
+  bench.act("A", "order_up_to", 50)
+  bench.act("A", "reorder_at", 21)
+  expect bench.news() == "A maybe_low, A ordered #1 for 30"
+  expect bench.receive(misplaced, 4) fails Refusal.not_an_addition
+
+  addition = bench.deliver("B", 5)
+  expect bench.receive(addition, 5, 1) fails Refusal.wrong_bin
+  expect bench.receive(addition, 5, 2) fails Refusal.no_such_order
+}
+
+test "a receive with several faults is refused for the first" {
+  var bench = awaiting_22()
+  bench.send("cancel_order", `"order":1`)
+  screws = bench.deliver("A", 3)
+  bolts = bench.deliver("B", 20)
+  expect bench.receive(each(0, bolts + 1), 99, 9) fails Refusal.no_such_event
+  expect bench.receive(each(1..screws), 99, 9) fails Refusal.not_an_addition
+  expect bench.receive(bolts, 99, 0) fails Refusal.no_such_order
+  expect bench.receive(bolts, 99, 1) fails Refusal.wrong_bin
+  expect bench.receive(screws, 99, 1) fails Refusal.order_closed
+  bench.receive(screws, 3)
+  expect bench.receive(screws, 99, 9) fails Refusal.already_received
+  expect bench.news() == "A received" and bench.bin("A").on_order == 22
+}
+
+test "a delivery is weighed by the part as it was learned then" {
+  var bench = two_bins()
+  addition = bench.deliver("A", 10)
+  bench.act("A", "learn", 60)  // Now 20 screws would weigh as much.
+  expect bench.receive(addition, 20) fails Refusal.weight_disagrees
+  bench.receive(addition, 10)
+  expect bench.news() == "A recount 30, A received"
+}
+
+test "a delivery that's used up before it's received holds back the next order until then" {
+  var bench = awaiting_22()
+  addition = bench.deliver("A", 22)
+  bench.act("A", "take", 11)
+  bench.act("A", "take", 11)
+  expect bench.news() == "A withdrawal -11, A withdrawal -11, A low"
+  bench.receive(addition, 22, 1)
+  expect bench.news() == "A received #1, A ordered #2 for 22"
 }

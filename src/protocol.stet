@@ -1,6 +1,7 @@
 // The requests that clients send, and the envelope of each reply.
 import format
 import json { Json }
+import ./rack/report { Delivery }
 import ./units {
   Celsius, DriftRate, Force, HandCount, Name, PartGrams, Quantity, Seconds, Tolerance,
 }
@@ -27,6 +28,7 @@ pub type Op =
   | order_up_to(OrderUpTo)
   | cancel_order(CancelOrder)
   | orders(Orders)
+  | receive(Delivery)
 
 pub Op is Json {
   tag = :member("op")

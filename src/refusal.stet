@@ -16,7 +16,10 @@ pub table Refusal  | message: Str {
   holds_stock      | "the bin is believed to hold stock"
   not_empty        | "the bin is over a gram from empty, so set no_parts if it holds no parts"
   target_too_low   | "a target has to be 0, or above the reorder point"
+  not_an_addition  | "that event isn't an addition"
+  already_received | "that addition has already been received"
   no_such_order    | "no order has that number"
+  wrong_bin        | "that order is for another bin"
   order_closed     | "that order has been filled or cancelled"
   id_reused        | "a different command had that id in the last minute"
   busy             | "too many commands in the last minute, so send this one again later"

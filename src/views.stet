@@ -150,6 +150,7 @@ type Kind =
   | cleared
   | ordered
   | cancelled
+  | received
 
 data EventView {
   number: Int,
@@ -167,6 +168,7 @@ data Detail {
   counted: Flat<CountView> = Flat(CountView {}),
   grams: Grams? = none,
   origin: OriginView? = none,
+  event: Int? = none,
   order: Int? = none,
   quantity: Int? = none,
 }
@@ -187,7 +189,9 @@ spec fn EventView.tells_of(self, rack: Rack, event: Event) -> Bool {
   detail = @detail.value
   rack.bins.get(event.bin)?.name == @bin and match event.report {
     :opened(count) => @change == 0 and detail.kind is :opened and detail.counted.value.shows(count)
-    :moved(parts) => @change == parts.best and (detail.kind is :withdrawal) == (parts.best < 0)
+    :withdrawn(parts) | :added(parts, _) => {
+      @change == parts.best and (detail.kind is :withdrawal) == (parts.best < 0)
+    }
     :corrected(change) => @change == change and detail.kind is :correction
     :recounted(change) => @change == change and detail.kind is :recount
     :reached(level, _) => @change == 0 and detail.kind is :level and detail.level == level
@@ -197,6 +201,11 @@ spec fn EventView.tells_of(self, rack: Rack, event: Event) -> Bool {
       and detail == Detail { kind: :ordered, order, quantity }
     :cancelled(order, quantity) => @change == 0
       and detail == Detail { kind: :cancelled, order, quantity }
+    :received(delivery, change) => @change == change
+      and detail.kind is :received
+      and detail.event == delivery.event
+      and detail.counted.value.count == delivery.count
+      and detail.order == delivery.order
   }
 }
 
@@ -205,7 +214,7 @@ fn of_event(rack: Rack, number: Int, event: Event) -> EventView {
 
   detail = match event.report {
     :opened(count) => Detail { kind: :opened, counted: Flat(of_count(count)) }
-    :moved(parts) => Detail {
+    :withdrawn(parts) | :added(parts, _) => Detail {
       kind: if parts.best < 0 { :withdrawal } else { :addition },
       change_range: range_if_uncertain(parts),
     }
@@ -220,6 +229,12 @@ fn of_event(rack: Rack, number: Int, event: Event) -> EventView {
     :cleared(mg) => Detail { kind: :cleared, grams: Grams.units(mg) }
     :ordered(order, quantity) => Detail { kind: :ordered, order, quantity }
     :cancelled(order, quantity) => Detail { kind: :cancelled, order, quantity }
+    :received(delivery, _) => Detail {
+      kind: :received,
+      event: delivery.event,
+      counted: Flat(CountView { count: delivery.count }),
+      order: delivery.order,
+    }
   }
 
   bin = rack.bins[event.bin]

@@ -2,7 +2,7 @@
 import shared_state { Table, Visitor }
 import ./level { Level }
 import ./orders { Orders }
-import ./report { Report, level_after, total_change }
+import ./report { Delivery, Report, level_after, total_change }
 
 // `bin` is a position in the rack.
 pub data Event { tick: Size, bin: Size, report: Report }
@@ -11,6 +11,7 @@ pub type Journal {
   events: Table<Int, Event> = Table(),                            // by number
   pub readonly history: ProofOnly<List<Event>> = proof_only([]),  // for claims to read
   pub readonly orders: Orders = Orders(),
+  deliveries: Table<Int, Delivery> = Table(),  // by their additions' numbers
 }
   // **Polling.** The stored events are the history, numbered from 1 with no gaps.
   claim @events.size() == @history.size
@@ -69,6 +70,7 @@ fn Journal.append(edit self, take event: Event) {
   claim @history == old @history + [old event]
 
   @orders.enter(event.tick, event.bin, event.report)
+  if event.report is :received(delivery, _) { @deliveries.put(delivery.event, delivery) }
   @history = proof_only(@history + [event])
   @events.put(@events.size() + 1, event)
 }
@@ -87,9 +89,12 @@ pub fn Journal.event(self, number: Int) -> read Event {
   @events.get(number) else panic("the numbers have no gaps")
 }
 
+pub fn Journal.is_received(self, addition: Int) -> Bool { @deliveries.has(addition) }
+
 pub fn Journal.visit_tables(edit self, edit visitor: Visitor) {
   claim @history == old @history
 
   @events.visit(edit visitor)
   @orders.visit_tables(edit visitor)
+  @deliveries.visit(edit visitor)
 }

@@ -11,14 +11,14 @@ pub data Order {
   is_cancelled: Bool = false,
 }
 
-pub type Status = open | cancelled
+pub type Status = open | filled | cancelled
 
 pub fn Order.status(self) -> Status {
-  if @is_cancelled { :cancelled } else { :open }
+  if @is_cancelled { :cancelled } else if @received >= @quantity { :filled } else { :open }
 }
 
 pub fn Order.outstanding(self) -> Size {
-  if @status() is :open { @quantity } else { 0 }
+  if @status() is :open { @quantity - @received } else { 0 }
 }
 
 pub type Orders {
@@ -45,6 +45,10 @@ pub fn Orders.enter(edit self, tick: Size, bin: Size, report: Report) {
   match report {
     :ordered(number, quantity) => @put(number, Order { bin, tick, quantity })
     :cancelled(number, _) => @put(number, Order { ..@by_number.at(number), is_cancelled: true })
+    :received(delivery, _) => if delivery.order is some(number) {
+      order = @by_number.at(number)
+      @put(number, Order { ..order, received: order.received + delivery.count })
+    }
     else => {}
   }
 }

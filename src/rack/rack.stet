@@ -8,7 +8,7 @@ import ./estimate { Estimate }
 import ./handfuls { Missing }
 import ./journal { Journal }
 import ./origin { Suspects }
-import ./report { Report }
+import ./report { Delivery, Report }
 
 pub type Rack {
   pub readonly bins: List<Bin> = [],
@@ -124,7 +124,7 @@ fn Rack.weigh(edit self, position: Size, step_mg: Estimate, since: Size) {
   reports = @bins[position].weigh(step_mg, suspects)
   publish(edit @journal, @tick, position, @bins[position], reports)
 
-  were_own_parts = reports.any(report => report is :moved(_))
+  were_own_parts = reports.any(report => report is :withdrawn(_) | :added(_, _))
   if step_mg.low > 0 and were_own_parts {
     @note_turned_up(suspects.same_part, step_mg, is_sure: not suspects.any_carried)
   } else if step_mg.low > 0 and reports.any(report => report is :misplaced(_, _)) {
@@ -291,6 +291,22 @@ pub fn Rack.set_target(edit self, name: Name, count: HandCount, pack: Quantity) 
   position = @position_of(name)
   @bins[position].set_target(count, pack)
   publish(edit @journal, @tick, position, @bins[position], [])
+}
+
+pub fn Rack.receive(edit self, delivery: Delivery) {
+  if not 1 <= delivery.event <= @journal.latest() { fail Refusal.no_such_event }
+  addition = @journal.event(delivery.event)
+  position = addition.bin
+  :added(_, gain) = addition.report else fail Refusal.not_an_addition
+  if @journal.is_received(delivery.event) { fail Refusal.already_received }
+  if delivery.order is some(number) {
+    order = @journal.orders.get(number) else fail Refusal.no_such_order
+    if order.bin != position { fail Refusal.wrong_bin }
+    if order.status() is not :open { fail Refusal.order_closed }
+  }
+
+  if not gain.could_be(delivery.count) { fail Refusal.weight_disagrees }
+  publish(edit @journal, @tick, position, @bins[position], [:received(delivery, 0)])
 }
 
 pub fn Rack.cancel_order(edit self, number: Size) {

@@ -1,11 +1,26 @@
 // What the rack has to tell about a bin.
+import /src/units { Quantity }
 import ./estimate { Estimate }
 import ./level { Level }
 import ./origin { Origin }
+import ./part_weight { PartWeight }
+
+// The weight of an addition, and of one of its bin's parts as that was then learned.
+pub data Gain { mg: Estimate, part_weight: PartWeight }
+
+pub fn Gain.could_be(self, count: Quantity) -> Bool {
+  claim result == @part_weight.could_weigh(count, @mg)
+
+  @part_weight.count_in(@mg) is some(parts) and parts.allows(count)
+}
+
+// Someone's word that the addition numbered `event` was just `count` of its bin's own parts.
+pub data Delivery { event: Size, count: Quantity, order: Size? }
 
 pub type Report =
   | opened(Estimate)          // The bin's count began here.
-  | moved(Estimate)           // This many parts were added, or if it's negative, withdrawn.
+  | withdrawn(Estimate)       // Parts were taken, so this is negative.
+  | added(Estimate, Gain)     // This many parts were put in.
   | corrected(Int)            // The bin's weight showed that an uncertain count was off.
   | recounted(Int)            // Someone counted the bin by hand.
   | reached(Level, Estimate)  // The bin is at a new level, with this count.
@@ -13,12 +28,13 @@ pub type Report =
   | cleared(Int)              // This many of those milligrams are gone.
   | ordered(Size, Size)       // The order with this number was opened, for this many parts.
   | cancelled(Size, Size)     // The order with this number was cancelled, with this many to come.
+  | received(Delivery, Int)   // Someone vouched for an addition, which changed the count this much.
 
 // How much this changed the bin's count.
 pub fn Report.change(self) -> Int {
   match self {
-    :moved(parts) => parts.best
-    :corrected(change) | :recounted(change) => change
+    :withdrawn(parts) | :added(parts, _) => parts.best
+    :corrected(change) | :recounted(change) | :received(_, change) => change
     :opened(_) | :reached(_, _) | :misplaced(_, _) | :cleared(_) => 0
     :ordered(_, _) | :cancelled(_, _) => 0
   }

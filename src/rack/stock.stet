@@ -7,7 +7,7 @@ import ./explanation
 import ./gauge { usual_margin_mg }
 import ./origin { Origin, Suspects }
 import ./part_weight { PartWeight }
-import ./report { Report, total_change }
+import ./report { Gain, Report, total_change }
 import ./strays { Strays }
 
 pub type Stock {
@@ -71,7 +71,7 @@ pub fn Stock.weigh(
 
   // **Returns.** A gain that fits the bin's own parts while that many are out is never misplaced.
   claim if step_mg.low > 0 and suspects.is_return and @part_weight.count_in(step_mg) is not none {
-    result.any(report => report is :moved(parts) and parts.best > 0)
+    result.any(report => report is :added(parts, _) and parts.best > 0)
       and result.all(report => report is not :misplaced(_, _))
   }
 
@@ -119,7 +119,7 @@ pub fn Stock.weigh(
   by_steps = @count.plus(moved)
   by_weight = @part_weight.rough_count_in(net_mg.minus(@strays.mg))
   @count = without_negatives(by_steps).checked_by(by_weight)
-  changes(moved, @count.best - by_steps.best)
+  changes(moved, Gain { mg: step_mg, part_weight: @part_weight }, @count.best - by_steps.best)
     + stray_reports(@strays.mg.best - stray_mg_before, suspects.other_part)
 }
 
@@ -180,10 +180,11 @@ fn without_negatives(count: Estimate) -> Estimate {
 }
 
 // A correction upward comes first, so that a client's running total never dips below zero.
-fn changes(moved: Estimate, correction: Int) -> List<Report> {
+fn changes(moved: Estimate, gain: Gain, correction: Int) -> List<Report> {
   var reports = List<Report>()
   if correction > 0 { reports.push(:corrected(correction)) }
-  if moved.best != 0 { reports.push(:moved(moved)) }
+  if moved.best > 0 { reports.push(:added(moved, gain)) }
+  if moved.best < 0 { reports.push(:withdrawn(moved)) }
   if correction < 0 { reports.push(:corrected(correction)) }
   reports
 }

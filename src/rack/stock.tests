@@ -9,7 +9,7 @@ fn ten_bolts() -> Stock {
 
 test "a small step is an exact change" {
   var stock = ten_bolts()
-  expect stock.weigh(grams(-15), grams(35)) == [:moved(exactly(-3))]
+  expect stock.weigh(grams(-15), grams(35)) == [:withdrawn(exactly(-3))]
   expect stock.count == exactly(7)
 }
 
@@ -26,8 +26,8 @@ test "an estimate that turns out to be off is corrected apart from the withdrawa
   var stock = ten_bolts()
   _ = stock.weigh(grams(2500), grams(2550))
   var other = copy stock
-  expect stock.weigh(grams(-2500), grams(40))[..] is [:moved(_), :corrected(-2)]
-  expect other.weigh(grams(-2560), grams(0))[..] is [:corrected(2), :moved(_)]
+  expect stock.weigh(grams(-2500), grams(40))[..] is [:withdrawn(_), :corrected(-2)]
+  expect other.weigh(grams(-2560), grams(0))[..] is [:corrected(2), :withdrawn(_)]
 }
 
 test "a step that may be drift widens the count, and reports nothing" {
