@@ -232,3 +232,120 @@ test "a delivery that's used up before it's received holds back the next order u
   bench.receive(addition, 22, 1)
   expect bench.news() == "A received #1, A ordered #2 for 22"
 }
+
+// ## What a delivery does to the count
+
+test "receiving a large delivery makes its count exact" {
+  var bench = awaiting_400()
+  addition = bench.deliver("A", 400)
+  expect bench.bin("A").range is not none
+  bench.receive(addition, 400, 1)
+  expect bench.bin("A").count == 406 and bench.bin("A").on_order == 0
+  expect bench.progress() == ["filled, 400 in, 0 to come"]
+  expect bench.receive(addition, 400, 1) fails Refusal.already_received
+
+  bench.last_seen = 0
+  changes = bench.poll().filter(event => event.bin == "A").sum(event => event.change)
+  expect bench.bin("A").opening == 406 - changes
+}
+
+test "a miscounted delivery that fits its weight is believed, until a recount" {
+  var bench = two_bins()
+  addition = bench.deliver("A", 400)
+  range = bench.bin("A").counted()
+  bench.act("A", "reorder_at", 415)
+  bench.act("A", "order_up_to", 500)
+  expect bench.news() == "A maybe_low"
+  bench.receive(addition, 395)
+  expect bench.news() == "A received {415 - range.estimate}, A low, A ordered #1 for 85"
+  bench.act("A", "recount", 420)
+  expect bench.bin("A").count == 420
+}
+
+test "a delivery that's received is no longer suspected of being strays" {
+  var bench = two_bins()
+  bench.act("B", "take", 15)
+  addition = bench.deliver("A", 24)
+  expect bench.bin("A").range == Range { low: 20, high: 44, estimate: 44 }
+  expect bench.receive(addition, 10) fails Refusal.weight_disagrees
+  bench.receive(addition, 24)
+  expect bench.news() == "A received" and bench.bin("A").count == 44
+  bench.act("A", "take", 12)
+  expect bench.poll().map(event => (event.kind, event.change_range)) == [("withdrawal", none)]
+  expect bench.bin("A").count == 32
+}
+
+test "the strays and the doubt from before a delivery are kept" {
+  var bench = two_bins()
+  bench.act("B", "take", 2)
+  bench.move("A", "put", 2, "bolt")
+  bench.receive(bench.deliver("A", 400), 400)
+  expect bench.bin("A").range == Range { low: 420, high: 424, estimate: 420 }
+  bench.poll()
+  bench.move("A", "take", 2, "bolt")
+  expect bench.news() == "A cleared"
+}
+
+test "once a bin has been disturbed, a receive leaves its range, even before it settles" {
+  var bench = two_bins()
+  addition = bench.deliver("A", 400)
+  (op, fields) = each(("bump", ""), ("lean", `"seconds":1`), ("take", `"count":1`))
+  bench.on("A", op, fields)
+  bench.wait(each(0, 5))
+  bench.poll()
+  range = bench.bin("A").range else panic("expected a range")
+  bench.receive(addition, 397)
+  expect bench.news() == "A received" and bench.bin("A").range == range
+}
+
+test "a receive doesn't overrule a later recount or sample" {
+  var bench = two_bins()
+  addition = bench.deliver("A", 400)
+  bench.act("A", each("recount", "learn"), 419)
+  bench.poll()
+  bench.receive(addition, 400)
+  expect bench.news() == "A received" and bench.bin("A").count == 419
+}
+
+test "time, settings, refusals and other bins don't disturb a delivery" {
+  var bench = two_bins()
+  addition = bench.deliver("A", 400)
+  bench.act("B", "take", 1)
+  bench.act("A", "reorder_at", 50)
+  bench.act("A", "order_up_to", 60)
+  expect bench.act("A", "recount", 600) fails Refusal.weight_disagrees
+  bench.send("temperature", `"celsius":5`)
+  bench.wait(3600)
+  bench.receive(addition, 400)
+  expect bench.bin("A").count == 420
+}
+
+test "nor does receiving an earlier one" {
+  var bench = two_bins()
+  first = bench.deliver("A", 5)
+  second = bench.deliver("A", 400)
+  bench.receive(first, 5)
+  expect bench.bin("A").count is none
+  bench.receive(second, 400)
+  expect bench.bin("A").count == 425
+}
+
+test "a count that fits the gain but not the bin's range is refused, unless it has been zeroed" {
+  var bench = two_bins()
+  bench.send("add_part", `"part":"liner","grams":31`)
+  bench.on("C", "add_bin", `"part":"screw"`)
+  bench.move("C", "put", 1, "liner")
+  bench.on("C", "zero", `"no_parts":true`)
+  for op in ["put", "learn", "take"] { bench.act("C", op, 20) }
+
+  // Without its liner, the bin weighs too little to hold anything, so the gain must be bolts.
+  bench.move("C", "take", 1, "liner")
+  bench.act("B", "take", 15)
+  bench.poll()
+  addition = bench.deliver("C", 4)
+  expect bench.bin("C").count == 0
+  expect bench.receive(addition, 4) fails Refusal.weight_disagrees
+  bench.on("C", "zero", `"no_parts":true`)
+  bench.receive(addition, 4)
+  expect bench.news() == "C received" and bench.bin("C").count == 0
+}

@@ -8,10 +8,13 @@ import ./handfuls { Handfuls, Missing }
 import ./level { Level }
 import ./origin { Origin, Suspects, max_leftovers }
 import ./part_weight
-import ./report { Report, level_after, total_change }
+import ./report { Delivery, Report, level_after, total_change }
 import ./stock { Stock }
 
 const max_empty_mg = 1000
+
+// When a bin settled after a disturbance, and the stock that it had until then.
+data Weighing { tick: Size, before: Stock }
 
 pub type Bin {
   pub readonly name: Name,
@@ -23,6 +26,7 @@ pub type Bin {
   pub readonly pack: Quantity = 1,
   pub readonly level: Level = :stocked,
   pub readonly handfuls: Handfuls = Handfuls(),
+  last_weighing: Weighing? = none,  // none if it has been learned, recounted or zeroed since
 }
   // **Low bins.** The level always agrees with the count and the reorder point.
   claim if @stock is some(stock) {
@@ -52,11 +56,12 @@ pub spec fn Bin.continues(self, was: Bin) -> Bool {
 // Takes the next reading. If that completes a step, pass it to `weigh`.
 pub fn Bin.observe(edit self, reading_mg: Int) -> Estimate? { @gauge.observe(reading_mg) }
 
-pub fn Bin.weigh(edit self, step_mg: Estimate, suspects: Suspects) -> List<Report> {
+pub fn Bin.weigh(edit self, step_mg: Estimate, suspects: Suspects, now: Size) -> List<Report> {
   claim @change_since_opening() == (old self).change_since_opening() + total_change(result)
   claim @level == level_after(old @level, result)
 
   edit stock = @stock else return []
+  @last_weighing = Weighing { tick: now, before: stock }
   reports = stock.weigh(step_mg, @gauge.net_mg, suspects)
   with_level(reports, edit @level, stock.count, @reorder_at)
 }
@@ -85,6 +90,7 @@ pub fn Bin.learn(
   }
 
   weight = part_weight.learn(@gauge.net_mg, count, tolerance) else fail Refusal.sample_too_light
+  @last_weighing = none
   if edit @stock is some(stock) {
     reports = stock.relearn(weight, count)
     return with_level(reports, edit @level, stock.count, @reorder_at)
@@ -111,6 +117,7 @@ pub fn Bin.recount(edit self, count: HandCount, no_strays: Bool) -> List<Report>
   if not @gauge.is_settled() { fail Refusal.unsettled }
   edit stock = @stock else fail Refusal.not_learned
   reports = stock.recount(count, no_strays, @gauge.net_mg)
+  @last_weighing = none
   with_level(reports, edit @level, stock.count, @reorder_at)
 }
 
@@ -133,6 +140,26 @@ pub fn Bin.zero(edit self, no_parts: Bool) {
   if not @gauge.is_settled() { fail Refusal.unsettled }
   if @gauge.net_mg.best.abs() > max_empty_mg and not no_parts { fail Refusal.not_empty }
   @gauge.zero()
+  @last_weighing = none
+}
+
+// What it held before it was weighed at this tick. Returns none if it has been disturbed, learned,
+// recounted or zeroed since.
+pub fn Bin.stock_before(self, tick: Size) -> Stock? {
+  weighing = try @last_weighing
+  if weighing.tick == tick and @gauge.is_settled() { weighing.before } else { none }
+}
+
+// `added_at` is the tick of the delivery's addition.
+pub fn Bin.receive(edit self, delivery: Delivery, added_at: Size) -> List<Report> {
+  claim @change_since_opening()
+    == (old self).change_since_opening() + if succeeds { total_change(result) } else { 0 }
+  claim if succeeds { @level == level_after(old @level, result) } else { self == old self }
+
+  before = @stock_before(added_at) else return [:received(delivery, 0)]
+  edit stock = @stock else panic("only a learned bin is weighed")
+  change = stock.confirm_gain(before, delivery.count)
+  with_level([:received(delivery, change)], edit @level, stock.count, @reorder_at)
 }
 
 pub fn Bin.set_reorder_point(edit self, count: HandCount) -> List<Report> {

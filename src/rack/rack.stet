@@ -121,7 +121,7 @@ fn Rack.weigh(edit self, position: Size, step_mg: Estimate, since: Size) {
   claim @belief(position).takes_step((old self).belief(position), step_mg)
 
   suspects = if step_mg.low > 0 { @suspects_for(position, step_mg, since) } else { Suspects {} }
-  reports = @bins[position].weigh(step_mg, suspects)
+  reports = @bins[position].weigh(step_mg, suspects, @tick)
   publish(edit @journal, @tick, position, @bins[position], reports)
 
   were_own_parts = reports.any(report => report is :withdrawn(_) | :added(_, _))
@@ -306,7 +306,8 @@ pub fn Rack.receive(edit self, delivery: Delivery) {
   }
 
   if not gain.could_be(delivery.count) { fail Refusal.weight_disagrees }
-  publish(edit @journal, @tick, position, @bins[position], [:received(delivery, 0)])
+  reports = @bins[position].receive(delivery, addition.tick)
+  publish(edit @journal, @tick, position, @bins[position], reports)
 }
 
 pub fn Rack.cancel_order(edit self, number: Size) {

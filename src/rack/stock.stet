@@ -253,3 +253,14 @@ fn Stock.set_by_hand(edit self, count: HandCount, strays: Strays) -> List<Report
   @strays = strays
   reports + stray_reports(gained_mg)
 }
+
+// Takes it that `count` of the bin's own parts, and nothing else, have gone in since `before`.
+// Returns the estimate's change.
+pub fn Stock.confirm_gain(edit self, before: Stock, count: Quantity) -> Int {
+  vouched = before.count.plus(exactly(count))
+  if not vouched.overlaps(@count) { fail Refusal.weight_disagrees }
+  was = @count.best
+  @count = vouched.checked_by(@count)
+  @strays = before.strays
+  @count.best - was
+}

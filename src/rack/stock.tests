@@ -41,3 +41,19 @@ test "strays that are weighed in and out on a drifting scale leave none behind" 
   expect stock.weigh(around(3760, 150), around(53_760, 300)) == [:misplaced(3760, none)]
   expect stock.weigh(around(-3640, 150), around(50_120, 450)) == [:cleared(3760)]
 }
+
+test "a confirmed gain is cut to fit the present range, and its estimate is the nearest in it" {
+  var stock = ten_bolts()
+  _ = stock.weigh(around(-10_000, 10_100), around(40_000, 10_250))
+  before = copy stock
+  expect before.count == Estimate { low: 6, best: 10, high: 10 }
+  _ = stock.weigh(grams(25), around(60_000, 6000))
+  expect stock.count == Estimate { low: 11, best: 13, high: 13 }
+
+  var fewer = copy stock
+  expect fewer.confirm_gain(before, 2) == -1
+  expect fewer.count == Estimate { low: 11, best: 12, high: 12 }
+  expect stock.confirm_gain(before, 8) fails Refusal.weight_disagrees
+  expect stock.confirm_gain(before, 6) == 0
+  expect stock.count == Estimate { low: 12, best: 13, high: 13 }
+}
