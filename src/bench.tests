@@ -128,13 +128,16 @@ pub fn Bench.orders(edit self, open_only: Bool = false) -> List<SeenOrder> {
 
 pub data SeenEvent {
   number: Int,
+  seconds: F64,
   bin: Text,
+  part: Text,
   kind: Text,
   change: Int,
   change_range: Range?,
   count: Int?,
   level: Text?,
   origin: SeenOrigin?,
+  event: Int?,
   order: Int?,
   quantity: Int?,
 }

@@ -1,22 +1,33 @@
-// A client that keeps its own books from the events alone, and checks them against the bins.
-import ./bench { Bench, SeenBin, SeenEvent }
+// A client that keeps its own books from the events alone, and checks them against the rack.
+import ./bench { Bench, SeenBin, SeenEvent, SeenOrder }
 
 data Account { opening: Int, count: Int, level: Text = "stocked" }
 
-pub type Ledger { accounts: Map<Text, Account> = Map(), events_seen: Int = 0 }
+pub type Ledger {
+  accounts: Map<Text, Account> = Map(),
+  events_seen: Int = 0,
+  orders: List<SeenOrder> = [],
+  unreceived: Set<Int> = Set(),
+}
 
 pub fn Ledger.new() -> Ledger { Ledger {} }
 
 // Returns the events since the last audit. Every bin has to have been learned.
 pub fn Ledger.audit(edit self, edit bench: Bench) -> ignorable List<SeenEvent> {
   events = bench.poll()
-  for event in events { @enter(event) }
-
   bins = bench.bins()
+  for event in events {
+    if event.kind == "ordered" { @check_need_for(event, bins) }
+    @enter(event)
+    @enter_in_orders(event)
+  }
+
   expect bins.size == @accounts.size
   for bin in bins { @compare(bin) }
 
   expect bench.bins(low_only: true) == bins.filter(bin => bin.level != "stocked")
+  expect bench.orders() == @orders
+  expect bench.orders(open_only: true) == @orders.filter(order => order.status == "open")
   events
 }
 
@@ -38,6 +49,60 @@ fn Ledger.enter(edit self, event: SeenEvent) {
   }
 }
 
+fn Ledger.enter_in_orders(edit self, event: SeenEvent) {
+  if event.kind == "addition" { @unreceived.add(event.number) }
+  if event.event is some(addition) {
+    expect @unreceived.has(addition)
+    @unreceived.swap_remove(addition)
+  }
+
+  number = event.order else return
+  if event.kind == "ordered" {
+    quantity = event.quantity else panic("an order has a quantity")
+    expect number == @orders.size + 1
+    @orders.push(SeenOrder {
+      order: number,
+      bin: event.bin,
+      part: event.part,
+      seconds: event.seconds,
+      quantity,
+      received: 0,
+      outstanding: quantity,
+      status: "open",
+    })
+
+    return
+  }
+
+  edit order = @orders[number - 1]
+  expect order.status == "open" and order.bin == event.bin
+  if event.kind == "cancelled" {
+    expect event.quantity == order.outstanding
+    order.outstanding = 0
+    order.status = "cancelled"
+  } else {
+    count = event.count else panic("a delivery has a count")
+    order.received += count
+    order.outstanding = max(order.outstanding - count, 0)
+    if order.outstanding == 0 { order.status = "filled" }
+  }
+}
+
+fn Ledger.position(self, bin: Str) -> Int {
+  count = @accounts.get(bin)?.count else panic("every bin has been opened")
+  count + @orders.sum(order => if order.bin == bin { order.outstanding } else { 0 })
+}
+
+// The bin's settings mustn't have changed since it ordered.
+fn Ledger.check_need_for(self, ordered: SeenEvent, bins: [SeenBin]) {
+  bin = bins.first_where(seen => seen.bin == ordered.bin) else panic("every bin is listed")
+  (some(reorder_at), some(target), some(pack), some(quantity)) =
+    (bin.reorder_at, bin.order_up_to, bin.pack, ordered.quantity) else panic("a field is missing")
+  position = @position(bin.bin)
+  expect target > 0 and position <= reorder_at
+  expect quantity % pack == 0 and target <= position + quantity < target + pack
+}
+
 fn Ledger.compare(self, bin: SeenBin) {
   account = @accounts.get(bin.bin) else panic("every bin has been opened")
   range = bin.counted()
@@ -48,4 +113,7 @@ fn Ledger.compare(self, bin: SeenBin) {
   expect (account.level == "stocked") == (range.low > reorder_at)
   if range.high <= reorder_at { expect account.level == "low" }
   if range.estimate > reorder_at { expect account.level != "low" }
+
+  expect bin.on_order == @position(bin.bin) - range.estimate
+  expect bin.order_up_to == 0 or @position(bin.bin) > reorder_at
 }

@@ -126,6 +126,33 @@ test "when clients reach for the same parts at once, only as many as there are g
   })
 }
 
+test "when clients receive or cancel at once, only one does, and retries order nothing" {
+  with_screws(["--manual-clock"], () => {
+    expect send("setup", `{"op":"put","bin":"A","count":2}`) == done
+    expect send("setup", `{"op":"advance","seconds":5}`) == done
+    expect send("setup", `{"op":"reorder_at","bin":"A","count":20}`) == done
+    expect send("setup", `{"op":"order_up_to","bin":"A","count":30}`) == done
+    for (op, fields, refusal) in [
+      ("receive", `"event":2,"count":2,"order":1`, "already_received"),
+      ("cancel_order", `"order":1`, "order_closed"),
+    ] {
+      // Two clients each send their request twice.
+      replies = simulate(only: [], () => tasks.map_index(4, i => {
+        send("socket-{i}", "\{\"id\":\"{op}{i % 2}\",\"op\":\"{op}\",{fields}}")
+      }))
+
+      expect replies[..2] == replies[2..]
+      expect replies.count(reply => reply.contains(`"ok":true`)) == 2
+      expect replies.count(reply => reply.contains(refusal)) == 2
+    }
+
+    orders = send("reader", `{"op":"orders"}`)
+    expect orders.count("status") == 2
+    expect orders.contains(`"quantity":18,"received":2,"outstanding":0,"status":"cancelled"`)
+    expect orders.contains(`"quantity":18,"received":0,"outstanding":18,"status":"open"`)
+  })
+}
+
 // ## The clock
 
 test "readings settle by themselves, unless the clock is manual" {

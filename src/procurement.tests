@@ -138,6 +138,16 @@ test "orders are listed in pages, and the open ones can be listed alone" {
   expect bench.send("orders", "\"after\":{each(21, 1 << 56)}") == `{"latest":45,"orders":[]}`
 }
 
+test "a full history still shows orders, and opens one for a withdrawal that was under way" {
+  var bench = two_bins()
+  bench.act("A", "order_up_to", 30)
+  bench.on("A", "take", `"count":12`)
+  bench.state.max_events = 1
+  bench.wait()
+  expect bench.send("cancel_order", `"order":1`) fails Refusal.history_full
+  expect bench.progress() == ["open, 0 in, 22 to come"]
+}
+
 // ## Receiving
 
 // Polls, and returns the number of the latest event of this kind.

@@ -17,10 +17,15 @@ const parts: List<(Text, Text, Text)> = [
 
 const reorder_at = 15
 
+// An addition that really was `count` of its bin's own parts.
+data Delivery { event: Int, bin: Text, count: Int }
+
 type Shift {
   bench: Bench,
   rng: Rng,
   real: Map<Text, Int> = Map(),
+  unweighed: Map<Text, Int> = Map(),  // the parts that each bin has gained since it last settled
+  deliveries: List<Delivery> = [],    // that haven't been received
   ledger: Ledger = Ledger(),
   with_strays: Set<Text> = Set(),
   directions: Map<Text, Int> = Map(),  // which way parts last moved in each bin
@@ -107,6 +112,40 @@ fn Shift.change(edit self, bin: Str, count: Int) {
   @directions[bin] = count.sign()
   @bench.on(bin, if count > 0 { "put" } else { "take" }, "\"count\":{count.abs()}")
   @real.get_or_insert(bin, 0) += count
+  @unweighed.get_or_insert(bin, 0) += count
+}
+
+// May set a target, cancel an order, or receive a delivery, which is often the latest.
+fn Shift.procure(edit self) {
+  match @rng.below(10) {
+    0..=1 => {
+      target = if @rng.chance(0.2) { 0 } else { reorder_at + @up_to(200) }
+      pack = @up_to(50)
+      bin = @any_bin()
+      @bench.on(bin, "order_up_to", "\"count\":{target},\"pack\":{pack}")
+    }
+    2 => {
+      open = @rng.choice(@bench.orders(open_only: true)) else return
+      @bench.send("cancel_order", "\"order\":{open.order}")
+    }
+    3..=5 if not @deliveries.is_empty() => {
+      age = @up_to(@deliveries.size)
+      @receive(@deliveries.remove(@deliveries.size - age))
+    }
+    else => return
+  }
+
+  @check()
+}
+
+fn Shift.receive(edit self, delivery: Delivery) {
+  open = @bench.orders(open_only: true).filter(order => order.bin == delivery.bin)
+  before = @bench.bin(delivery.bin)
+  @bench.receive(delivery.event, delivery.count, @rng.choice(open)?.order)
+  after = @bench.bin(delivery.bin)
+  expect before.counted().low <= after.counted().low
+  expect after.counted().high <= before.counted().high
+  expect after.stray_grams == before.stray_grams
 }
 
 // Takes a few parts, drops some of them into the wrong bin, and may fish some out again. Shims are
@@ -125,12 +164,19 @@ fn Shift.misplace(edit self) {
 }
 
 fn Shift.check(edit self) {
-  @ledger.audit(edit @bench)
+  for event in @ledger.audit(edit @bench) {
+    count = @unweighed.get(event.bin) else 0
+    if event.kind == "addition" and count > 0 and not @swapped.has(event.bin) {
+      @deliveries.push(Delivery { event: event.number, bin: event.bin, count })
+    }
+  }
+
   for seen in @bench.bins() {
     (bin, range) = (seen.bin, seen.counted())
     expect seen.opening == 30
     if not seen.settled { continue }
     @directions.swap_remove(bin)
+    @unweighed.swap_remove(bin)
     if @swapped.has(bin) { continue }
     expect range.low <= @real_count(bin) <= range.high
     if @real_count(bin) <= reorder_at { expect seen.level != "stocked" }
@@ -143,6 +189,19 @@ test "no mix of drift, bumps and leans changes any count" (seed: u32) {
 
   shift.bench.wait(410)
   expect shift.bench.poll().all(event => event.kind is "opened" | "level" and event.change == 0)
+}
+
+test "nor does it order anything, one part above the reorder point" (seed: u32) {
+  var shift = Shift(seed)
+  for (bin, _, _) in parts {
+    shift.bench.on(bin, "reorder_at", `"count":29`)
+    shift.bench.on(bin, "order_up_to", `"count":100`)
+  }
+
+  for _ in 0..30 { shift.disturb() }
+
+  shift.bench.wait(410)
+  expect shift.bench.orders().is_empty()
 }
 
 test "nor does it clear a stray, even once the bin's own parts are gone" (seed: u32) {
@@ -170,6 +229,7 @@ test "the books balance, and the real count is in range, while bins are used and
   for _ in 0..60 {
     if shift.rng.chance(0.5) { shift.work() } else { shift.disturb() }
     shift.check()
+    shift.procure()
   }
 }
 
@@ -179,5 +239,6 @@ test "the same holds when recently taken parts land in the wrong bins" (seed: u3
     if shift.rng.chance(0.7) { shift.work() } else { shift.misplace() }
     shift.bench.wait()
     shift.check()
+    shift.procure()
   }
 }
