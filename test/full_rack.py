@@ -38,12 +38,12 @@ def events_after(number):
         number = page[-1]["number"]
 
 
-def all_bins():
-    page = call("bins")
-    yield from page["bins"]
+def listed(op, **fields):
+    page = call(op, **fields)
+    yield from page[op]
     while "next" in page:
-        page = call("bins", after=page["next"])
-        yield from page["bins"]
+        page = call(op, after=page["next"], **fields)
+        yield from page[op]
 
 
 def fill_the_rack():
@@ -69,7 +69,28 @@ def withdraw_during_a_cold_hour():
     call("advance", seconds=3600)
     changes = sorted((event["bin"], event["change"]) for event in events_after(len(BINS)))
     assert changes == [(name, -3) for name in BINS]
-    assert [shown["count"] for shown in all_bins()] == [17] * len(BINS)
+    assert [shown["count"] for shown in listed("bins")] == [17] * len(BINS)
+
+
+def order_the_most_parts():
+    for name in BINS:
+        call("reorder_at", bin=name, count=9_999_999)
+        call("order_up_to", bin=name, count=10_000_000, pack=9_999_982)
+    assert [shown["on_order"] for shown in listed("bins")] == [19_999_964] * len(BINS)
+
+    latest = call("orders")["latest"]
+    for name in BINS[1:]:
+        call("put", bin=name, count=16_000)
+    call("advance", seconds=5)
+    assert sum("range" in shown for shown in listed("bins")) == len(BINS) - 1
+    for event in list(events_after(latest)):
+        if event["kind"] == "addition":
+            call("receive", event=event["number"], count=16_000, order=BINS.index(event["bin"]) + 1)
+    assert [shown["count"] for shown in listed("bins")] == [17] + [16_017] * (len(BINS) - 1)
+
+    call("cancel_order", order=1)
+    outstanding = [order["outstanding"] for order in listed("orders", open_only=True)]
+    assert outstanding == [19_983_964] * (len(BINS) - 1) + [19_999_964]
 
 
 def pour_in_the_most_parts():
@@ -88,6 +109,7 @@ try:
     assert server.stdout.readline() == b"ready\n"
     fill_the_rack()
     withdraw_during_a_cold_hour()
+    order_the_most_parts()
     pour_in_the_most_parts()
     server.terminate()
     assert server.wait(10) == 0
