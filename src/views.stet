@@ -74,7 +74,7 @@ spec fn BinView.shows(self, rack: Rack, position: Int) -> Bool {
         and @level == bin.level
         and @order_up_to == bin.target
         and @pack == bin.pack
-        and @on_order == rack.journal.orders.on_order(position)
+        and @on_order == rack.journal.outstanding_for(position)
     } else {
       @opening is none and @counted.value == CountView {} and @level is none
     }
@@ -110,14 +110,18 @@ pub fn of_bin(rack: Rack, position: Int) -> BinView {
 // These counts include every event up to `latest`. `next` is the following page's `after`.
 pub data BinPage is Json { latest: Int, bins: List<BinView>, next: Name? }
 
+// The positions in `from..to` of the bins that are asked for.
+spec fn listed_bins(rack: Rack, from: Int, to: Int, low_only: Bool) -> List<Int> {
+  range_list(from, to).filter(at => not low_only or rack.bins.get(at)?.level != :stocked)
+}
+
 pub fn bins_after(rack: Rack, after: Name?, low_only: Bool) -> BinPage {
   // **Low bins.** A page has the next bins in order, and `low_only` leaves out just the stocked
   // ones.
   claim succeeds == (after is none or rack.bins.any(bin => bin.name == after))
   claim if succeeds {
     first = rack.bins.find_where(bin => bin.name == after).map(at => at + 1) else 0
-    rest = range_list(first, rack.bins.size)
-      .filter(at => not low_only or rack.bins.get(at)?.level != :stocked)
+    rest = listed_bins(rack, first, rack.bins.size, low_only)
     result.latest == rack.journal.history.size
       and result.bins.size == min(rest.size, 20)
       and (every at, shown in result.bins { shown.shows(rack, rest[at]) })
@@ -127,6 +131,8 @@ pub fn bins_after(rack: Rack, after: Name?, low_only: Bool) -> BinPage {
   start = if after is some(name) { rack.position_of(name) + 1 } else { 0 }
   var wanted = List<Int>()
   for at in start..rack.bins.size {
+    invariant wanted == listed_bins(rack, start, at, low_only)
+
     if not low_only or rack.bins[at].level is not :stocked { wanted.push(at) }
   }
 

@@ -8,7 +8,7 @@ import ./handfuls { Handfuls, Missing }
 import ./level { Level }
 import ./origin { Origin, Suspects, max_leftovers }
 import ./part_weight
-import ./report { Delivery, Report, level_after, total_change }
+import ./report { Delivery, Report, has_no_procurement, level_after, total_change }
 import ./stock { Stock }
 
 const max_empty_mg = 1000
@@ -59,6 +59,7 @@ pub fn Bin.observe(edit self, reading_mg: Int) -> Estimate? { @gauge.observe(rea
 pub fn Bin.weigh(edit self, step_mg: Estimate, suspects: Suspects, now: Size) -> List<Report> {
   claim @change_since_opening() == (old self).change_since_opening() + total_change(result)
   claim @level == level_after(old @level, result)
+  claim has_no_procurement(result)
 
   edit stock = @stock else return []
   @last_weighing = Weighing { tick: now, before: stock }
@@ -82,6 +83,13 @@ pub fn Bin.learn(
       and (no_strays or not (old self).shows_strays())
       and old @gauge.net_mg.low * 10 >= count {
     succeeds
+  }
+
+  claim if succeeds { has_no_procurement(result) }
+  claim every real: Contents {
+    if succeeds and real.is_sample_of(count, tolerance) and @gauge.net_mg.includes(real.own_mg) {
+      @stock is some(stock) and stock.is_true_to(real)
+    }
   }
 
   if not @gauge.is_settled() { fail Refusal.unsettled }
@@ -166,6 +174,7 @@ pub fn Bin.set_reorder_point(edit self, count: HandCount) -> List<Report> {
   claim succeeds == (old @target == 0 or count < old @target)
   claim if succeeds { @reorder_at == count and @stock == old @stock } else { self == old self }
   claim if succeeds { @level == level_after(old @level, result) }
+  claim if succeeds { result.all(report => report is :reached(_, _)) }
 
   check_target(@target, count)
   @reorder_at = count
@@ -183,8 +192,22 @@ fn check_target(target: HandCount, reorder_at: HandCount) {
   if 0 < target <= reorder_at { fail Refusal.target_too_low }
 }
 
+// Whether ordering is on, and with this much on order, the position is at or below the reorder
+// point.
+pub spec fn Bin.is_short(self, on_order: Int) -> Bool {
+  @target > 0 and @stock is some(stock) and stock.count.best + on_order <= @reorder_at
+}
+
+// Whether it's short, and this is the fewest whole packs that bring the position to the target.
+pub spec fn Bin.needs(self, quantity: Int, on_order: Int) -> Bool {
+  reached = (@stock?.count.best else 0) + on_order + quantity
+  @is_short(on_order) and quantity % @pack == 0 and @target <= reached < @target + @pack
+}
+
 // Returns none unless the bin has to order now, with `on_order` parts already on their way.
 pub fn Bin.quantity_to_order(self, on_order: Int) -> Size? {
+  claim if result is some(quantity) { @needs(quantity, on_order) } else { not @is_short(on_order) }
+
   stock_position = (try @stock?.count.best) + on_order
   if @target == 0 or stock_position > @reorder_at { return none }
   (@target - stock_position).round_up(@pack)
@@ -209,6 +232,10 @@ fn with_level(
 }
 
 // ## Tracing parts that turn up elsewhere
+
+pub spec fn Bin.differs_by_handfuls(self, was: Bin) -> Bool {
+  self == Bin { ..was, handfuls: @handfuls }
+}
 
 pub fn Bin.note_taken(edit self, mg: Estimate, now: Size) {
   @handfuls.add(mg, is_doubtful: false, now: now)

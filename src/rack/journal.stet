@@ -1,11 +1,15 @@
 // Every report that the rack has made, numbered from 1, and the orders that they add up to.
 import shared_state { Table, Visitor }
 import ./level { Level }
-import ./orders { Orders }
+import ./orders { Order, Orders, outstanding_in }
 import ./report { Delivery, Report, level_after, total_change }
 
 // `bin` is a position in the rack.
 pub data Event { tick: Size, bin: Size, report: Report }
+
+spec fn Event.parts_for(self, order: Int) -> Int {
+  if @report is :received(delivery, _) and delivery.order == order { delivery.count } else { 0 }
+}
 
 pub type Journal {
   events: Table<Int, Event> = Table(),                            // by number
@@ -16,6 +20,25 @@ pub type Journal {
   // **Polling.** The stored events are the history, numbered from 1 with no gaps.
   claim @events.size() == @history.size
   claim every number: Int { @events.get(number) == @history.get(number - 1) }
+
+  // **Orders.** They can be rebuilt from the events alone. Each has one `ordered` event, has
+  // received what its `received` events add up to, and is cancelled if an event says so.
+  claim @history.count(event => event.report is :ordered(_, _)) == @orders.all.size
+  claim every at, event in @history.filter(event => event.report is :ordered(_, _)) {
+    @orders.all.get(at) is some(order)
+      and event.report is :ordered(number, quantity)
+      and (number, quantity, event.bin, event.tick)
+        == (at + 1, order.quantity, order.bin, order.tick)
+  }
+
+  claim every number: Int {
+    (@orders.all.get(number - 1)?.received else 0) == @history.sum(event => event.parts_for(number))
+  }
+
+  claim every number: Int {
+    (@orders.all.get(number - 1)?.is_cancelled else false)
+      == @history.any(event => event.report is :cancelled(order, _) and order == number)
+  }
 
   // No event is ever changed, removed or given another number.
   claim every method { (old @history).is_prefix_of(@history) }
@@ -36,8 +59,21 @@ pub spec fn Journal.stock_events_for(self, bin: Int) -> Int {
   @history.count(event => event.bin == bin and event.report is not :reached(_, _))
 }
 
+pub spec fn Journal.outstanding_for(self, bin: Int) -> Int { outstanding_in(@orders.all, bin) }
+
+pub spec fn Journal.orders_since(self, was: Journal) -> Int {
+  @orders.all.size - was.orders.all.size
+}
+
 // The level that was last reported for a bin. Until one is, it's stocked.
 pub spec fn Journal.level_for(self, bin: Int) -> Level { last_level(@history, bin) }
+
+pub spec fn Journal.says_the_same_of(self, bin: Int, was: Journal) -> Bool {
+  @total_for(bin) == was.total_for(bin)
+    and @level_for(bin) == was.level_for(bin)
+    and @stock_events_for(bin) == was.stock_events_for(bin)
+    and @outstanding_for(bin) == was.outstanding_for(bin)
+}
 
 spec fn last_level(events: [Event], bin: Int) -> Level {
   last = events.last() else return :stocked
@@ -46,6 +82,7 @@ spec fn last_level(events: [Event], bin: Int) -> Level {
 }
 
 pub fn Journal.record(edit self, tick: Size, bin: Size, reports: [Report]) {
+  proved require reports.all(report => report is not :ordered(_, _))
   claim @history == old @history + reports.map(report => Event { tick, bin, report })
   claim every other: Int {
     @total_for(other)
@@ -63,7 +100,25 @@ pub fn Journal.record(edit self, tick: Size, bin: Size, reports: [Report]) {
     }
   }
 
+  claim @orders.all.size == old @orders.all.size
+  claim if reports.all(report => report.order() is none) { @orders.all == old @orders.all }
+  claim every other: Int {
+    other == bin or @outstanding_for(other) == (old self).outstanding_for(other)
+  }
+
   for report in reports { @append(Event { tick, bin, report }) }
+}
+
+pub fn Journal.open_order(edit self, tick: Size, bin: Size, quantity: Size) {
+  claim @orders.all == old @orders.all + [Order { bin, tick, quantity }]
+  claim every other: Int {
+    @total_for(other) == (old self).total_for(other)
+      and @level_for(other) == (old self).level_for(other)
+      and @stock_events_for(other)
+        == (old self).stock_events_for(other) + if other == bin { 1 } else { 0 }
+  }
+
+  @append(Event { tick, bin, report: :ordered(@orders.latest() + 1, quantity) })
 }
 
 fn Journal.append(edit self, take event: Event) {

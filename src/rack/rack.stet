@@ -8,7 +8,7 @@ import ./estimate { Estimate }
 import ./handfuls { Missing }
 import ./journal { Journal }
 import ./origin { Suspects }
-import ./report { Delivery, Report }
+import ./report { Delivery, Report, level_after, total_change }
 
 pub type Rack {
   pub readonly bins: List<Bin> = [],
@@ -26,6 +26,9 @@ pub type Rack {
     @journal.level_for(position)
       == if 0 <= position < @bins.size { @bins[position].level } else { :stocked }
   }
+
+  // **Ordering.** With ordering on, a learned bin's position is always above its reorder point.
+  claim every position, bin in @bins { not bin.is_short(@journal.outstanding_for(position)) }
 
   // A client tells bins apart by name.
   claim every a in 0..@bins.size {
@@ -68,9 +71,29 @@ spec fn Rack.belief(self, position: Int) -> Belief {
 
 // Records a bin's reports, and then any order that it needs.
 fn publish(edit journal: Journal, tick: Size, position: Size, bin: Bin, reports: [Report]) {
+  proved require reports.all(report => report is not :ordered(_, _))
+  spec was = old journal
+  claim was.history.is_prefix_of(journal.history)
+  claim journal.total_for(position) == was.total_for(position) + total_change(reports)
+  claim journal.level_for(position) == level_after(was.level_for(position), reports)
+  claim every other: Int { other == position or journal.says_the_same_of(other, was) }
+
+  claim not bin.is_short(journal.outstanding_for(position))
+  claim if journal.orders_since(was) != 0 {
+    journal.orders_since(was) == 1
+      and journal.orders.all.last() is some(order)
+      and order.bin == position
+      and bin.needs(order.quantity, journal.outstanding_for(position) - order.quantity)
+  }
+
+  claim if reports.all(report => report is :reached(_, _)) {
+    journal.stock_events_for(position) == was.stock_events_for(position) + journal.orders_since(was)
+      and (journal.orders_since(was) == 0 or bin.is_short(was.outstanding_for(position)))
+  }
+
   journal.record(tick, position, reports)
   if bin.quantity_to_order(journal.orders.on_order(position)) is some(quantity) {
-    journal.record(tick, position, [:ordered(journal.orders.latest() + 1, quantity)])
+    journal.open_order(tick, position, quantity)
   }
 }
 
@@ -123,6 +146,21 @@ fn Rack.weigh(edit self, position: Size, step_mg: Estimate, since: Size) {
   suspects = if step_mg.low > 0 { @suspects_for(position, step_mg, since) } else { Suspects {} }
   reports = @bins[position].weigh(step_mg, suspects, @tick)
   publish(edit @journal, @tick, position, @bins[position], reports)
+
+  @track_handfuls(position, step_mg, suspects, reports)
+}
+
+// Notes what a step took, or what turned up in it.
+fn Rack.track_handfuls(
+  edit self,
+  position: Size,
+  step_mg: Estimate,
+  suspects: Suspects,
+  reports: [Report],
+) {
+  require position < @bins.size
+  claim @bins.size == old @bins.size
+  claim every at, was in old @bins { @bins[at].differs_by_handfuls(was) }
 
   were_own_parts = reports.any(report => report is :withdrawn(_) | :added(_, _))
   if step_mg.low > 0 and were_own_parts {
@@ -257,7 +295,7 @@ spec fn Rack.only_ordered(self, was: Rack, position: Int) -> Bool {
   require 0 <= position < @bins.size and position < was.bins.size
 
   before = was.belief(position)
-  new_orders = @journal.orders.latest() - was.journal.orders.latest()
+  new_orders = @journal.orders_since(was.journal)
   @belief(position) == Belief { ..before, stock_events: before.stock_events + new_orders }
 }
 

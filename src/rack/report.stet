@@ -40,6 +40,20 @@ pub fn Report.change(self) -> Int {
   }
 }
 
+// The number of the order that this is about.
+pub fn Report.order(self) -> Size? {
+  match self {
+    :ordered(number, _) | :cancelled(number, _) => number
+    :received(delivery, _) => delivery.order
+    else => none
+  }
+}
+
+// Whether none of these is about an order or a delivery.
+pub spec fn has_no_procurement(reports: [Report]) -> Bool {
+  reports.all(report => report is not :ordered(_, _) | :cancelled(_, _) | :received(_, _))
+}
+
 pub spec fn total_change(reports: [Report]) -> Int { reports.sum(report => report.change()) }
 
 // The level that a client would have on its books after these reports.

@@ -7,7 +7,7 @@ import ./explanation
 import ./gauge { usual_margin_mg }
 import ./origin { Origin, Suspects }
 import ./part_weight { PartWeight }
-import ./report { Gain, Report, total_change }
+import ./report { Gain, Report, has_no_procurement, total_change }
 import ./strays { Strays }
 
 pub type Stock {
@@ -65,6 +65,7 @@ pub fn Stock.weigh(
 ) -> List<Report> {
   claim @count.best == old @count.best + total_change(result)
   claim result.all(report => report is not :reached(_, _))
+  claim has_no_procurement(result)
 
   // **Drift.** A step that may be nothing is never reported.
   claim if step_mg.low <= 0 <= step_mg.high { result.is_empty() }
