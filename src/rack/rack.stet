@@ -8,7 +8,7 @@ import ./estimate { Estimate }
 import ./handfuls { Missing }
 import ./journal { Journal }
 import ./origin { Suspects }
-import ./report { Delivery, Report, level_after, total_change }
+import ./report { Delivery, Report, has_no_procurement, level_after, total_change }
 
 pub type Rack {
   pub readonly bins: List<Bin> = [],
@@ -29,6 +29,9 @@ pub type Rack {
 
   // **Ordering.** With ordering on, a learned bin's position is always above its reorder point.
   claim every position, bin in @bins { not bin.is_short(@journal.outstanding_for(position)) }
+
+  // No order opens while it's above, and each is for the fewest packs that reach the target.
+  claim every method { @needed_its_orders_since(old self) }
 
   // A client tells bins apart by name.
   claim every a in 0..@bins.size {
@@ -69,6 +72,27 @@ spec fn Rack.belief(self, position: Int) -> Belief {
   Belief { gauge: bin.gauge, stock: bin.stock, stock_events: @journal.stock_events_for(position) }
 }
 
+spec fn Rack.needed_its_orders_since(self, was: Rack) -> Bool {
+  every at in was.journal.orders.all.size..@journal.orders.all.size {
+    order = @journal.orders.all[at]
+    @bins.get(order.bin) is some(bin)
+      and bin.needs(order.quantity, @journal.outstanding_for(order.bin) - order.quantity)
+  }
+}
+
+// Whether any new orders are for this bin, and nothing has changed that another bin orders by.
+spec fn Rack.reorders_only_for(self, position: Int, was: Rack) -> Bool {
+  (before, now) = (was.journal.orders.all, @journal.orders.all)
+  before.is_prefix_of(now)
+    and (every at in before.size..now.size { now[at].bin == position })
+    and @bins.size == was.bins.size
+    and every at, bin in was.bins {
+      at == position
+        or (@bins[at].differs_by_handfuls(bin)
+          and @journal.outstanding_for(at) == was.journal.outstanding_for(at))
+    }
+}
+
 // Records a bin's reports, and then any order that it needs.
 fn publish(edit journal: Journal, tick: Size, position: Size, bin: Bin, reports: [Report]) {
   proved require reports.all(report => report is not :ordered(_, _))
@@ -78,6 +102,7 @@ fn publish(edit journal: Journal, tick: Size, position: Size, bin: Bin, reports:
   claim journal.level_for(position) == level_after(was.level_for(position), reports)
   claim every other: Int { other == position or journal.says_the_same_of(other, was) }
 
+  claim if has_no_procurement(reports) { was.orders.all.is_prefix_of(journal.orders.all) }
   claim not bin.is_short(journal.outstanding_for(position))
   claim if journal.orders_since(was) != 0 {
     journal.orders_since(was) == 1
@@ -118,6 +143,11 @@ pub fn Rack.observe(edit self, readings_mg: [Int]) {
       }
     }
 
+    invariant @needed_its_orders_since(old self)
+    invariant every at in old @journal.orders.all.size..@journal.orders.all.size {
+      @journal.orders.all[at].bin < position
+    }
+
     @observe_bin(position, mg)
   }
 }
@@ -126,6 +156,7 @@ fn Rack.observe_bin(edit self, position: Size, reading_mg: Int) {
   require position < @bins.size
   claim @bins.size == old @bins.size
   claim every at in 0..@bins.size { at == position or @belief(at) == (old self).belief(at) }
+  claim @reorders_only_for(position, old self)
   claim @belief(position).ignores_drift((old self).belief(position), reading_mg)
   claim @belief(position).ignores_disturbances((old self).belief(position), reading_mg)
   claim @belief(position).stays_true((old self).belief(position), reading_mg)
@@ -141,6 +172,7 @@ fn Rack.weigh(edit self, position: Size, step_mg: Estimate, since: Size) {
   require position < @bins.size
   claim @bins.size == old @bins.size
   claim every at in 0..@bins.size { at == position or @belief(at) == (old self).belief(at) }
+  claim @reorders_only_for(position, old self)
   claim @belief(position).takes_step((old self).belief(position), step_mg)
 
   suspects = if step_mg.low > 0 { @suspects_for(position, step_mg, since) } else { Suspects {} }
