@@ -141,6 +141,23 @@ pub spec fn Belief.takes_recount(self, was: Belief, count: Int, no_strays: Bool)
     }
 }
 
+// **Receiving.** No delivery widens a range, and a true one keeps the rack right about the bin.
+// `before` is its stock before the gain, or none if anything has happened to it since.
+pub spec fn Belief.takes_delivery(self, was: Belief, before: Stock?, count: Int) -> Bool {
+  earlier = before else return @gauge == was.gauge and @stock == was.stock
+  @gauge == was.gauge
+    and (was.stock, @stock) is (some(held), some(now))
+    and held.count.low <= now.count.low
+    and now.count.high <= held.count.high
+    and every had: Contents {
+      every has: Contents {
+        if earlier.is_true_to(had) and held.is_true_to(has) and has.has_gained(count, had) {
+          now.is_true_to(has)
+        }
+      }
+    }
+}
+
 // **Zeroing.** A learned bin that really holds one of its parts is never zeroed. Whatever else is
 // on the scale becomes part of its empty weight, and the rack stays right.
 pub spec fn Belief.is_zeroed(self, was: Belief) -> Bool {

@@ -60,6 +60,7 @@ pub fn Bin.weigh(edit self, step_mg: Estimate, suspects: Suspects, now: Size) ->
   claim @change_since_opening() == (old self).change_since_opening() + total_change(result)
   claim @level == level_after(old @level, result)
   claim has_no_procurement(result)
+  claim if @stock is not none and @gauge.is_settled() { @stock_before(now) == old @stock }
 
   edit stock = @stock else return []
   @last_weighing = Weighing { tick: now, before: stock }
@@ -113,6 +114,7 @@ pub fn Bin.recount(edit self, count: HandCount, no_strays: Bool) -> List<Report>
   claim @change_since_opening()
     == (old self).change_since_opening() + if succeeds { total_change(result) } else { 0 }
   claim @level == if succeeds { level_after(old @level, result) } else { old @level }
+  claim if succeeds { has_no_procurement(result) }
   claim every real: Contents {
     if old @stock is some(held)
         and held.is_true_to(real)
@@ -163,6 +165,11 @@ pub fn Bin.receive(edit self, delivery: Delivery, added_at: Size) -> List<Report
   claim @change_since_opening()
     == (old self).change_since_opening() + if succeeds { total_change(result) } else { 0 }
   claim if succeeds { @level == level_after(old @level, result) } else { self == old self }
+  claim if succeeds {
+    result.first() is some(:received(told, _))
+      and told == delivery
+      and (result.size == 1 or (result.size == 2 and result[1] is :reached(_, _)))
+  }
 
   before = @stock_before(added_at) else return [:received(delivery, 0)]
   edit stock = @stock else panic("only a learned bin is weighed")

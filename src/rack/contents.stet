@@ -30,6 +30,10 @@ pub spec fn Contents.differs_by_own_parts(self, before: Contents) -> Bool {
       or @part.can_total(before.count - @count, before.own_mg - @own_mg))
 }
 
+pub spec fn Contents.has_gained(self, count: Int, before: Contents) -> Bool {
+  @count == before.count + count and @stray_mg == before.stray_mg
+}
+
 pub spec fn Contents.differs_by_strays(self, before: Contents) -> Bool {
   @is_possible() and @part == before.part and @count == before.count and @own_mg == before.own_mg
 }

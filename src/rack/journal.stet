@@ -11,6 +11,10 @@ spec fn Event.parts_for(self, order: Int) -> Int {
   if @report is :received(delivery, _) and delivery.order == order { delivery.count } else { 0 }
 }
 
+pub spec fn times_received(events: [Event], addition: Int) -> Int {
+  events.count(event => event.report.receives(addition))
+}
+
 pub type Journal {
   events: Table<Int, Event> = Table(),                            // by number
   pub readonly history: ProofOnly<List<Event>> = proof_only([]),  // for claims to read
@@ -38,6 +42,10 @@ pub type Journal {
   claim every number: Int {
     (@orders.all.get(number - 1)?.is_cancelled else false)
       == @history.any(event => event.report is :cancelled(order, _) and order == number)
+  }
+
+  claim every addition: Int {
+    @deliveries.has(addition) == (times_received(@history, addition) > 0)
   }
 
   // No event is ever changed, removed or given another number.
@@ -100,6 +108,11 @@ pub fn Journal.record(edit self, tick: Size, bin: Size, reports: [Report]) {
     }
   }
 
+  claim every addition: Int {
+    times_received(@history, addition)
+      == times_received(old @history, addition) + reports.count(report => report.receives(addition))
+  }
+
   claim @orders.all.size == old @orders.all.size
   claim if reports.all(report => report.order() is none) { @orders.all == old @orders.all }
   claim every other: Int {
@@ -116,6 +129,10 @@ pub fn Journal.open_order(edit self, tick: Size, bin: Size, quantity: Size) {
       and @level_for(other) == (old self).level_for(other)
       and @stock_events_for(other)
         == (old self).stock_events_for(other) + if other == bin { 1 } else { 0 }
+  }
+
+  claim every addition: Int {
+    times_received(@history, addition) == times_received(old @history, addition)
   }
 
   @append(Event { tick, bin, report: :ordered(@orders.latest() + 1, quantity) })
@@ -144,7 +161,11 @@ pub fn Journal.event(self, number: Int) -> read Event {
   @events.get(number) else panic("the numbers have no gaps")
 }
 
-pub fn Journal.is_received(self, addition: Int) -> Bool { @deliveries.has(addition) }
+pub fn Journal.is_received(self, addition: Int) -> Bool {
+  claim result == (times_received(@history, addition) > 0)
+
+  @deliveries.has(addition)
+}
 
 pub fn Journal.visit_tables(edit self, edit visitor: Visitor) {
   claim @history == old @history

@@ -6,7 +6,7 @@ import ./belief { Belief }
 import ./bin { Bin }
 import ./estimate { Estimate }
 import ./handfuls { Missing }
-import ./journal { Journal }
+import ./journal { Journal, times_received }
 import ./origin { Suspects }
 import ./report { Delivery, Report, has_no_procurement, level_after, total_change }
 
@@ -32,6 +32,9 @@ pub type Rack {
 
   // No order opens while it's above, and each is for the fewest packs that reach the target.
   claim every method { @needed_its_orders_since(old self) }
+
+  // **Receiving.** No addition is received twice.
+  claim every addition: Int { times_received(@journal.history, addition) <= 1 }
 
   // A client tells bins apart by name.
   claim every a in 0..@bins.size {
@@ -101,6 +104,11 @@ fn publish(edit journal: Journal, tick: Size, position: Size, bin: Bin, reports:
   claim journal.total_for(position) == was.total_for(position) + total_change(reports)
   claim journal.level_for(position) == level_after(was.level_for(position), reports)
   claim every other: Int { other == position or journal.says_the_same_of(other, was) }
+
+  claim every addition: Int {
+    times_received(journal.history, addition)
+      == times_received(was.history, addition) + reports.count(report => report.receives(addition))
+  }
 
   claim if has_no_procurement(reports) { was.orders.all.is_prefix_of(journal.orders.all) }
   claim not bin.is_short(journal.outstanding_for(position))
@@ -364,6 +372,28 @@ pub fn Rack.set_target(edit self, name: Name, count: HandCount, pack: Quantity) 
 }
 
 pub fn Rack.receive(edit self, delivery: Delivery) {
+  spec named = (old @journal.history).get(delivery.event - 1)
+  claim every at, was in old @bins {
+    if succeeds and named is some(event) and event.bin == at {
+      before = was.stock_before(event.tick)
+      @belief(at).takes_delivery((old self).belief(at), before, delivery.count)
+    } else {
+      @bins[at] == was
+    }
+  }
+
+  // Only an addition that could weigh that much is received, and only for its bin's open order.
+  claim if succeeds {
+    named is some(event)
+      and event.report is :added(_, gain)
+      and gain.part_weight.could_weigh(delivery.count, gain.mg)
+      and if delivery.order is some(number) {
+        (old @journal.orders.all).get(number - 1) is some(order)
+          and order.bin == event.bin
+          and order.still_to_come() > 0
+      }
+  }
+
   if not 1 <= delivery.event <= @journal.latest() { fail Refusal.no_such_event }
   addition = @journal.event(delivery.event)
   position = addition.bin

@@ -49,6 +49,10 @@ pub fn Report.order(self) -> Size? {
   }
 }
 
+pub spec fn Report.receives(self, addition: Int) -> Bool {
+  self is :received(delivery, _) and delivery.event == addition
+}
+
 // Whether none of these is about an order or a delivery.
 pub spec fn has_no_procurement(reports: [Report]) -> Bool {
   reports.all(report => report is not :ordered(_, _) | :cancelled(_, _) | :received(_, _))

@@ -258,6 +258,22 @@ fn Stock.set_by_hand(edit self, count: HandCount, strays: Strays) -> List<Report
 // Takes it that `count` of the bin's own parts, and nothing else, have gone in since `before`.
 // Returns the estimate's change.
 pub fn Stock.confirm_gain(edit self, before: Stock, count: Quantity) -> Int {
+  claim if succeeds { @count.best == old @count.best + result } else { self == old self }
+
+  // The range is the counts that both the old one and the delivery allow, and there has to be one.
+  claim every real: Int {
+    (succeeds and @count.includes(real))
+      == ((old @count).includes(real) and before.count.includes(real - count))
+  }
+
+  claim every had: Contents {
+    every has: Contents {
+      if before.is_true_to(had) and (old self).is_true_to(has) and has.has_gained(count, had) {
+        succeeds and @is_true_to(has)
+      }
+    }
+  }
+
   vouched = before.count.plus(exactly(count))
   if not vouched.overlaps(@count) { fail Refusal.weight_disagrees }
   was = @count.best
