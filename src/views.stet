@@ -291,7 +291,22 @@ data OrderView {
   status: Status,
 }
 
+spec fn OrderView.shows(self, rack: Rack, number: Int) -> Bool {
+  order = rack.journal.orders.all.get(number - 1) else return false
+  @order == number
+    and rack.bins.get(order.bin) is some(bin)
+    and (@bin, @part) == (bin.name, bin.part)
+    and @seconds.units == order.tick
+    and @quantity == order.quantity
+    and @received == order.received
+    and @outstanding == order.still_to_come()
+    and (@status is :cancelled) == order.is_cancelled
+    and (@status is :open) == (@outstanding > 0)
+}
+
 fn of_order(rack: Rack, number: Int) -> OrderView {
+  claim result.shows(rack, number)
+
   order = rack.journal.orders.get(number) else panic("the numbers have no gaps")
   bin = rack.bins[order.bin]
   OrderView {
@@ -309,9 +324,36 @@ fn of_order(rack: Rack, number: Int) -> OrderView {
 // These orders include every event up to `latest`. `next` is the following page's `after`.
 pub data OrderPage is Json { latest: Int, orders: List<OrderView>, next: Int? }
 
+// The numbers in `from..to` of the orders that are asked for.
+spec fn listed_orders(rack: Rack, from: Int, to: Int, open_only: Bool) -> List<Int> {
+  range_list(from, to).filter(number => {
+    not open_only or (rack.journal.orders.all.get(number - 1)?.still_to_come() else 0) > 0
+  })
+}
+
+proof fn listing_only_grows(rack: Rack, from: Int, to: Int, further: Int, open_only: Bool) {
+  require to <= further
+  claim listed_orders(rack, from, to, open_only)
+    .is_prefix_of(listed_orders(rack, from, further, open_only))
+}
+
 pub fn orders_after(rack: Rack, after: Size, open_only: Bool) -> OrderPage {
+  // **Polling.** A page has the next orders by number, and `open_only` leaves out just the closed
+  // ones.
+  spec rest = listed_orders(rack, after + 1, rack.journal.orders.all.size + 1, open_only)
+  claim result.latest == rack.journal.history.size
+  claim result.orders.size == min(rest.size, 20)
+  claim every at, shown in result.orders { shown.shows(rack, rest[at]) }
+  claim if rest.size > 20 { result.next == rest[19] } else { result.next is none }
+
   var wanted = List<Int>()
   for number in after + 1..rack.journal.orders.latest() + 1 {
+    invariant wanted == listed_orders(rack, after + 1, number, open_only)
+
+    prove wanted.is_prefix_of(rest) by {
+      listing_only_grows(rack, after + 1, number, rack.journal.orders.all.size + 1, open_only)
+    }
+
     if wanted.size > page_size { break }
     if not open_only or rack.journal.orders.get(number)?.status() == :open { wanted.push(number) }
   }
