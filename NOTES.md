@@ -1,7 +1,7 @@
 # Notes
 
 ## Open questions
-None.
+- Is rule 11 meant only for a count that was in range before the gain? I took it so. If 2 unsought bolts have passed for 4 screws, a bin of 20 shows 24. Put in 400, and its range takes in the real 420, but a true `receive` makes it exactly 424. The rack can't tell that from a bin that really had 24.
 
 ## Rules that must always hold
 1. Slow drift never becomes a withdrawal, and neither does a bump or a lean.
