@@ -1,7 +1,7 @@
 # Notes
 
 ## Open questions
-- Is rule 11 meant only for a count that was in range before the gain? I took it so. If 2 unsought bolts have passed for 4 screws, a bin of 20 shows 24. Put in 400, and its range takes in the real 420, but a true `receive` makes it exactly 424. The rack can't tell that from a bin that really had 24.
+- Should a cautious bin order when its range widens though nothing may have moved? I took it that it shouldn't, by rule 9. The rack can't tell a bump from one very light part being taken, or a long lean from a few parts taken during it. So a bin that's emptied only in those ways can show a `low` of 0 with nothing on order, until its weight next surely changes or it's recounted.
 
 ## Rules that must always hold
 1. Slow drift never becomes a withdrawal, and neither does a bump or a lean.
@@ -14,7 +14,9 @@
 8. The rack never learns from a bin that it believes holds strays, or zeroes away more than a gram, unless I vouch for it.
 9. With ordering on, I never see a learned bin's position at or below its reorder point, and no order opens while it's above. So drift, bumps, leans and retries never order anything.
 10. A bin's `on_order` is the sum of its orders' `outstanding`, and I can rebuild every order from the events alone. No addition is received twice.
-11. A true `receive` never widens a range or puts the real count outside it.
+11. A true `receive` never widens a range. It keeps the real count in range, if the rack was right about the bin before the gain.
+12. With ordering on, no reported withdrawal leaves a cautious bin perhaps empty with nothing on order.
+13. Being cautious changes no count, range or level, and a bin that isn't cautious orders by its estimate.
 
 ## Other rules
 - There's room for 1,000 parts, 500 bins of 100 kg each, and 500,000 commands with ids in a minute.
@@ -32,7 +34,8 @@
 - Misplaced parts count as one kind only if no other part fits, among the missing parts if one bin is short of that much. Otherwise any withdrawal that could be them is a range, and they leave about 0.3 g of doubt behind each time they come and go. Once that adds up to one of the bin's own parts, small withdrawals are ranges, until a `recount` with `no_strays`.
 - Strays that are tipped out among many of a bin's own parts are cleared only if its net weight, with all its doubt, rules them out. Otherwise it takes a `recount` with `no_strays`.
 - A low bin stays low while its estimate is at or below the reorder point, even if its range widens. `low_only` includes `maybe_low`.
-- A bin can be given a target before it's learned, and orders once it is. An `order_up_to` with no `pack` sets the pack back to 1.
+- A bin can be given a target before it's learned, and orders once it is. An `order_up_to` with no `pack` sets the pack back to 1, and one with no `cautious` sets that back to false.
+- A cautious bin's position uses the fewest parts that it may have been left with. That's its `low` as of the last time that its weight surely changed, or a `learn`, a `recount` or a timely `receive` set its count. A step that may be nothing doesn't lower it, and nor does a later setting, cancellation or late `receive`.
 - For `receive`, a bin is disturbed from the moment that it's touched, bumped or leaned on, even if nothing moves. Receiving another of its additions doesn't disturb it.
 - A `receive` doesn't change which parts are missing.
 - `orders` gives an empty page if `after` is past the last order.
