@@ -76,6 +76,7 @@ pub data SeenBin is json.Json {
   level: Text?,
   order_up_to: Int?,
   pack: Int?,
+  cautious: Bool?,
   on_order: Int?,
 }
 

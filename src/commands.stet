@@ -32,7 +32,7 @@ pub fn run(edit state: State, op: Op) {
     :recount(args) => state.rack.recount(args.bin, args.count, args.no_strays)
     :zero(args) => state.rack.zero(args.bin, args.no_parts)
     :reorder_at(args) => state.rack.set_reorder_point(args.bin, args.count)
-    :order_up_to(args) => state.rack.set_target(args.bin, args.count, args.pack)
+    :order_up_to(args) => state.rack.set_target(args.bin, args.count, args.pack, args.cautious)
     :receive(delivery) => state.rack.receive(delivery)
     :cancel_order(args) => state.rack.cancel_order(args.order)
     :peek(_) | :bin(_) | :bins(_) | :events(_) | :orders(_) => {}

@@ -32,6 +32,7 @@ test "a bad request is told which field is wrong" {
       (`{"id":"1","op":"add_part","part":"screw","grams":0}`, "grams"),
       (`{"id":"1","op":"add_part","part":"a b","grams":1}`, "part"),
       (`{"id":"1","op":"add_part","part":"screw","grams":1,"color":2}`, "color"),
+      (`{"id":"1","op":"order_up_to","bin":"A","count":30,"cautious":"yes"}`, "cautious"),
     ] {
       reply = send("ann", request)
       expect reply.starts_with(`{"id":"1","ok":false,"error":"bad_request"`)

@@ -359,3 +359,27 @@ test "a count that fits the gain but not the bin's range is refused, unless it h
   bench.receive(addition, 4)
   expect bench.news() == "C received" and bench.bin("C").count == 0
 }
+
+// ## Cautious bins
+
+fn Bench.order_cautiously(edit self, bin: Str, target: Int) {
+  @on(bin, "order_up_to", "\"count\":{target},\"cautious\":true")
+}
+
+test "a learned bin shows whether it's cautious, which each target sets anew" {
+  var bench = two_bins()
+  expect bench.order_cautiously("A", 10) fails Refusal.target_too_low
+  expect bench.bin("A").cautious == false
+  bench.order_cautiously("A", 30)
+  expect bench.bins().map(bin => bin.cautious) == [some(true), some(false)]
+  bench.act("A", "order_up_to", 30)
+  expect bench.bin("A").cautious == false
+}
+
+test "a cautious bin with a target of 0 orders nothing" {
+  var bench = two_bins()
+  bench.order_cautiously("A", 0)
+  expect bench.bin("A").cautious == true
+  bench.act("A", "take", 20)
+  expect bench.news() == "A withdrawal -20, A low"
+}

@@ -61,7 +61,7 @@ pub data Recount { bin: Name, count: HandCount, no_strays: Bool = false }
 pub data Zero { bin: Name, no_parts: Bool = false }
 pub data ReorderAt { bin: Name, count: HandCount }
 pub data Bins { after: Name?, low_only: Bool = false }
-pub data OrderUpTo { bin: Name, count: HandCount, pack: Quantity = 1 }
+pub data OrderUpTo { bin: Name, count: HandCount, pack: Quantity = 1, cautious: Bool = false }
 pub data CancelOrder { order: Size }
 pub data Orders { after: Size = 0, open_only: Bool = false }
 

@@ -57,11 +57,12 @@ pub data BinView is Json {
   stray_grams: Grams? = none,
   order_up_to: Int? = none,
   pack: Int? = none,
+  cautious: Bool? = none,
   on_order: Int? = none,
 }
 
 // Whether this has the bin's name and weight, and once it's learned, its opening count, its count,
-// its level, its target and what's on order, and says whether it holds strays.
+// its level, how it orders and what's on order, and says whether it holds strays.
 spec fn BinView.shows(self, rack: Rack, position: Int) -> Bool {
   bin = rack.bins.get(position) else return false
   @bin == bin.name
@@ -74,6 +75,7 @@ spec fn BinView.shows(self, rack: Rack, position: Int) -> Bool {
         and @level == bin.level
         and @order_up_to == bin.target
         and @pack == bin.pack
+        and @cautious == bin.is_cautious
         and @on_order == rack.journal.outstanding_for(position)
     } else {
       @opening is none and @counted.value == CountView {} and @level is none
@@ -100,6 +102,7 @@ pub fn of_bin(rack: Rack, position: Int) -> BinView {
     view.level = bin.level
     view.order_up_to = bin.target
     view.pack = bin.pack
+    view.cautious = bin.is_cautious
     view.on_order = rack.journal.orders.on_order(position)
     if stock.strays.are_likely() { view.stray_grams = Grams.units(stock.strays.mg.best) }
   }

@@ -24,6 +24,7 @@ pub type Bin {
   pub readonly reorder_at: HandCount = 0,
   pub readonly target: HandCount = 0,  // 0 turns ordering off.
   pub readonly pack: Quantity = 1,
+  pub readonly is_cautious: Bool = false,
   pub readonly level: Level = :stocked,
   pub readonly handfuls: Handfuls = Handfuls(),
   last_weighing: Weighing? = none,  // none if it has been learned, recounted or zeroed since
@@ -189,10 +190,11 @@ pub fn Bin.set_reorder_point(edit self, count: HandCount) -> List<Report> {
   with_level([], edit @level, stock.count, count)
 }
 
-pub fn Bin.set_target(edit self, target: HandCount, pack: Quantity) {
+pub fn Bin.set_target(edit self, target: HandCount, pack: Quantity, is_cautious: Bool) {
   check_target(target, @reorder_at)
   @target = target
   @pack = pack
+  @is_cautious = is_cautious
 }
 
 fn check_target(target: HandCount, reorder_at: HandCount) {

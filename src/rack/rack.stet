@@ -355,19 +355,20 @@ pub fn Rack.set_reorder_point(edit self, name: Name, count: HandCount) {
   publish(edit @journal, @tick, position, @bins[position], reports)
 }
 
-pub fn Rack.set_target(edit self, name: Name, count: HandCount, pack: Quantity) {
+pub fn Rack.set_target(edit self, name: Name, count: HandCount, pack: Quantity, is_cautious: Bool) {
   claim succeeds
     == (old @bins).any(was => was.name == name and (count == 0 or count > was.reorder_at))
   claim every at, was in old @bins {
     if succeeds and was.name == name {
-      @bins[at].target == count and @bins[at].pack == pack and @only_ordered(old self, at)
+      (@bins[at].target, @bins[at].pack, @bins[at].is_cautious) == (count, pack, is_cautious)
+        and @only_ordered(old self, at)
     } else {
       @bins[at] == was
     }
   }
 
   position = @position_of(name)
-  @bins[position].set_target(count, pack)
+  @bins[position].set_target(count, pack, is_cautious)
   publish(edit @journal, @tick, position, @bins[position], [])
 }
 
