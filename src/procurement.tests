@@ -383,3 +383,143 @@ test "a cautious bin with a target of 0 orders nothing" {
   bench.act("A", "take", 20)
   expect bench.news() == "A withdrawal -20, A low"
 }
+
+// A has 20 screws and 12 bolts, which pass for 24 more.
+fn mixed() -> Bench {
+  var bench = two_bins()
+  bench.act("B", "take", 15)
+  bench.move("A", "put", 12, "bolt")
+  expect bench.bin("A").range == Range { low: 20, high: 44, estimate: 44 }
+  bench.poll()
+  bench
+}
+
+// A is mixed and cautious, with 10 screws left and a target of 30, and order 1 is for 20.
+fn cautiously_awaiting_20() -> Bench {
+  var bench = mixed()
+  bench.order_cautiously("A", 30)
+  bench.act("A", "take", 9)
+  expect bench.news() == "A withdrawal -9"
+  bench.act("A", "take", 1)
+  expect bench.bin("A").range == Range { low: 10, high: 34, estimate: 34 }
+  expect bench.news() == "A withdrawal -1, A maybe_low, A ordered #1 for 20"
+  bench
+}
+
+test "a cautious bin orders by the low end of its range, and a delivery raises that" {
+  var bench = cautiously_awaiting_20()
+  bench.receive(bench.deliver("A", 20), 20, 1)
+  expect bench.bin("A").range == Range { low: 30, high: 54, estimate: 54 }
+  expect bench.progress() == ["filled, 20 in, 0 to come"]
+}
+
+test "an order stays open when its bin stops being cautious, but is no longer replaced" {
+  var bench = cautiously_awaiting_20()
+  bench.send("cancel_order", `"order":1`)
+  expect bench.news() == "A cancelled #1 for 20, A ordered #2 for 20"
+  bench.act("A", "order_up_to", 30)
+  expect bench.bin("A").cautious == false and bench.bin("A").on_order == 20
+  bench.send("cancel_order", `"order":2`)
+  expect bench.news() == "A cancelled #2 for 20"
+}
+
+test "a bin that may be empty orders as soon as it's made cautious" {
+  var bench = mixed()
+  bench.act("A", "order_up_to", 30)
+  for count in [9, 1, 10] { bench.act("A", "take", count) }
+
+  range = Range { low: 0, high: 24, estimate: 24 }
+  expect bench.bin("A").range == range and bench.orders().is_empty()
+  bench.poll()
+  bench.on("A", "order_up_to", `"count":30,"pack":8,"cautious":true`)
+  expect bench.news() == "A ordered #1 for 32" and bench.bin("A").range == range
+}
+
+test "raising a cautious bin's reorder point into its range orders at once" {
+  var bench = mixed()
+  bench.order_cautiously("A", 50)
+  bench.act("A", "reorder_at", 25)
+  expect bench.news() == "A maybe_low, A ordered #1 for 30"
+}
+
+test "a cautious bin orders again after a doubtful delivery, unless that's received in time" {
+  var bench = two_bins()
+  bench.order_cautiously("A", 30)
+  bench.act("A", "take", 12)
+  expect bench.news() == "A withdrawal -12, A low, A ordered #1 for 22"
+  expect bench.bin("A").count == 8
+  bench.act("B", "take", 15)
+  addition = bench.deliver("A", 22)
+
+  var timely = copy bench
+  timely.receive(addition, 22, 1)
+  expect timely.news() == "A received #1, A stocked"
+
+  bench.act("A", "take", 1)
+  expect bench.bin("A").range == Range { low: 7, high: 29, estimate: 29 }
+  bench.poll()
+  bench.receive(addition, 22, 1)
+  expect bench.news() == "A received #1, A ordered #2 for 23"
+
+  bench.act("A", each("recount", "learn"), 29)
+  bench.send("cancel_order", `"order":2`)
+  expect bench.news() == "A recount, A stocked, A cancelled #2 for 23"
+}
+
+test "a bin can be made cautious before it's learned" {
+  var bench = two_bins()
+  bench.on("N", "add_bin", `"part":"nut"`)
+  bench.act("N", "reorder_at", 5)
+  bench.order_cautiously("N", 9)
+  bench.act("N", "put", 5)
+  expect bench.bin("N").cautious is none
+  bench.act("N", "learn", 5)
+  expect bench.news() == "N opened, N low, N ordered #1 for 4" and bench.bin("N").cautious == true
+}
+
+test "a lean's doubt orders nothing for a cautious bin, until parts next move" {
+  var bench = two_bins()
+  addition = bench.deliver("A", 1)
+  bench.act("A", "reorder_at", 20)
+  bench.order_cautiously("A", 30)
+  bench.on("A", "lean", `"seconds":900`)
+  bench.wait(905)
+  expect bench.news() == "A maybe_low"
+  expect bench.bin("A").range == Range { low: 18, high: 24, estimate: 21 }
+
+  bench.order_cautiously("A", 30)
+  bench.act("A", "reorder_at", 20)
+  bench.receive(addition, 1)
+  expect bench.news() == "A received"
+
+  (op, news) = each(
+    ("take", "A withdrawal -1, A ordered #1 for 13"),
+    ("put", "A addition 1, A ordered #1 for 11"),
+  )
+  bench.act("A", op, 1)
+  expect bench.news() == news
+}
+
+test "nor does a bump's, though it could hide a light part" {
+  var bench = Bench()
+  bench.send("add_part", `"part":"shim","grams":0.1`)
+  bench.open("S", "shim", 200)
+  bench.act("S", "reorder_at", 199)
+  bench.order_cautiously("S", 300)
+  bench.on("S", "bump")
+  bench.wait()
+  expect bench.news() == "S opened, S maybe_low"
+  bench.act("S", "take", 10)
+  expect bench.bin("S").on_order == 300 - bench.bin("S").counted().low
+}
+
+test "a cautious bin orders for a loss that may be its own parts, whatever it's reported as" {
+  var bench = two_bins()
+  bench.act("B", "take", 5)
+  bench.move("A", "put", 5, "bolt")
+  bench.order_cautiously("A", 30)
+  bench.poll()
+  (count, part, news) = each((10, "screw", "withdrawal -10"), (5, "bolt", "cleared"))
+  bench.move("A", "take", count, part)
+  expect bench.news() == "A {news}, A maybe_low, A ordered #1 for 20"
+}

@@ -201,15 +201,21 @@ fn check_target(target: HandCount, reorder_at: HandCount) {
   if 0 < target <= reorder_at { fail Refusal.target_too_low }
 }
 
+// The parts that its position counts, besides those on order.
+spec fn Bin.on_hand(self) -> Int {
+  stock = @stock else return 0
+  if @is_cautious { stock.fewest_left } else { stock.count.best }
+}
+
 // Whether ordering is on, and with this much on order, the position is at or below the reorder
 // point.
 pub spec fn Bin.is_short(self, on_order: Int) -> Bool {
-  @target > 0 and @stock is some(stock) and stock.count.best + on_order <= @reorder_at
+  @target > 0 and @stock is not none and @on_hand() + on_order <= @reorder_at
 }
 
 // Whether it's short, and this is the fewest whole packs that bring the position to the target.
 pub spec fn Bin.needs(self, quantity: Int, on_order: Int) -> Bool {
-  reached = (@stock?.count.best else 0) + on_order + quantity
+  reached = @on_hand() + on_order + quantity
   @is_short(on_order) and quantity % @pack == 0 and @target <= reached < @target + @pack
 }
 
@@ -217,7 +223,8 @@ pub spec fn Bin.needs(self, quantity: Int, on_order: Int) -> Bool {
 pub fn Bin.quantity_to_order(self, on_order: Int) -> Size? {
   claim if result is some(quantity) { @needs(quantity, on_order) } else { not @is_short(on_order) }
 
-  stock_position = (try @stock?.count.best) + on_order
+  stock = try @stock
+  stock_position = on_order + if @is_cautious { stock.fewest_left } else { stock.count.best }
   if @target == 0 or stock_position > @reorder_at { return none }
   (@target - stock_position).round_up(@pack)
 }

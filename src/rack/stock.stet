@@ -15,11 +15,16 @@ pub type Stock {
   pub readonly opening: Quantity,
   pub readonly count: Estimate,
   pub readonly strays: Strays = Strays(),
+
+  // The fewest parts that it may have been left with. That's `count.low`, except that a step that
+  // may be nothing doesn't lower it, or a bump or a lean could make a cautious bin order.
+  pub readonly fewest_left: Int,
 }
   claim @count.low >= 0
+  claim @count.low <= @fewest_left <= @count.best
 
 pub fn Stock.new(part_weight: PartWeight, opening: Quantity) -> Stock {
-  Stock { part_weight, opening, count: exactly(opening) }
+  Stock { part_weight, opening, count: exactly(opening), fewest_left: opening }
 }
 
 // Whether the real weight of a part, the real count and the real weight of the strays are all
@@ -120,6 +125,7 @@ pub fn Stock.weigh(
   by_steps = @count.plus(moved)
   by_weight = @part_weight.rough_count_in(net_mg.minus(@strays.mg))
   @count = without_negatives(by_steps).checked_by(by_weight)
+  @fewest_left = @count.low
   changes(moved, Gain { mg: step_mg, part_weight: @part_weight }, @count.best - by_steps.best)
     + stray_reports(@strays.mg.best - stray_mg_before, suspects.other_part)
 }
@@ -251,6 +257,7 @@ fn Stock.set_by_hand(edit self, count: HandCount, strays: Strays) -> List<Report
   reports: List<Report> = [:recounted(count - @count.best)]
   gained_mg = strays.mg.best - @strays.mg.best
   @count = exactly(count)
+  @fewest_left = count
   @strays = strays
   reports + stray_reports(gained_mg)
 }
@@ -278,6 +285,7 @@ pub fn Stock.confirm_gain(edit self, before: Stock, count: Quantity) -> Int {
   if not vouched.overlaps(@count) { fail Refusal.weight_disagrees }
   was = @count.best
   @count = vouched.checked_by(@count)
+  @fewest_left = @count.low
   @strays = before.strays
   @count.best - was
 }
