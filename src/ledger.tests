@@ -1,7 +1,10 @@
 // A client that keeps its own books from the events alone, and checks them against the rack.
 import ./bench { Bench, SeenBin, SeenEvent, SeenOrder }
 
-data Account { opening: Int, count: Int, level: Text = "stocked" }
+// `last_low` is the bin's `low` when its stock was last seen to change. The fewest parts that it
+// may have been left with is that, or no less than its `low` if its weight has moved without a
+// report.
+data Account { opening: Int, count: Int, last_low: Int, level: Text = "stocked" }
 
 pub type Ledger {
   accounts: Map<Text, Account> = Map(),
@@ -17,9 +20,11 @@ pub fn Ledger.audit(edit self, edit bench: Bench) -> ignorable List<SeenEvent> {
   events = bench.poll()
   bins = bench.bins()
   for event in events {
-    if event.kind == "ordered" { @check_need_for(event, bins) }
+    bin = bins.first_where(seen => seen.bin == event.bin) else panic("every bin is listed")
+    if event.kind == "ordered" { @check_need_for(event, bin) }
     @enter(event)
     @enter_in_orders(event)
+    @note_low(event, bin.counted().low)
   }
 
   expect bins.size == @accounts.size
@@ -37,7 +42,7 @@ fn Ledger.enter(edit self, event: SeenEvent) {
   if event.kind == "opened" {
     opening = event.count else panic("a bin opens with an exact count")
     expect not @accounts.has(event.bin)
-    @accounts[event.bin] = Account { opening, count: opening }
+    @accounts[event.bin] = Account { opening, count: opening, last_low: opening }
   }
 
   edit account = @accounts.get(event.bin) else panic("a bin's first event opens it")
@@ -88,19 +93,37 @@ fn Ledger.enter_in_orders(edit self, event: SeenEvent) {
   }
 }
 
-fn Ledger.position(self, bin: Str) -> Int {
-  count = @accounts.get(bin)?.count else panic("every bin has been opened")
-  count + @orders.sum(order => if order.bin == bin { order.outstanding } else { 0 })
+fn Ledger.note_low(edit self, event: SeenEvent, low: Int) {
+  edit account = @accounts.get(event.bin) else panic("every bin has been opened")
+  match event.kind {
+    "level" | "ordered" | "cancelled" => {}
+    "received" => account.last_low = max(account.last_low, low)
+    else => account.last_low = low
+  }
+}
+
+fn Ledger.on_order(self, bin: Str) -> Int {
+  @orders.sum(order => if order.bin == bin { order.outstanding } else { 0 })
+}
+
+// What the bin's position may be. Only a cautious bin whose range has widened unreported has
+// several.
+fn Ledger.positions(self, bin: SeenBin) -> List<Int> {
+  account = @accounts.get(bin.bin) else panic("every bin has been opened")
+  on_order = @on_order(bin.bin)
+  if bin.cautious == false { return [account.count + on_order] }
+  low = bin.counted().low
+  List.filled_by(max(account.last_low - low, 0) + 1, more => low + more + on_order)
 }
 
 // The bin's settings mustn't have changed since it ordered.
-fn Ledger.check_need_for(self, ordered: SeenEvent, bins: [SeenBin]) {
-  bin = bins.first_where(seen => seen.bin == ordered.bin) else panic("every bin is listed")
+fn Ledger.check_need_for(self, ordered: SeenEvent, bin: SeenBin) {
   (some(reorder_at), some(target), some(pack), some(quantity)) =
     (bin.reorder_at, bin.order_up_to, bin.pack, ordered.quantity) else panic("a field is missing")
-  position = @position(bin.bin)
-  expect target > 0 and position <= reorder_at
-  expect quantity % pack == 0 and target <= position + quantity < target + pack
+  expect target > 0 and quantity % pack == 0
+  expect @positions(bin).any(position => {
+    position <= reorder_at and target <= position + quantity < target + pack
+  })
 }
 
 fn Ledger.compare(self, bin: SeenBin) {
@@ -114,6 +137,6 @@ fn Ledger.compare(self, bin: SeenBin) {
   if range.high <= reorder_at { expect account.level == "low" }
   if range.estimate > reorder_at { expect account.level != "low" }
 
-  expect bin.on_order == @position(bin.bin) - range.estimate
-  expect bin.order_up_to == 0 or @position(bin.bin) > reorder_at
+  expect bin.on_order == @on_order(bin.bin)
+  expect bin.order_up_to == 0 or @positions(bin).any(position => position > reorder_at)
 }

@@ -1,7 +1,7 @@
 // Random shifts on the shop floor, in which what a client is told is compared with what really
 // happened. The true counts are kept here, apart from the simulator's.
 import random { Rng }
-import ./bench { Bench }
+import ./bench { Bench, SeenBin }
 import ./ledger { Ledger }
 import ./refusal { Refusal }
 
@@ -121,8 +121,9 @@ fn Shift.procure(edit self) {
     0..=1 => {
       target = if @rng.chance(0.2) { 0 } else { reorder_at + @up_to(200) }
       pack = @up_to(50)
+      cautious = @rng.chance(0.5)
       bin = @any_bin()
-      @bench.on(bin, "order_up_to", "\"count\":{target},\"pack\":{pack}")
+      @bench.on(bin, "order_up_to", "\"count\":{target},\"pack\":{pack},\"cautious\":{cautious}")
     }
     2 => {
       open = @rng.choice(@bench.orders(open_only: true)) else return
@@ -191,11 +192,12 @@ test "no mix of drift, bumps and leans changes any count" (seed: u32) {
   expect shift.bench.poll().all(event => event.kind is "opened" | "level" and event.change == 0)
 }
 
-test "nor does it order anything, one part above the reorder point" (seed: u32) {
+test "nor does it order anything, one part above the reorder point, cautious or not" (seed: u32) {
   var shift = Shift(seed)
+  cautious = each(false, true)
   for (bin, _, _) in parts {
     shift.bench.on(bin, "reorder_at", `"count":29`)
-    shift.bench.on(bin, "order_up_to", `"count":100`)
+    shift.bench.on(bin, "order_up_to", "\"count\":100,\"cautious\":{cautious}")
   }
 
   for _ in 0..30 { shift.disturb() }
@@ -241,4 +243,25 @@ test "the same holds when recently taken parts land in the wrong bins" (seed: u3
     shift.check()
     shift.procure()
   }
+}
+
+// Runs a shift with ordering on, and returns the bins after each move, apart from how they order.
+fn bins_in_shift(seed: Int, cautious: Bool) -> List<SeenBin> {
+  var shift = Shift(seed), bins = List<SeenBin>()
+  for (bin, _, _) in parts {
+    shift.bench.on(bin, "order_up_to", "\"count\":40,\"cautious\":{cautious}")
+  }
+
+  for _ in 0..20 {
+    if shift.rng.chance(0.7) { shift.work() } else { shift.misplace() }
+    shift.bench.wait()
+    shift.check()
+    for bin in shift.bench.bins() { bins.push(SeenBin { ..bin, cautious: none, on_order: none }) }
+  }
+
+  bins
+}
+
+test "being cautious changes no count, range or level" (seed: u32) {
+  expect bins_in_shift(seed, cautious: true) == bins_in_shift(seed, cautious: false)
 }

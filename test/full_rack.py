@@ -93,6 +93,21 @@ def order_the_most_parts():
     assert outstanding == [19_983_964] * (len(BINS) - 1) + [19_999_964]
 
 
+def order_cautiously():
+    for name in BINS:
+        call("order_up_to", bin=name, count=0)
+    for order in list(listed("orders", open_only=True)):
+        call("cancel_order", order=order["order"])
+    for name in BINS[1:]:
+        call("take", bin=name, count=8_000)
+    call("advance", seconds=5)
+
+    for name in BINS[1:]:
+        call("order_up_to", bin=name, count=10_000_000, cautious=True)
+    for shown in list(listed("bins"))[1:]:
+        assert shown["cautious"] and shown["range"]["low"] + shown["on_order"] == 10_000_000
+
+
 def pour_in_the_most_parts():
     assert send("put", bin=BINS[0], part=PARTS[-1], count=10_000_000)["error"] == "too_heavy"
     call("put", bin=BINS[0], part=PARTS[-1], count=9_990_000)
@@ -110,6 +125,7 @@ try:
     fill_the_rack()
     withdraw_during_a_cold_hour()
     order_the_most_parts()
+    order_cautiously()
     pour_in_the_most_parts()
     server.terminate()
     assert server.wait(10) == 0
