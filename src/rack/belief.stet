@@ -25,6 +25,13 @@ pub spec fn Belief.takes_reading(self, was: Belief, reading_mg: Int) -> Bool {
   @ignores_drift(was, reading_mg)
     and @ignores_disturbances(was, reading_mg)
     and @stays_true(was, reading_mg)
+    and @is_left_with_its_low(was)
+}
+
+// **Caution.** Whenever a bin reports more than its level, the fewest parts that it may have been
+// left with is the low end of its range.
+pub spec fn Belief.is_left_with_its_low(self, was: Belief) -> Bool {
+  @stock_events == was.stock_events or @stock?.fewest_left == @stock?.count.low
 }
 
 // **Drift.** Whatever has happened to a bin, once it has been left alone for 4.5 seconds, it stays
@@ -46,6 +53,13 @@ pub spec fn Belief.ignores_drift(self, was: Belief, reading_mg: Int) -> Bool {
   }
 }
 
+// Whether nothing that the bin orders by has changed, and it has reported nothing but levels.
+spec fn Belief.has_no_news_since(self, was: Belief) -> Bool {
+  @stock?.count.best == was.stock?.count.best
+    and @stock?.fewest_left == was.stock?.fewest_left
+    and @stock_events == was.stock_events
+}
+
 // **Drift, bumps and leans.** The gauge stays right about any scale that keeps to its datasheet. If
 // the load is what it was when the bin last settled, the estimate stays, and no change is reported.
 pub spec fn Belief.ignores_disturbances(self, was: Belief, reading_mg: Int) -> Bool {
@@ -58,9 +72,7 @@ pub spec fn Belief.ignores_disturbances(self, was: Belief, reading_mg: Int) -> B
             and now.can_follow(before)
             and now.reading_mg == reading_mg {
           @gauge.tracks(now, if @gauge.is_settled() { now.load_mg } else { weighed_mg })
-            and if now.load_mg == weighed_mg or not @gauge.is_settled() {
-              @stock?.count.best == was.stock?.count.best and @stock_events == was.stock_events
-            }
+            and if now.load_mg == weighed_mg or not @gauge.is_settled() { @has_no_news_since(was) }
         }
       }
     }
@@ -92,7 +104,7 @@ pub spec fn Belief.stays_true(self, was: Belief, reading_mg: Int) -> Bool {
 
 // The stock's half of those rules. The gauge has already taken the step.
 pub spec fn Belief.takes_step(self, was: Belief, step_mg: Estimate) -> Bool {
-  is_unchanged = @stock?.count.best == was.stock?.count.best and @stock_events == was.stock_events
+  is_unchanged = @has_no_news_since(was)
   @gauge == was.gauge and (is_unchanged or not step_mg.includes(0)) and match (was.stock, @stock) {
     (some(before), some(now)) => every had: Contents {
       every has: Contents {
@@ -149,6 +161,7 @@ pub spec fn Belief.takes_delivery(self, was: Belief, before: Stock?, count: Int)
     and (was.stock, @stock) is (some(held), some(now))
     and held.count.low <= now.count.low
     and now.count.high <= held.count.high
+    and now.fewest_left == now.count.low
     and every had: Contents {
       every has: Contents {
         if earlier.is_true_to(had) and held.is_true_to(has) and has.has_gained(count, had) {

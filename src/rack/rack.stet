@@ -140,6 +140,15 @@ pub fn Rack.observe(edit self, readings_mg: [Int]) {
     @belief(position).takes_reading((old self).belief(position), mg)
   }
 
+  // **Caution.** With ordering on, no reported withdrawal, or other news of its stock, leaves a
+  // cautious bin perhaps empty with nothing on order.
+  claim every position, bin in @bins {
+    has_news = @journal.stock_events_for(position) != (old @journal).stock_events_for(position)
+    if has_news and bin.is_cautious and bin.target > 0 and bin.stock is some(stock) {
+      not stock.count.includes(0) or @journal.outstanding_for(position) > 0
+    }
+  }
+
   @tick += 1
   for position, mg in readings_mg {
     invariant every at in 0..@bins.size {
@@ -168,6 +177,7 @@ fn Rack.observe_bin(edit self, position: Size, reading_mg: Int) {
   claim @belief(position).ignores_drift((old self).belief(position), reading_mg)
   claim @belief(position).ignores_disturbances((old self).belief(position), reading_mg)
   claim @belief(position).stays_true((old self).belief(position), reading_mg)
+  claim @belief(position).is_left_with_its_low((old self).belief(position))
 
   unsettled_ticks = @bins[position].gauge.unsettled_ticks
   if @bins[position].observe(reading_mg) is some(step_mg) {
@@ -182,6 +192,7 @@ fn Rack.weigh(edit self, position: Size, step_mg: Estimate, since: Size) {
   claim every at in 0..@bins.size { at == position or @belief(at) == (old self).belief(at) }
   claim @reorders_only_for(position, old self)
   claim @belief(position).takes_step((old self).belief(position), step_mg)
+  claim @belief(position).is_left_with_its_low((old self).belief(position))
 
   suspects = if step_mg.low > 0 { @suspects_for(position, step_mg, since) } else { Suspects {} }
   reports = @bins[position].weigh(step_mg, suspects, @tick)
@@ -361,6 +372,7 @@ pub fn Rack.set_target(edit self, name: Name, count: HandCount, pack: Quantity, 
   claim every at, was in old @bins {
     if succeeds and was.name == name {
       (@bins[at].target, @bins[at].pack, @bins[at].is_cautious) == (count, pack, is_cautious)
+        and @bins[at].level == was.level
         and @only_ordered(old self, at)
     } else {
       @bins[at] == was

@@ -74,6 +74,7 @@ pub fn Stock.weigh(
 
   // **Drift.** A step that may be nothing is never reported.
   claim if step_mg.low <= 0 <= step_mg.high { result.is_empty() }
+  claim @fewest_left == if step_mg.includes(0) { old @fewest_left } else { @count.low }
 
   // **Returns.** A gain that fits the bin's own parts while that many are out is never misplaced.
   claim if step_mg.low > 0 and suspects.is_return and @part_weight.count_in(step_mg) is not none {
