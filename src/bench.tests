@@ -48,8 +48,8 @@ pub fn Bench.move(edit self, bin: Str, op: Str, count: Int, part: Str) {
 }
 
 // Adds a bin, and teaches the rack its part from a sample of `count`.
-pub fn Bench.open(edit self, bin: Str, part: Str, count: Int) {
-  @on(bin, "add_bin", "\"part\":\"{part}\",\"drift_mg_per_celsius\":500")
+pub fn Bench.open(edit self, bin: Str, part: Str, count: Int, drift: Int = 500) {
+  @on(bin, "add_bin", "\"part\":\"{part}\",\"drift_mg_per_celsius\":{drift}")
   @act(bin, "put", count)
   @act(bin, "learn", count)
 }
