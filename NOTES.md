@@ -1,7 +1,7 @@
 # Notes
 
 ## Open questions
-- Should a cautious bin order when its range widens though nothing may have moved? I took it that it shouldn't, by rule 9. The rack can't tell a bump from one very light part being taken, or a long lean from a few parts taken during it. So a bin that's emptied only in those ways can show a `low` of 0 with nothing on order, until its weight next surely changes or it's recounted.
+- Should a run of picks with no pause be exempt from rule 14, as a lean is? I took it that it should, if it lasts over about five seconds, because the rack can't tell the two apart and a lean's drift must never be booked. So the estimate of a bin that's mostly used in that way can still creep.
 
 ## Rules that must always hold
 1. Slow drift never becomes a withdrawal, and neither does a bump or a lean.
@@ -17,6 +17,7 @@
 11. A true `receive` never widens a range. It keeps the real count in range, if the rack was right about the bin before the gain.
 12. With ordering on, no reported withdrawal leaves a cautious bin perhaps empty with nothing on order.
 13. Being cautious changes no count, range or level, and a bin that isn't cautious orders by its estimate.
+14. A bin that has only ever had its own parts put in and taken out keeps its estimate close to its weight, however long it's used. Drift that bumps or leans may have hidden is exempt.
 
 ## Other rules
 - There's room for 1,000 parts, 500 bins of 100 kg each, and 500,000 commands with ids in a minute.

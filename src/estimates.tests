@@ -109,3 +109,18 @@ test "hidden drift is never a correction, whatever was moved, received or recoun
     expect bench.poll().all(event => event.kind != "correction")
   }
 }
+
+test "drift that has been zeroed away is no longer exempt" {
+  var bench = Bench(4)
+  bench.open("A", "screw", 20)
+  bench.act("A", "take", 20)
+  bench.lean_over_change(3000, 0)
+  bench.act("A", "recount", 0)
+  bench.on("A", "zero")
+  for _ in 0..3 {
+    bench.act("A", "put", 1000)
+    for _ in 0..100 { bench.act("A", "take", 10) }
+  }
+
+  expect bench.bin("A").is_near_its_weight()
+}

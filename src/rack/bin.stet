@@ -151,6 +151,7 @@ pub fn Bin.zero(edit self, no_parts: Bool) {
   if not @gauge.is_settled() { fail Refusal.unsettled }
   if @gauge.net_mg.best.abs() > max_empty_mg and not no_parts { fail Refusal.not_empty }
   @gauge.zero()
+  if edit @stock is some(stock) { stock.forget_hidden_drift() }
   @last_weighing = none
 }
 

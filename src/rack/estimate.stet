@@ -30,6 +30,12 @@ pub fn between(low: Int, high: Int, guess: Int) -> Estimate {
   Estimate { low, best: guess.clamp(low, high), high }
 }
 
+pub fn Estimate.clamped(self, least: Int, most: Int) -> Estimate {
+  require least <= most
+
+  between(@low.clamp(least, most), @high.clamp(least, most), @best)
+}
+
 pub fn Estimate.overlaps(self, other: Estimate) -> Bool {
   @low <= other.high and other.low <= @high
 }

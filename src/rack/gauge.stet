@@ -224,3 +224,9 @@ pub fn Gauge.may_hide_loss(self) -> Bool {
 }
 
 pub fn Gauge.zero(edit self) { @net_mg = exactly(0) }
+
+// Whether the disturbance that ended in this step was as short as one touch.
+pub fn is_one_touch(step: Estimate) -> Bool { step.high - step.best < usual_margin_mg }
+
+// How far the scale may have drifted during it, which is the part of its margin that isn't noise.
+pub fn max_drift_in(step: Estimate) -> Size { max(step.high - step.best - 2 * max_noise_mg, 0) }

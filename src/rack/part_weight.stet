@@ -89,6 +89,22 @@ pub fn PartWeight.times(self, count: Size) -> Estimate {
   }
 }
 
+// What an uncertain number of average parts weigh, in milligrams.
+pub fn PartWeight.likely_weight_of(self, count: Estimate) -> Estimate {
+  Estimate {
+    low: count.low * @ug.best / ug_per_mg,
+    best: count.best * @ug.best / ug_per_mg,
+    high: count.high * @ug.best / ug_per_mg,
+  }
+}
+
+// Keeps a count that's within one part plus 2% of what some weight in `mg` suggests. Otherwise
+// returns what the nearest one suggests.
+pub fn PartWeight.corrected(self, count: Int, mg: Estimate) -> Int {
+  if (count - 1) * @ug.best * 100 > mg.high * ug_per_mg * 102 { return @nearest_to(mg.high) }
+  if (count + 1) * @ug.best * 100 < mg.low * ug_per_mg * 98 { @nearest_to(mg.low) } else { count }
+}
+
 fn PartWeight.fewest_reaching(self, mg: Int) -> Int { max((mg * ug_per_mg).ceil_div(@ug.high), 0) }
 
 pub fn PartWeight.most_within(self, mg: Int) -> Int { (mg * ug_per_mg).floor_div(@ug.low) }

@@ -4,7 +4,7 @@ import /src/units { HandCount, Quantity }
 import ./contents { Contents }
 import ./estimate { Estimate, between, exactly }
 import ./explanation
-import ./gauge { usual_margin_mg }
+import ./gauge { is_one_touch, max_drift_in, usual_margin_mg }
 import ./origin { Origin, Suspects }
 import ./part_weight { PartWeight }
 import ./report { Gain, Report, has_no_procurement, total_change }
@@ -19,6 +19,9 @@ pub type Stock {
   // The fewest parts that it may have been left with. That's `count.low`, except that a step that
   // may be nothing doesn't lower it, or a bump or a lean could make a cautious bin order.
   pub readonly fewest_left: Int,
+
+  // How much of the bin's net weight may be drift that bumps and leans hid.
+  hidden_drift_mg: Estimate = exactly(0),
 }
   claim @count.low >= 0
   claim @count.low <= @fewest_left <= @count.best
@@ -61,6 +64,16 @@ pub spec fn Stock.can_tell_strays(
     }
 }
 
+// Whether the estimate is within one part plus 2% of what the bin's weight suggests, or else as
+// near as its range allows. Any amount of the hidden drift may be left out of that weight.
+spec fn Stock.is_near_its_weight(self, net_mg: Int) -> Bool {
+  most_ug = (net_mg - @strays.mg.best - min(@hidden_drift_mg.low, 0)) * 1000
+  least_ug = (net_mg - @strays.mg.best - max(@hidden_drift_mg.high, 0)) * 1000
+  part_ug = @part_weight.ug.best
+  (@count.best == @count.low or (@count.best - 1) * part_ug * 100 <= most_ug * 102)
+    and (@count.best == @count.high or (@count.best + 1) * part_ug * 100 >= least_ug * 98)
+}
+
 // Accounts for a step in the bin's weight, which is now `net_mg`.
 pub fn Stock.weigh(
   edit self,
@@ -75,6 +88,13 @@ pub fn Stock.weigh(
   // **Drift.** A step that may be nothing is never reported.
   claim if step_mg.low <= 0 <= step_mg.high { result.is_empty() }
   claim @fewest_left == if step_mg.includes(0) { old @fewest_left } else { @count.low }
+
+  // **Estimates.** A withdrawal leaves the estimate near the bin's weight, and parts that move in
+  // one touch never pass for hidden drift.
+  claim if result.any(report => report is :withdrawn(_)) { @is_near_its_weight(net_mg.best) }
+  claim if not step_mg.includes(0) and step_mg.high - step_mg.best < usual_margin_mg {
+    @hidden_drift_mg == old @hidden_drift_mg
+  }
 
   // **Returns.** A gain that fits the bin's own parts while that many are out is never misplaced.
   claim if step_mg.low > 0 and suspects.is_return and @part_weight.count_in(step_mg) is not none {
@@ -111,7 +131,9 @@ pub fn Stock.weigh(
   }
 
   if step_mg.allows(0) {
-    @count = without_negatives(@count.plus(@parts_hidden_in(step_mg)))
+    unnoticed = @parts_hidden_in(step_mg)
+    @count = without_negatives(@count.plus(unnoticed))
+    @note_hidden_drift(step_mg, unnoticed)
     return []
   }
 
@@ -122,19 +144,43 @@ pub fn Stock.weigh(
     @lose(without_hidden_drift(step_mg.negated()), net_mg).negated()
   }
 
+  stray_change_mg = @strays.mg.best - stray_mg_before
+  if not is_one_touch(step_mg) {
+    @note_hidden_drift(step_mg.minus(exactly(stray_change_mg)), moved)
+  }
+
   // Each uncertain step widens the count, but the net weight narrows it again as the bin empties.
   by_steps = @count.plus(moved)
   by_weight = @part_weight.rough_count_in(net_mg.minus(@strays.mg))
   @count = without_negatives(by_steps).checked_by(by_weight)
   @fewest_left = @count.low
+  if moved.best < 0 { @count = @corrected_count(net_mg.best) }
   changes(moved, Gain { mg: step_mg, part_weight: @part_weight }, @count.best - by_steps.best)
-    + stray_reports(@strays.mg.best - stray_mg_before, suspects.other_part)
+    + stray_reports(stray_change_mg, suspects.other_part)
 }
 
 // A step that's taken for drift could still have some parts in its margin.
 fn Stock.parts_hidden_in(self, step_mg: Estimate) -> Estimate {
   between(-@part_weight.most_within(-step_mg.low), @part_weight.most_within(step_mg.high), 0)
 }
+
+// What the parts that moved don't explain may be drift, if there was time for it. Going by the time
+// alone would soon exempt a bin that's often bumped from any correction.
+fn Stock.note_hidden_drift(edit self, step_mg: Estimate, moved: Estimate) {
+  unexplained_mg = exactly(step_mg.best).minus(@part_weight.likely_weight_of(moved))
+  most_mg = max_drift_in(step_mg)
+  @hidden_drift_mg = @hidden_drift_mg.plus(unexplained_mg.clamped(-most_mg, most_mg))
+}
+
+// Large steps are booked a few parts off, and often the same way, so left alone those would add up.
+fn Stock.corrected_count(self, net_mg: Int) -> Estimate {
+  own_mg = exactly(net_mg - @strays.mg.best)
+  best = @part_weight.corrected(@count.best, own_mg.or_perhaps(own_mg.minus(@hidden_drift_mg)))
+  between(@count.low, @count.high, best)
+}
+
+// Zeroing takes the drift out of the net weight.
+pub fn Stock.forget_hidden_drift(edit self) { @hidden_drift_mg = exactly(0) }
 
 // After a long disturbance, much of a loss may be drift. That part can widen a withdrawal's range,
 // but mustn't add to the quantity that's booked.
