@@ -1,0 +1,74 @@
+// Parts that are still being carried when the rest of their handful has gone home.
+import ./bench { Bench }
+
+// A has 20 screws, B has this many bolts and C has 20 nuts. A is cautious, with a target of 30.
+fn three_bins(bolts: Int, reorder_at: Int = 10) -> Bench {
+  var bench = Bench(each(1..=5))
+  bench.open("A", "screw", 20)
+  bench.open("B", "bolt", bolts)
+  bench.open("C", "nut", 20)
+  bench.act("A", "reorder_at", reorder_at)
+  bench.on("A", "order_up_to", `"count":30,"cautious":true`)
+  bench
+}
+
+fn Bench.span(edit self, bin: Str) -> (Int, Int) {
+  range = @bin(bin).counted()
+  (range.low, range.high)
+}
+
+// ## One at a time
+
+fn Bench.take_and_put_back(edit self, bin: Str, taken: Int, singly: Int) {
+  @act(bin, "take", taken)
+  for _ in 0..singly { @act(bin, "put", 1) }
+
+  @poll()
+}
+
+test "the last bolt is allowed for after 39 have gone back one at a time" {
+  var bench = three_bins(100, reorder_at: 1)
+  bench.take_and_put_back("B", 40, singly: 39)
+  bench.move("A", "put", 1, "bolt")
+  expect bench.span("A") == (20, 22)
+  expect bench.news() == "A misplaced from B (same_handful)"
+  bench.act("A", "take", 20)
+  expect bench.span("A") == (0, 2) and bench.bin("A").on_order == 30
+}
+
+test "it's an addition in its own bin, though someone has screws that weigh the same" {
+  var bench = three_bins(100, reorder_at: 1)
+  bench.take_and_put_back("B", 40, singly: 39)
+  bench.act("A", "take", 2)
+  bench.act("B", "put", 1)
+  expect bench.news() == "A withdrawal -2, B addition 1"
+}
+
+test "new screws aren't doubted if they outweigh the bolts that are still out" {
+  var bench = three_bins(100, reorder_at: 1)
+  (returned, screws) = each((40, 2), (39, 4))
+  bench.take_and_put_back("B", 40, singly: returned)
+  bench.act("A", "put", screws)
+  expect bench.bin("A").count == 20 + screws
+}
+
+test "five washers are allowed for after 15 have gone back one at a time" {
+  var bench = three_bins(20)
+  bench.send("add_part", `"part":"washer","grams":0.5`)
+  bench.open("W", "washer", 100)
+  bench.take_and_put_back("W", 20, singly: 15)
+  bench.move("A", "put", 5, "washer")
+  expect bench.span("A") == (20, 21)
+}
+
+test "so is the last bolt of a handful that was taken during a long lean" {
+  var bench = three_bins(20)
+  bench.send("temperature", "\"celsius\":{each(20, 0, 40)}")
+  bench.on("B", "lean", `"seconds":600`)
+  bench.wait(598)
+  bench.on("B", "take", `"count":12`)
+  bench.wait(7)
+  bench.act("B", "put", 11)
+  bench.move("A", "put", 1, "bolt")
+  expect bench.span("A") == (20, 22)
+}
