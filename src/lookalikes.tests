@@ -224,3 +224,47 @@ test "a gain is an addition while that much of its part is out, and misplaced af
 test "so is the last one, after lighter parts were taken for a whole handful" {
   put_back(2_019_553_887)
 }
+
+// ## Parts that are still being carried
+
+// Tries putting some of the heavy parts down in the wrong bin, and in their own while light parts
+// of the same weight are out.
+fn Pair.check_carried(edit self, carried: Int) {
+  count = if @rng.chance(0.5) { carried } else { @rng.between(1, carried) }
+  var mistaken = copy @bench
+  mistaken.move("light", "put", count, "heavy")
+  expect mistaken.bin("light").counted().low <= mistaken.real_count("light")
+
+  var returned = copy @bench
+  returned.act("light", "take", count * @ratio)
+  returned.poll()
+  returned.act("heavy", "put", count)
+  expect returned.poll().map(event => event.kind) == ["addition"]
+}
+
+// Takes a handful of heavy parts while the scales drift, perhaps as a long lean ends.
+fn Pair.take_handful(edit self, most: Int) -> Int {
+  @bench.send("temperature", "\"celsius\":{@rng.between(-40, 80)}")
+  if @rng.chance(0.3) {
+    seconds = @rng.between(1, 900)
+    @bench.on("heavy", "lean", "\"seconds\":{seconds}")
+    @bench.wait(seconds - 1)
+  }
+
+  count = @rng.between(12, most)
+  @bench.act("heavy", "take", count)
+  count
+}
+
+test "what's still carried is allowed for, in however many pieces the rest goes home" (seed: u32) {
+  var pair = Pair(seed)
+  pair.bench.open("heavy2", "heavy", 20)
+  var carried = pair.take_handful(55)
+  largest = pair.rng.between(1, 4)
+  while carried > 1 {
+    count = pair.rng.between(1, min(largest, carried - 1))
+    pair.bench.act(if pair.rng.chance(0.8) { "heavy" } else { "heavy2" }, "put", count)
+    carried -= count
+    pair.check_carried(carried)
+  }
+}
