@@ -18,6 +18,7 @@
 12. With ordering on, no reported withdrawal leaves a cautious bin perhaps empty with nothing on order.
 13. Being cautious changes no count, range or level, and a bin that isn't cautious orders by its estimate.
 14. A bin that has only ever had its own parts put in and taken out keeps its estimate close to its weight, however long it's used. Drift that bumps or leans may have hidden is exempt.
+15. A part that I'm still carrying is allowed for throughout its five minutes, however the rest of its handful got home.
 
 ## Other rules
 - There's room for 1,000 parts, 500 bins of 100 kg each, and 500,000 commands with ids in a minute.
@@ -29,6 +30,7 @@
 - After a recount that's outside the bin's range, it may hold as many strays as its weight could hide. Withdrawals that could be those are ranges, until a `recount` with `no_strays`.
 - A `put` uses parts that were lately taken: a whole handful of just that many if there is one, or else the latest ones, and then new ones.
 - A part is missing if it was taken in the last five minutes, from any of its bins, and hasn't turned up. An origin's `evidence` is about one bin, so parts that were gathered from several may be `weight_only`.
+- A handful is all back only once its count or its weight rules out that a whole part is left. So one that was taken during a long lean, or was too large to count exactly and went back in many pieces, may leave a few parts missing for the rest of its five minutes.
 - A gain's range allows for parts that were taken up to five minutes before its bin was first disturbed. Its kind and origin go by the five minutes before the bin settled.
 - Weight that seems to turn up, but could be another missing part, is still allowed for in ranges, for as long as any of its part is missing. Nothing turns up in a bin that isn't learned.
 - A gain that fits the bin's own parts, and also another bin's whole handful, is reported as misplaced, unless at least that much of the bin's own part is missing, not counting weight that was reported as `cleared`. One that could be any number of another part that's missing is an addition, and so is one that could be up to ten parts from a bin that's still being disturbed. In each case the range allows for both.

@@ -1,6 +1,7 @@
 // What the rack believes about one bin. Each method that changes it returns the reports to publish.
 import /src/refusal { Refusal }
 import /src/units { HandCount, Name, Quantity, Tolerance }
+import ./amount { Amount }
 import ./contents { Contents }
 import ./estimate { Estimate }
 import ./gauge { Gauge }
@@ -255,20 +256,21 @@ pub spec fn Bin.differs_by_handfuls(self, was: Bin) -> Bool {
 }
 
 pub fn Bin.note_taken(edit self, mg: Estimate, now: Size) {
-  @handfuls.add(mg, is_doubtful: false, now: now)
+  weight = @stock?.part_weight else panic("only a learned bin reports a withdrawal")
+  @handfuls.add(Amount(mg, weight), is_doubtful: false, now: now)
 }
 
 // What seemed to be strays going out may have been the bin's own parts, if it weighs like them.
 pub fn Bin.note_cleared(edit self, mg: Estimate, now: Size) {
-  if @stock?.part_weight.count_in(mg) is none { return }
-  @handfuls.add(mg, is_doubtful: true, now: now)
+  count = @stock?.part_weight.count_in(mg) else return
+  @handfuls.add(Amount { count, mg }, is_doubtful: true, now: now)
 }
 
 pub fn Bin.forget_old_handfuls(edit self, as_of: Size) { @handfuls.forget_old(as_of) }
 
-// Returns the weight that wasn't missing from this bin.
-pub fn Bin.note_turned_up(edit self, mg: Estimate, is_sure: Bool, now: Size) -> ignorable Estimate {
-  @handfuls.remove(mg, is_sure, now)
+// Returns what wasn't missing from this bin.
+pub fn Bin.note_turned_up(edit self, found: Amount, is_sure: Bool, now: Size) -> ignorable Amount {
+  @handfuls.remove(found, is_sure, now)
 }
 
 // Returns none if the weight can't be this bin's parts. `missing` is from all of its part's
@@ -276,8 +278,8 @@ pub fn Bin.note_turned_up(edit self, mg: Estimate, is_sure: Bool, now: Size) -> 
 pub fn Bin.as_origin(self, position: Size, mg: Estimate, missing: Missing, now: Size) -> Origin? {
   weight = try @stock?.part_weight
   count = try weight.count_in(mg)
-  (evidence, taken_at) = @handfuls.evidence_for(mg, count, now)
-  is_missing = missing.covers(mg)
+  (evidence, taken_at) = @handfuls.evidence_for(Amount { count, mg }, now)
+  is_missing = missing.covers(Amount { count, mg }, weight)
   is_pending = count.low <= max_leftovers and @gauge.may_hide_loss()
   Origin {
     position,

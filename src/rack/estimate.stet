@@ -36,6 +36,13 @@ pub fn Estimate.clamped(self, least: Int, most: Int) -> Estimate {
   between(@low.clamp(least, most), @high.clamp(least, most), @best)
 }
 
+pub fn Estimate.without_negatives(self) -> Estimate { between(max(@low, 0), max(@high, 0), @best) }
+
+// The smaller of two things.
+pub fn Estimate.at_most(self, other: Estimate) -> Estimate {
+  Estimate { low: min(@low, other.low), best: min(@best, other.best), high: min(@high, other.high) }
+}
+
 pub fn Estimate.overlaps(self, other: Estimate) -> Bool {
   @low <= other.high and other.low <= @high
 }

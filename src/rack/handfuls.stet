@@ -1,45 +1,54 @@
 // What has been taken from a bin lately, and hasn't been seen since.
 import /src/datasheet { tick_ms }
-import ./estimate { Estimate, exactly }
+import ./amount { Amount }
 import ./origin { Evidence, max_leftovers }
+import ./part_weight { PartWeight }
 
 const memory_ticks = 5m.ms() / tick_ms
 
-// How much of one part is missing.
-pub data Missing { likely_mg: Int = 0, most_mg: Int = 0 }
+// How much of one part is missing. `unsure` did turn up, but may have been another part.
+pub data Missing { unseen: Amount = Amount {}, unsure: Amount = Amount {} }
 
 pub fn Missing.add(edit self, other: Missing) {
-  @likely_mg += other.likely_mg
-  @most_mg += other.most_mg
+  @unseen = @unseen.plus(other.unseen)
+  @unsure = @unsure.plus(other.unsure)
 }
 
-// Any doubt ends once all of the part seems to have turned up.
-pub fn Missing.covers(self, mg: Estimate) -> Bool { @likely_mg > 0 and mg.low <= @most_mg }
+// Any doubt ends once all of the part seems to have turned up, and no whole one can be left.
+pub fn Missing.covers(self, found: Amount, part_weight: PartWeight) -> Bool {
+  may_have_one = @unseen.count.high > 0 and part_weight.most_within(@unseen.mg.high) > 0
+  (@unseen.is_surely_some() or may_have_one) and @unseen.plus(@unsure).could_include(found)
+}
 
 data Handful {
-  taken_mg: Estimate,
-  missing_mg: Estimate,
-  unseen_mg: Int,      // the most that hasn't turned up, even once it's taken as found
-  unsure_mg: Int = 0,  // what did turn up, but may have been another part
+  taken: Amount,
+  unseen: Amount,  // what hasn't turned up, even once it's taken as found
+  unsure: Amount = Amount {},
   is_found: Bool = false,
   is_doubtful: Bool,  // It was more likely strays than the bin's own parts.
   taken_at: Size,
 }
 
-fn Handful.weighs(self, mg: Estimate) -> Bool { mg.overlaps(@taken_mg) or mg.overlaps(@missing_mg) }
+// A rest that may be nothing is allowed for in ranges, but is no evidence of an origin.
+fn Handful.rest(self) -> Amount {
+  if @unseen.is_surely_some() { @unseen } else { Amount {} }
+}
+
+fn Handful.matches(self, found: Amount) -> Bool {
+  found.could_be(@taken) or found.could_be(@rest())
+}
 
 fn Handful.is_recent(self, now: Size) -> Bool { now - @taken_at <= memory_ticks }
 
 fn Handful.is_sought(self, now: Size) -> Bool { @is_recent(now) and not @is_found }
 
-// Returns what's left of `found_mg`.
-fn Handful.reduce(edit self, found_mg: Estimate, is_sure: Bool) -> Estimate {
-  seen_mg = min(found_mg.low, @missing_mg.high)
-  @unseen_mg -= seen_mg
-  if not is_sure { @unsure_mg += seen_mg }
-  rest_mg = @missing_mg.minus(found_mg)
-  @missing_mg = if rest_mg.low > 0 and not @is_found { rest_mg } else { exactly(0) }
-  rest_mg.negated()
+// Returns what's left of `found`.
+fn Handful.reduce(edit self, found: Amount, is_sure: Bool) -> Amount {
+  if @unseen.count.high == 0 and not @unseen.is_surely_some() { return found }
+  if not is_sure { @unsure = @unsure.plus(found.at_most(@unseen)) }
+  surplus = found.less(@unseen)
+  @unseen = @unseen.less(found)
+  surplus
 }
 
 // Every request and tick copies the bins, so their copies share this list.
@@ -51,9 +60,9 @@ fn of(take oldest_first: List<Handful>) -> Handfuls {
   Handfuls { oldest_first: Frozen.of(oldest_first) }
 }
 
-pub fn Handfuls.add(edit self, mg: Estimate, is_doubtful: Bool, now: Size) {
-  taken = Handful { taken_mg: mg, missing_mg: mg, unseen_mg: mg.high, is_doubtful, taken_at: now }
-  @oldest_first.edit_value(handfuls => handfuls.push(taken))
+pub fn Handfuls.add(edit self, taken: Amount, is_doubtful: Bool, now: Size) {
+  handful = Handful { taken, unseen: taken, is_doubtful, taken_at: now }
+  @oldest_first.edit_value(handfuls => handfuls.push(handful))
 }
 
 pub fn Handfuls.forget_old(edit self, as_of: Size) {
@@ -65,8 +74,7 @@ pub fn Handfuls.perhaps_missing(self, since: Size) -> Missing {
   var missing = Missing {}
   for handful in @oldest_first.value {
     if not handful.is_recent(since) { continue }
-    missing.likely_mg += handful.missing_mg.best
-    missing.most_mg += handful.unseen_mg + handful.unsure_mg
+    missing.add(Missing { unseen: handful.unseen, unsure: handful.unsure })
   }
 
   missing
@@ -77,46 +85,46 @@ pub fn Handfuls.reported_missing(self, now: Size) -> Missing {
   var missing = Missing {}
   for handful in @oldest_first.value {
     if not handful.is_recent(now) or handful.is_doubtful { continue }
-    missing.likely_mg += handful.missing_mg.best
-    missing.most_mg += handful.unseen_mg
+    missing.add(Missing { unseen: handful.unseen })
   }
 
   missing
 }
 
-// Why a gain that weighs like `count` of the bin's parts may be them, and when they were taken.
-pub fn Handfuls.evidence_for(self, mg: Estimate, count: Estimate, now: Size) -> (Evidence, Size?) {
+// Why a gain that weighs like some of the bin's parts may be them, and when they were taken.
+pub fn Handfuls.evidence_for(self, found: Amount, now: Size) -> (Evidence, Size?) {
   recent = @oldest_first.value.filter(handful => handful.is_sought(now))
-  var missing_mg = exactly(0)
-  for handful in recent { missing_mg = missing_mg.plus(handful.missing_mg) }
+  var missing = Amount {}
+  for handful in recent { missing = missing.plus(handful.rest()) }
 
-  if mg.low > missing_mg.high { return (:weight_only, none) }
-  if recent.last_where(handful => handful.weighs(mg) and not handful.is_doubtful) is some(same) {
+  if not missing.could_include(found) { return (:weight_only, none) }
+  if recent.last_where(handful => handful.matches(found) and not handful.is_doubtful)
+      is some(same) {
     return (:same_handful, same.taken_at)
   }
 
   latest = recent.last()?.taken_at
-  if mg.allows(missing_mg.best) and not recent.any(handful => handful.is_doubtful) {
+  if found.mg.allows(missing.mg.best) and not recent.any(handful => handful.is_doubtful) {
     return (:same_handful, latest)
   }
 
-  (if count.low <= max_leftovers { :leftovers } else { :recent_withdrawal }, latest)
+  (if found.count.low <= max_leftovers { :leftovers } else { :recent_withdrawal }, latest)
 }
 
-// Stops seeking a handful that has turned up whole. Any other weight could be from any of them, so
+// Stops seeking a handful that has turned up whole. Anything else could be from any of them, so
 // it's taken off the oldest, which leaves the rest missing for longest. Returns what's left of
-// `mg`. `is_sure` is false if the weight could also be another part that's being carried.
-pub fn Handfuls.remove(edit self, mg: Estimate, is_sure: Bool, now: Size) -> Estimate {
-  var handfuls = copy @oldest_first.value, found_mg = mg
-  if edit handfuls.last_where(one => one.is_sought(now) and one.weighs(mg)) is some(whole) {
+// `found`. `is_sure` is false if its weight could also be another part that's being carried.
+pub fn Handfuls.remove(edit self, found: Amount, is_sure: Bool, now: Size) -> Amount {
+  var handfuls = copy @oldest_first.value, left = found
+  if edit handfuls.last_where(one => one.is_sought(now) and one.matches(found)) is some(whole) {
     whole.is_found = true
-    found_mg = whole.reduce(found_mg, is_sure)
+    left = whole.reduce(left, is_sure)
   }
 
   for edit handful in handfuls {
-    if found_mg.low > 0 and handful.is_sought(now) { found_mg = handful.reduce(found_mg, is_sure) }
+    if left.is_surely_some() and handful.is_recent(now) { left = handful.reduce(left, is_sure) }
   }
 
   self = of(handfuls)
-  found_mg
+  left
 }

@@ -2,6 +2,7 @@
 import shared_state { Visitor }
 import /src/refusal { Refusal }
 import /src/units { HandCount, Name, Quantity, Tolerance }
+import ./amount { Amount }
 import ./belief { Belief }
 import ./bin { Bin }
 import ./estimate { Estimate }
@@ -243,12 +244,13 @@ fn Rack.suspects_for(self, gainer: Size, mg: Estimate, since: Size) -> Suspects 
 
   part = @bins[gainer].part
   others = origins.filter(found => found.part != part)
+  same_part = origin.likeliest(origins.filter(found => found.part == part))
   Suspects {
-    same_part: origin.likeliest(origins.filter(found => found.part == part)),
+    same_part,
     other_part: origin.likeliest(others),
     stray_kind: origin.only_kind(others),
     any_carried: others.any(found => found.may_be_carried()),
-    is_return: @awaits(part, mg),
+    is_return: same_part is some(source) and @awaits(source, mg),
   }
 }
 
@@ -256,33 +258,33 @@ fn Rack.missing_by_part(self, since: Size) -> Map<Name, Missing> {
   var by_part = Map<Name, Missing>()
   for bin in @bins {
     missing = bin.handfuls.perhaps_missing(since)
-    if missing.most_mg > 0 { by_part.get_or_insert(bin.part, Missing {}).add(missing) }
+    if missing != Missing {} { by_part.get_or_insert(bin.part, Missing {}).add(missing) }
   }
 
   by_part
 }
 
 // Whether at least this much of a part was lately withdrawn from its bins, and hasn't turned up.
-fn Rack.awaits(self, part: Name, mg: Estimate) -> Bool {
+fn Rack.awaits(self, source: origin.Origin, mg: Estimate) -> Bool {
   var missing = Missing {}
   for bin in @bins {
-    if bin.part == part { missing.add(bin.handfuls.reported_missing(@tick)) }
+    if bin.part == source.part { missing.add(bin.handfuls.reported_missing(@tick)) }
   }
 
-  missing.covers(mg)
+  missing.covers(Amount { count: source.count, mg }, source.part_weight)
 }
 
 // Parts that have turned up can't explain a second gain.
 fn Rack.note_turned_up(edit self, source: origin.Origin?, mg: Estimate, is_sure: Bool) {
   found = source else return
+  var rest = Amount { count: found.count, mg }
   if found.evidence is not :weight_only {
-    @bins[found.position].note_turned_up(mg, is_sure, @tick)
-  } else if @awaits(found.part, mg) {
+    @bins[found.position].note_turned_up(rest, is_sure, @tick)
+  } else if @awaits(found, mg) {
     // They were gathered from several bins.
-    var rest_mg = mg
     for edit bin in @bins {
-      if bin.part == found.part and rest_mg.low > 0 {
-        rest_mg = bin.note_turned_up(rest_mg, is_sure, @tick)
+      if bin.part == found.part and rest.is_surely_some() {
+        rest = bin.note_turned_up(rest, is_sure, @tick)
       }
     }
   }

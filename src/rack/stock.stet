@@ -132,7 +132,7 @@ pub fn Stock.weigh(
 
   if step_mg.allows(0) {
     unnoticed = @parts_hidden_in(step_mg)
-    @count = without_negatives(@count.plus(unnoticed))
+    @count = @count.plus(unnoticed).without_negatives()
     @note_hidden_drift(step_mg, unnoticed)
     return []
   }
@@ -152,7 +152,7 @@ pub fn Stock.weigh(
   // Each uncertain step widens the count, but the net weight narrows it again as the bin empties.
   by_steps = @count.plus(moved)
   by_weight = @part_weight.rough_count_in(net_mg.minus(@strays.mg))
-  @count = without_negatives(by_steps).checked_by(by_weight)
+  @count = by_steps.without_negatives().checked_by(by_weight)
   @fewest_left = @count.low
   if moved.best < 0 { @count = @corrected_count(net_mg.best) }
   changes(moved, Gain { mg: step_mg, part_weight: @part_weight }, @count.best - by_steps.best)
@@ -227,10 +227,6 @@ fn Stock.lose(edit self, mg: Estimate, net_mg: Estimate) -> Estimate {
   lost = explanation.of_loss(mg, @part_weight, @count, @strays)
   @strays.remove(lost.stray_mg, net_mg, @part_weight)
   lost.parts
-}
-
-fn without_negatives(count: Estimate) -> Estimate {
-  between(max(count.low, 0), max(count.high, 0), count.best)
 }
 
 // A correction upward comes first, so that a client's running total never dips below zero.
