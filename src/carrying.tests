@@ -72,3 +72,58 @@ test "so is the last bolt of a handful that was taken during a long lean" {
   bench.move("A", "put", 1, "bolt")
   expect bench.span("A") == (20, 22)
 }
+
+// ## By way of a wrong bin
+
+fn Bench.send_a_bolt_through_the_nuts(edit self) {
+  @move("C", "put", 1, "bolt")
+  @move("C", "take", 1, "bolt")
+  @act("B", "put", 1)
+  @poll()
+}
+
+test "eleven bolts are allowed for after the twelfth is fished out of the nuts and put back" {
+  var bench = three_bins(20)
+  bench.act("B", "take", 12)
+  bench.send_a_bolt_through_the_nuts()
+  bench.move("A", "put", 11, "bolt")
+  expect bench.span("A") == (20, 42)
+  bench.act("A", "take", 20)
+  expect bench.span("A") == (0, 22) and bench.bin("A").on_order == 30
+}
+
+test "the rest of such a handful is an addition in its own bin" {
+  var bench = three_bins(20)
+  bench.act("B", "take", 3)
+  bench.send_a_bolt_through_the_nuts()
+  bench.act("A", "take", 4)
+  bench.act("B", "put", 2)
+  expect bench.news() == "A withdrawal -4, B addition 2"
+  expect bench.bin("B").counted().estimate == 20
+}
+
+test "new screws aren't doubted once every bolt is at home or among the nuts" {
+  var bench = three_bins(20)
+  bench.act("B", "take", 3)
+  if each(true, false) {
+    bench.send_a_bolt_through_the_nuts()
+  } else {
+    bench.move("C", "put", 1, "bolt")
+  }
+
+  bench.act("C", "take", 1)
+  bench.act("B", "put", 2)
+  bench.act("A", "put", 2)
+  expect bench.bin("A").count == 22
+}
+
+test "nor once a handful's five minutes are over, however late one of them was fished out" {
+  var bench = three_bins(20)
+  bench.act("B", "take", 3)
+  bench.move("C", "put", 1, "bolt")
+  bench.wait(each(280, 600))
+  bench.move("C", "take", 1, "bolt")
+  bench.wait(15)
+  bench.act("A", "put", 2)
+  expect bench.bin("A").count == 22
+}
