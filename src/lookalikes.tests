@@ -268,3 +268,37 @@ test "what's still carried is allowed for, in however many pieces the rest goes 
     pair.check_carried(carried)
   }
 }
+
+// Puts heavy parts into a bin, or takes them out, in one piece or two.
+fn Pair.move_in_pieces(edit self, bin: Str, op: Str, count: Int) {
+  first = if @rng.chance(0.5) { count } else { @rng.between(1, count) }
+  @bench.move(bin, op, first, "heavy")
+  if first < count { @bench.move(bin, op, count - first, "heavy") }
+}
+
+// Sends parts of a handful through wrong bins and then home, all within five minutes.
+fn go_home_by_detours(seed: Int) {
+  var pair = Pair(seed)
+  pair.bench.send("add_part", `"part":"anvil","grams":20000`)
+  pair.bench.open("anvil", "anvil", 1)
+  pair.bench.open("nut", "nut", 20)
+  pair.bench.open("light2", "light", 20)
+  pair.bench.on("unlearned", "add_bin", `"part":"nut"`)
+  var carried = pair.take_handful(16)
+  for _ in 0..5 {
+    if carried == 1 { return }
+    count = pair.rng.between(1, min(6, carried - 1))
+    for _ in 0..pair.rng.below(3) {
+      wrong = ["anvil", "nut", "light2", "unlearned"][pair.rng.below(4)]
+      for op in ["put", "take"] { pair.move_in_pieces(wrong, op, count) }
+    }
+
+    pair.move_in_pieces("heavy", "put", count)
+    carried -= count
+    pair.check_carried(carried)
+  }
+}
+
+test "what's still carried is allowed for, whichever bins the rest goes home through" (seed: u32) {
+  go_home_by_detours(seed)
+}
