@@ -11,6 +11,11 @@ pub fn Amount.new(mg: Estimate, part_weight: PartWeight) -> Amount {
 
 pub fn Amount.is_surely_some(self) -> Bool { @count.low > 0 or @mg.low > 0 }
 
+// This is false if it's only a doubt, and too small for a whole part.
+pub fn Amount.may_be_some(self, part_weight: PartWeight) -> Bool {
+  @is_surely_some() or (@count.high > 0 and part_weight.most_within(@mg.high) > 0)
+}
+
 pub fn Amount.could_be(self, other: Amount) -> Bool {
   @count.overlaps(other.count) and @mg.overlaps(other.mg)
 }

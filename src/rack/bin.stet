@@ -10,6 +10,7 @@ import ./level { Level }
 import ./origin { Origin, Suspects, max_leftovers }
 import ./part_weight
 import ./report { Delivery, Report, has_no_procurement, level_after, total_change }
+import ./sightings { Sighting, Sightings }
 import ./stock { Stock }
 
 const max_empty_mg = 1000
@@ -28,6 +29,7 @@ pub type Bin {
   pub readonly is_cautious: Bool = false,
   pub readonly level: Level = :stocked,
   pub readonly handfuls: Handfuls = Handfuls(),
+  sightings: Sightings = Sightings(),
   last_weighing: Weighing? = none,  // none if it has been learned, recounted or zeroed since
 }
   // **Low bins.** The level always agrees with the count and the reorder point.
@@ -66,6 +68,7 @@ pub fn Bin.weigh(edit self, step_mg: Estimate, suspects: Suspects, now: Size) ->
 
   edit stock = @stock else return []
   @last_weighing = Weighing { tick: now, before: stock }
+  if stock.strays.mg.high == 0 { @sightings = Sightings() }  // Someone may have vouched for that.
   reports = stock.weigh(step_mg, @gauge.net_mg, suspects)
   with_level(reports, edit @level, stock.count, @reorder_at)
 }
@@ -252,18 +255,29 @@ fn with_level(
 // ## Tracing parts that turn up elsewhere
 
 pub spec fn Bin.differs_by_handfuls(self, was: Bin) -> Bool {
-  self == Bin { ..was, handfuls: @handfuls }
+  self == Bin { ..was, handfuls: @handfuls, sightings: @sightings }
 }
 
 pub fn Bin.note_taken(edit self, mg: Estimate, now: Size) {
   weight = @stock?.part_weight else panic("only a learned bin reports a withdrawal")
-  @handfuls.add(Amount(mg, weight), is_doubtful: false, now: now)
+  @handfuls.add(:withdrawn, Amount(mg, weight), now)
 }
 
 // What seemed to be strays going out may have been the bin's own parts, if it weighs like them.
 pub fn Bin.note_cleared(edit self, mg: Estimate, now: Size) {
   count = @stock?.part_weight.count_in(mg) else return
-  @handfuls.add(Amount { count, mg }, is_doubtful: true, now: now)
+  @handfuls.add(:doubtful, Amount { count, mg }, now)
+}
+
+pub fn Bin.note_sighting(edit self, sighting: Sighting) { @sightings.add(sighting) }
+
+// Returns the missing parts that had turned up here, and may have gone with this weight of strays.
+pub fn Bin.end_sightings(edit self, mg: Estimate) -> List<Sighting> { @sightings.remove(mg) }
+
+// They're missing for as long as the bin's latest handful is, since they were taken no later.
+pub fn Bin.note_fished_out(edit self, parts: Amount) {
+  taken_at = @handfuls.last_taken_at() else return
+  @handfuls.add(:fished_out, parts, taken_at)
 }
 
 pub fn Bin.forget_old_handfuls(edit self, as_of: Size) { @handfuls.forget_old(as_of) }

@@ -16,16 +16,20 @@ pub fn Missing.add(edit self, other: Missing) {
 
 // Any doubt ends once all of the part seems to have turned up, and no whole one can be left.
 pub fn Missing.covers(self, found: Amount, part_weight: PartWeight) -> Bool {
-  may_have_one = @unseen.count.high > 0 and part_weight.most_within(@unseen.mg.high) > 0
-  (@unseen.is_surely_some() or may_have_one) and @unseen.plus(@unsure).could_include(found)
+  @unseen.may_be_some(part_weight) and @unseen.plus(@unsure).could_include(found)
 }
 
+pub type Source =
+  | withdrawn
+  | doubtful    // It was more likely strays than the bin's own parts.
+  | fished_out  // It turned up in a wrong bin, and may have left that again.
+
 data Handful {
+  source: Source,
   taken: Amount,
   unseen: Amount,  // what hasn't turned up, even once it's taken as found
   unsure: Amount = Amount {},
   is_found: Bool = false,
-  is_doubtful: Bool,  // It was more likely strays than the bin's own parts.
   taken_at: Size,
 }
 
@@ -60,10 +64,12 @@ fn of(take oldest_first: List<Handful>) -> Handfuls {
   Handfuls { oldest_first: Frozen.of(oldest_first) }
 }
 
-pub fn Handfuls.add(edit self, taken: Amount, is_doubtful: Bool, now: Size) {
-  handful = Handful { taken, unseen: taken, is_doubtful, taken_at: now }
+pub fn Handfuls.add(edit self, source: Source, taken: Amount, taken_at: Size) {
+  handful = Handful { source, taken, unseen: taken, taken_at }
   @oldest_first.edit_value(handfuls => handfuls.push(handful))
 }
+
+pub fn Handfuls.last_taken_at(self) -> Size? { @oldest_first.value.last()?.taken_at }
 
 pub fn Handfuls.forget_old(edit self, as_of: Size) {
   self = of(@oldest_first.value.filter(handful => handful.is_recent(as_of)))
@@ -84,7 +90,7 @@ pub fn Handfuls.perhaps_missing(self, since: Size) -> Missing {
 pub fn Handfuls.reported_missing(self, now: Size) -> Missing {
   var missing = Missing {}
   for handful in @oldest_first.value {
-    if not handful.is_recent(now) or handful.is_doubtful { continue }
+    if not handful.is_recent(now) or handful.source is :doubtful { continue }
     missing.add(Missing { unseen: handful.unseen })
   }
 
@@ -98,13 +104,13 @@ pub fn Handfuls.evidence_for(self, found: Amount, now: Size) -> (Evidence, Size?
   for handful in recent { missing = missing.plus(handful.rest()) }
 
   if not missing.could_include(found) { return (:weight_only, none) }
-  if recent.last_where(handful => handful.matches(found) and not handful.is_doubtful)
+  if recent.last_where(handful => handful.matches(found) and handful.source is :withdrawn)
       is some(same) {
     return (:same_handful, same.taken_at)
   }
 
   latest = recent.last()?.taken_at
-  if found.mg.allows(missing.mg.best) and not recent.any(handful => handful.is_doubtful) {
+  if found.mg.allows(missing.mg.best) and recent.all(handful => handful.source is :withdrawn) {
     return (:same_handful, latest)
   }
 

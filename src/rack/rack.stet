@@ -10,6 +10,7 @@ import ./handfuls { Missing }
 import ./journal { Journal, times_received }
 import ./origin { Suspects }
 import ./report { Delivery, Report, has_no_procurement, level_after, total_change }
+import ./sightings { Sighting }
 
 pub type Rack {
   pub readonly bins: List<Bin> = [],
@@ -216,13 +217,25 @@ fn Rack.track_handfuls(
 
   were_own_parts = reports.any(report => report is :withdrawn(_) | :added(_, _))
   if step_mg.low > 0 and were_own_parts {
-    @note_turned_up(suspects.same_part, step_mg, is_sure: not suspects.any_carried)
+    @note_turned_up(position, suspects.same_part, step_mg, is_sure: not suspects.any_carried)
   } else if step_mg.low > 0 and reports.any(report => report is :misplaced(_, _)) {
-    @note_turned_up(suspects.other_part, step_mg, is_sure: suspects.stray_kind is not none)
+    @note_turned_up(
+      position,
+      suspects.other_part,
+      step_mg,
+      is_sure: suspects.stray_kind is not none,
+    )
   } else if were_own_parts {
     @bins[position].note_taken(step_mg.negated(), @tick)
   } else if step_mg.high < 0 {
     @bins[position].note_cleared(step_mg.negated(), @tick)
+  }
+
+  if step_mg.high < 0 and @bins[position].stock_before(@tick) is some(before) {
+    loss_mg = step_mg.negated()
+    if before.strays.could_weigh(loss_mg) or reports.any(report => report is :cleared(_)) {
+      @note_strays_gone(position, loss_mg)
+    }
   }
 
   // An old handful may still be lying in a bin that hasn't settled since it landed.
@@ -275,18 +288,48 @@ fn Rack.awaits(self, source: origin.Origin, mg: Estimate) -> Bool {
 }
 
 // Parts that have turned up can't explain a second gain.
-fn Rack.note_turned_up(edit self, source: origin.Origin?, mg: Estimate, is_sure: Bool) {
+fn Rack.note_turned_up(
+  edit self,
+  gainer: Size,
+  source: origin.Origin?,
+  mg: Estimate,
+  is_sure: Bool,
+) {
   found = source else return
-  var rest = Amount { count: found.count, mg }
+  amount = Amount { count: found.count, mg }
   if found.evidence is not :weight_only {
-    @bins[found.position].note_turned_up(rest, is_sure, @tick)
+    @bins[found.position].note_turned_up(amount, is_sure, @tick)
   } else if @awaits(found, mg) {
     // They were gathered from several bins.
+    var rest = amount
     for edit bin in @bins {
       if bin.part == found.part and rest.is_surely_some() {
         rest = bin.note_turned_up(rest, is_sure, @tick)
       }
     }
+  } else {
+    return
+  }
+
+  if found.part != @bins[gainer].part {
+    @bins[gainer].note_sighting(Sighting {
+      part: found.part,
+      part_weight: found.part_weight,
+      amount,
+    })
+  }
+}
+
+// Parts that turned up in this bin are missing again, if they may be among the strays that it lost.
+fn Rack.note_strays_gone(edit self, position: Size, mg: Estimate) {
+  require position < @bins.size
+  claim @bins.size == old @bins.size
+  claim every at, was in old @bins { @bins[at].differs_by_handfuls(was) }
+
+  for gone in @bins[position].end_sightings(mg) {
+    home = @bins.find_max_by(bin => (bin.part == gone.part, bin.handfuls.last_taken_at() else 0))
+      else panic("the rack has a bin")
+    @bins[home].note_fished_out(gone.amount)
   }
 }
 

@@ -1,0 +1,39 @@
+// Missing parts that turned up in a bin where they don't belong. If they leave it, they're missing
+// again, or going home would count as turning up twice.
+import /src/units { Name }
+import ./amount { Amount }
+import ./estimate { Estimate }
+import ./part_weight { PartWeight }
+
+pub data Sighting { part: Name, part_weight: PartWeight, amount: Amount }
+
+// Every request and tick copies the bins, so their copies share this list.
+pub type Sightings { one_per_part: Frozen<List<Sighting>> }
+
+pub fn Sightings.new(take one_per_part: List<Sighting> = []) -> Sightings {
+  Sightings { one_per_part: Frozen.of(one_per_part) }
+}
+
+pub fn Sightings.add(edit self, new: Sighting) {
+  @one_per_part.edit_value(sightings => {
+    if edit sightings.first_where(one => one.part == new.part) is some(same) {
+      same.amount = same.amount.plus(new.amount)
+    } else {
+      sightings.push(new)
+    }
+  })
+}
+
+// Takes a loss off every part, since it could be any of them. Returns what may have left of each.
+pub fn Sightings.remove(edit self, mg: Estimate) -> List<Sighting> {
+  var gone = List<Sighting>(), kept = List<Sighting>()
+  for seen in @one_per_part.value {
+    lost = Amount(mg, seen.part_weight)
+    gone.push(Sighting { ..seen, amount: seen.amount.at_most(lost) })
+    rest = seen.amount.less(lost)
+    if rest.may_be_some(seen.part_weight) { kept.push(Sighting { ..seen, amount: rest }) }
+  }
+
+  self = Sightings(kept)
+  gone
+}
