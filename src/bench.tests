@@ -137,6 +137,7 @@ pub data SeenEvent {
   change_range: Range?,
   count: Int?,
   level: Text?,
+  grams: F64?,
   origin: SeenOrigin?,
   event: Int?,
   order: Int?,

@@ -523,3 +523,66 @@ test "a cautious bin orders for a loss that may be its own parts, whatever it's 
   bench.move("A", "take", count, part)
   expect bench.news() == "A {news}, A maybe_low, A ordered #1 for 20"
 }
+
+// ## Deliveries that are called misplaced
+
+// A is cautious, and order 1 is for 20 screws, which arrive just after 10 bolts are taken. Returns
+// the number of their `misplaced` event.
+fn Bench.deliver_like_bolts(edit self) -> Int {
+  @order_cautiously("A", 30)
+  @act("A", "take", 10)
+  @wait(600)
+  @act("B", "take", 10)
+  @act("A", "put", 20)
+  expect @bin("A").range == Range { low: 10, high: 30, estimate: 10 }
+  @latest("misplaced")
+}
+
+test "a delivery that's called misplaced can be received, which clears it" {
+  var bench = two_bins()
+  misplaced = bench.deliver_like_bolts()
+  stray_grams = bench.bin("A").stray_grams else panic("expected strays")
+  expect bench.receive(misplaced, 25) fails Refusal.weight_disagrees
+  bench.receive(misplaced, 20, 1)
+  var reader = copy bench
+  expect reader.poll()[1].grams == stray_grams and 49.0 < stray_grams < 51.0
+  expect bench.news() == "A received 20 #1, A cleared, A stocked"
+  expect bench.bin("A").count == 30 and bench.bin("A").stray_grams is none
+  expect bench.progress() == ["filled, 20 in, 0 to come"]
+  expect bench.receive(misplaced, 20) fails Refusal.already_received
+}
+
+test "if it's received late, it counts for the order alone" {
+  var bench = two_bins()
+  misplaced = bench.deliver_like_bolts()
+  bench.act("A", "take", 1)
+  bench.poll()
+  bench.receive(misplaced, 20, 1)
+  expect bench.news() == "A received #1, A ordered #2 for 21"
+  expect bench.progress() == ["filled, 20 in, 0 to come", "open, 0 in, 21 to come"]
+  expect bench.bin("A").range == Range { low: 9, high: 29, estimate: 9 }
+}
+
+test "strays that weigh like none of the bin's parts, or that a recount found, can't be received" {
+  var bench = two_bins()
+  if each(true, false) {
+    bench.open("C", "nut", 20)
+    bench.act("C", "take", 3)
+    bench.move("A", "put", 3, "nut")
+  } else {
+    bench.act("A", "recount", 16)
+  }
+
+  expect bench.receive(
+    bench.latest("misplaced"),
+    4,
+    each(none, some(9)),
+  ) fails Refusal.not_an_addition
+}
+
+test "the bolts that a received delivery was taken for are looked for again" {
+  var bench = two_bins()
+  bench.receive(bench.deliver_like_bolts(), 20, 1)
+  bench.move("A", "put", 10, "bolt")
+  expect bench.bin("A").range == Range { low: 30, high: 50, estimate: 50 }
+}
