@@ -4,7 +4,13 @@ import ./bench { Bench, SeenBin, SeenEvent, SeenOrder }
 // `last_low` is the bin's `low` when its stock was last seen to change. The fewest parts that it
 // may have been left with is that, or no less than its `low` if its weight has moved without a
 // report.
-data Account { opening: Int, count: Int, last_low: Int, level: Text = "stocked" }
+data Account {
+  opening: Int,
+  count: Int,
+  last_low: Int,
+  stray_grams: F64 = 0.0,
+  level: Text = "stocked",
+}
 
 pub type Ledger {
   accounts: Map<Text, Account> = Map(),
@@ -48,6 +54,10 @@ fn Ledger.enter(edit self, event: SeenEvent) {
   edit account = @accounts.get(event.bin) else panic("a bin's first event opens it")
   account.count += event.change
   expect account.count >= 0
+  if event.grams is some(grams) {
+    account.stray_grams += if event.kind == "cleared" { -grams } else { grams }
+  }
+
   if event.level is some(level) {
     expect level != account.level
     account.level = level
@@ -55,10 +65,10 @@ fn Ledger.enter(edit self, event: SeenEvent) {
 }
 
 fn Ledger.enter_in_orders(edit self, event: SeenEvent) {
-  if event.kind == "addition" { @unreceived.add(event.number) }
-  if event.event is some(addition) {
-    expect @unreceived.has(addition)
-    @unreceived.swap_remove(addition)
+  if event.kind is "addition" | "misplaced" { @unreceived.add(event.number) }
+  if event.event is some(gain) {
+    expect @unreceived.has(gain)
+    @unreceived.swap_remove(gain)
   }
 
   number = event.order else return
@@ -131,6 +141,9 @@ fn Ledger.compare(self, bin: SeenBin) {
   range = bin.counted()
   expect bin.opening == account.opening and range.estimate == account.count
   expect bin.level == account.level
+
+  // They're whole milligrams.
+  expect ((bin.stray_grams else 0.0) - account.stray_grams).abs() < 0.0005
 
   reorder_at = bin.reorder_at else panic("a learned bin has a reorder point")
   expect (account.level == "stocked") == (range.low > reorder_at)

@@ -2,6 +2,8 @@
 // apart, so the rack has to go by what else it has seen.
 import random { Rng }
 import ./bench { Bench }
+import ./ledger { Ledger }
+import ./refusal { Refusal }
 
 const stock = 500
 
@@ -301,4 +303,38 @@ fn go_home_by_detours(seed: Int) {
 
 test "what's still carried is allowed for, whichever bins the rest goes home through" (seed: u32) {
   go_home_by_detours(seed)
+}
+
+// ## Deliveries
+
+test "any real delivery can be received just once, whatever it's taken for" (seed: u32) {
+  var pair = Pair(seed), ledger = Ledger()
+  pair.bench.last_seen = 0
+  for _ in 0..8 {
+    taken = pair.rng.between(1, 40)
+    pair.bench.act("heavy", "take", taken)
+    if pair.rng.chance(0.2) { pair.bench.move("light", "put", 1, "heavy") }
+    ledger.audit(edit pair.bench)
+    before = pair.bench.bin("light")
+
+    count = if pair.rng.chance(0.6) { taken * pair.ratio } else { pair.rng.between(1, 200) }
+    pair.bench.act("light", "put", count)
+    gains = ledger.audit(edit pair.bench).filter(event => event.kind is "addition" | "misplaced")
+    expect gains.size == 1
+    is_late = pair.rng.chance(0.3)
+    if is_late { pair.bench.act("light", "take", 1) }
+    unreceived = pair.bench.bin("light")
+    pair.bench.receive(gains[0].number, count)
+    expect pair.bench.receive(gains[0].number, count) fails Refusal.already_received
+
+    ledger.audit(edit pair.bench)
+    after = pair.bench.bin("light")
+    if is_late {
+      expect after == unreceived
+    } else {
+      expect after.counted().estimate == before.counted().estimate + count
+      expect after.counted().low >= before.counted().low + count
+      expect after.stray_grams == before.stray_grams
+    }
+  }
 }

@@ -17,8 +17,8 @@ const parts: List<(Text, Text, Text)> = [
 
 const reorder_at = 15
 
-// An addition that really was `count` of its bin's own parts.
-data Delivery { event: Int, bin: Text, count: Int }
+// A gain that really was `count` of its bin's own parts.
+data Delivery { event: Int, kind: Text, bin: Text, count: Int }
 
 type Shift {
   bench: Bench,
@@ -146,7 +146,7 @@ fn Shift.receive(edit self, delivery: Delivery) {
   after = @bench.bin(delivery.bin)
   expect before.counted().low <= after.counted().low
   expect after.counted().high <= before.counted().high
-  expect after.stray_grams == before.stray_grams
+  if delivery.kind == "addition" { expect after.stray_grams == before.stray_grams }
 }
 
 // Takes a few parts, drops some of them into the wrong bin, and may fish some out again. Shims are
@@ -167,8 +167,8 @@ fn Shift.misplace(edit self) {
 fn Shift.check(edit self) {
   for event in @ledger.audit(edit @bench) {
     count = @unweighed.get(event.bin) else 0
-    if event.kind == "addition" and count > 0 and not @swapped.has(event.bin) {
-      @deliveries.push(Delivery { event: event.number, bin: event.bin, count })
+    if event.kind is "addition" | "misplaced" and count > 0 and not @swapped.has(event.bin) {
+      @deliveries.push(Delivery { event: event.number, kind: event.kind, bin: event.bin, count })
     }
   }
 
