@@ -13,12 +13,13 @@
 7. However many parts I carry from their own bin to a wrong one within five minutes, that bin's real count is in its range, apart from the limits that README.md gives.
 8. The rack never learns from a bin that it believes holds strays, or zeroes away more than a gram, unless I vouch for it.
 9. With ordering on, I never see a learned bin's position at or below its reorder point, and no order opens while it's above. So drift, bumps, leans and retries never order anything.
-10. A bin's `on_order` is the sum of its orders' `outstanding`, and I can rebuild every order from the events alone. No addition is received twice.
+10. A bin's `on_order` is the sum of its orders' `outstanding`, and I can rebuild every order from the events alone. No gain is received twice.
 11. A true `receive` never widens a range. It keeps the real count in range, if the rack was right about the bin before the gain.
 12. With ordering on, no reported withdrawal leaves a cautious bin perhaps empty with nothing on order.
 13. Being cautious changes no count, range or level, and a bin that isn't cautious orders by its estimate.
 14. A bin that has only ever had its own parts put in and taken out keeps its estimate close to its weight, however long it's used. Drift that bumps or leans may have hidden is exempt.
 15. A part that I'm still carrying is allowed for throughout its five minutes, however the rest of its handful got home.
+16. A bin's `misplaced` grams less its `cleared` grams are its `stray_grams`.
 
 ## Other rules
 - There's room for 1,000 parts, 500 bins of 100 kg each, and 500,000 commands with ids in a minute.
@@ -40,6 +41,6 @@
 - A low bin stays low while its estimate is at or below the reorder point, even if its range widens. `low_only` includes `maybe_low`.
 - A bin can be given a target before it's learned, and orders once it is. An `order_up_to` with no `pack` sets the pack back to 1, and one with no `cautious` sets that back to false.
 - A cautious bin's position uses the fewest parts that it may have been left with. That's its `low` as of the last time that its weight surely changed, or a `learn`, a `recount` or a timely `receive` set its count. A step that may be nothing doesn't lower it, and nor does a later setting, cancellation or late `receive`.
-- For `receive`, a bin is disturbed from the moment that it's touched, bumped or leaned on, even if nothing moves. Receiving another of its additions doesn't disturb it.
-- A `receive` doesn't change which parts are missing.
+- For `receive`, a bin is disturbed from the moment that it's touched, bumped or leaned on, even if nothing moves. Receiving another of its gains doesn't disturb it.
+- A timely `receive` of a `misplaced` gain makes the parts that it was taken for missing again. No other `receive` changes which parts are missing.
 - `orders` gives an empty page if `after` is past the last order.

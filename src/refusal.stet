@@ -16,8 +16,8 @@ pub table Refusal  | message: Str {
   holds_stock      | "the bin is believed to hold stock"
   not_empty        | "the bin is over a gram from empty, so set no_parts if it holds no parts"
   target_too_low   | "a target has to be 0, or above the reorder point"
-  not_an_addition  | "that event isn't an addition"
-  already_received | "that addition has already been received"
+  not_an_addition  | "that event isn't an addition, or a misplaced gain that could be one"
+  already_received | "that gain has already been received"
   no_such_order    | "no order has that number"
   wrong_bin        | "that order is for another bin"
   order_closed     | "that order has been filled or cancelled"

@@ -204,7 +204,7 @@ spec fn EventView.tells_of(self, rack: Rack, event: Event) -> Bool {
     :corrected(change) => @change == change and detail.kind is :correction
     :recounted(change) => @change == change and detail.kind is :recount
     :reached(level, _) => @change == 0 and detail.kind is :level and detail.level == level
-    :misplaced(_, _) => @change == 0 and detail.kind is :misplaced
+    :misplaced(_, _, _) => @change == 0 and detail.kind is :misplaced
     :cleared(_) => @change == 0 and detail.kind is :cleared
     :ordered(order, quantity) => @change == 0
       and detail == Detail { kind: :ordered, order, quantity }
@@ -230,7 +230,7 @@ fn of_event(rack: Rack, number: Int, event: Event) -> EventView {
     :corrected(_) => Detail { kind: :correction }
     :recounted(_) => Detail { kind: :recount }
     :reached(level, count) => Detail { kind: :level, level, counted: Flat(of_count(count)) }
-    :misplaced(mg, source) => Detail {
+    :misplaced(mg, source, _) => Detail {
       kind: :misplaced,
       grams: Grams.units(mg),
       origin: source.map(found => of_origin(rack, found)),

@@ -166,21 +166,24 @@ pub fn Bin.stock_before(self, tick: Size) -> Stock? {
   if weighing.tick == tick and @gauge.is_settled() { weighing.before } else { none }
 }
 
-// `added_at` is the tick of the delivery's addition.
-pub fn Bin.receive(edit self, delivery: Delivery, added_at: Size) -> List<Report> {
+// `gained_at` is the tick at which the delivery was weighed.
+pub fn Bin.receive(edit self, delivery: Delivery, gained_at: Size) -> List<Report> {
   claim @change_since_opening()
     == (old self).change_since_opening() + if succeeds { total_change(result) } else { 0 }
   claim if succeeds { @level == level_after(old @level, result) } else { self == old self }
   claim if succeeds {
     result.first() is some(:received(told, _))
       and told == delivery
-      and (result.size == 1 or (result.size == 2 and result[1] is :reached(_, _)))
+      and result.size <= 3
+      and every at in 1..result.size {
+        result[at] is :misplaced(_, _, none) | :cleared(_) | :reached(_, _)
+      }
   }
 
-  before = @stock_before(added_at) else return [:received(delivery, 0)]
+  before = @stock_before(gained_at) else return [:received(delivery, 0)]
   edit stock = @stock else panic("only a learned bin is weighed")
-  change = stock.confirm_gain(before, delivery.count)
-  with_level([:received(delivery, change)], edit @level, stock.count, @reorder_at)
+  reports = stock.confirm_gain(before, delivery)
+  with_level(reports, edit @level, stock.count, @reorder_at)
 }
 
 pub fn Bin.set_reorder_point(edit self, count: HandCount) -> List<Report> {

@@ -11,15 +11,15 @@ spec fn Event.parts_for(self, order: Int) -> Int {
   if @report is :received(delivery, _) and delivery.order == order { delivery.count } else { 0 }
 }
 
-pub spec fn times_received(events: [Event], addition: Int) -> Int {
-  events.count(event => event.report.receives(addition))
+pub spec fn times_received(events: [Event], gain: Int) -> Int {
+  events.count(event => event.report.receives(gain))
 }
 
 pub type Journal {
   events: Table<Int, Event> = Table(),                            // by number
   pub readonly history: ProofOnly<List<Event>> = proof_only([]),  // for claims to read
   pub readonly orders: Orders = Orders(),
-  deliveries: Table<Int, Delivery> = Table(),  // by their additions' numbers
+  deliveries: Table<Int, Delivery> = Table(),  // by their gains' numbers
 }
   // **Polling.** The stored events are the history, numbered from 1 with no gaps.
   claim @events.size() == @history.size
@@ -44,8 +44,8 @@ pub type Journal {
       == @history.any(event => event.report is :cancelled(order, _) and order == number)
   }
 
-  claim every addition: Int {
-    @deliveries.has(addition) == (times_received(@history, addition) > 0)
+  claim every gain: Int {
+    @deliveries.has(gain) == (times_received(@history, gain) > 0)
   }
 
   // No event is ever changed, removed or given another number.
@@ -108,9 +108,9 @@ pub fn Journal.record(edit self, tick: Size, bin: Size, reports: [Report]) {
     }
   }
 
-  claim every addition: Int {
-    times_received(@history, addition)
-      == times_received(old @history, addition) + reports.count(report => report.receives(addition))
+  claim every gain: Int {
+    times_received(@history, gain)
+      == times_received(old @history, gain) + reports.count(report => report.receives(gain))
   }
 
   claim @orders.all.size == old @orders.all.size
@@ -131,8 +131,8 @@ pub fn Journal.open_order(edit self, tick: Size, bin: Size, quantity: Size) {
         == (old self).stock_events_for(other) + if other == bin { 1 } else { 0 }
   }
 
-  claim every addition: Int {
-    times_received(@history, addition) == times_received(old @history, addition)
+  claim every gain: Int {
+    times_received(@history, gain) == times_received(old @history, gain)
   }
 
   @append(Event { tick, bin, report: :ordered(@orders.latest() + 1, quantity) })
@@ -161,10 +161,10 @@ pub fn Journal.event(self, number: Int) -> read Event {
   @events.get(number) else panic("the numbers have no gaps")
 }
 
-pub fn Journal.is_received(self, addition: Int) -> Bool {
-  claim result == (times_received(@history, addition) > 0)
+pub fn Journal.is_received(self, gain: Int) -> Bool {
+  claim result == (times_received(@history, gain) > 0)
 
-  @deliveries.has(addition)
+  @deliveries.has(gain)
 }
 
 pub fn Journal.visit_tables(edit self, edit visitor: Visitor) {

@@ -35,8 +35,8 @@ pub type Rack {
   // No order opens while it's above, and each is for the fewest packs that reach the target.
   claim every method { @needed_its_orders_since(old self) }
 
-  // **Receiving.** No addition is received twice.
-  claim every addition: Int { times_received(@journal.history, addition) <= 1 }
+  // **Receiving.** No gain is received twice.
+  claim every gain: Int { times_received(@journal.history, gain) <= 1 }
 
   // A client tells bins apart by name.
   claim every a in 0..@bins.size {
@@ -107,9 +107,9 @@ fn publish(edit journal: Journal, tick: Size, position: Size, bin: Bin, reports:
   claim journal.level_for(position) == level_after(was.level_for(position), reports)
   claim every other: Int { other == position or journal.says_the_same_of(other, was) }
 
-  claim every addition: Int {
-    times_received(journal.history, addition)
-      == times_received(was.history, addition) + reports.count(report => report.receives(addition))
+  claim every gain: Int {
+    times_received(journal.history, gain)
+      == times_received(was.history, gain) + reports.count(report => report.receives(gain))
   }
 
   claim if has_no_procurement(reports) { was.orders.all.is_prefix_of(journal.orders.all) }
@@ -218,7 +218,7 @@ fn Rack.track_handfuls(
   were_own_parts = reports.any(report => report is :withdrawn(_) | :added(_, _))
   if step_mg.low > 0 and were_own_parts {
     @note_turned_up(position, suspects.same_part, step_mg, is_sure: not suspects.any_carried)
-  } else if step_mg.low > 0 and reports.any(report => report is :misplaced(_, _)) {
+  } else if step_mg.low > 0 and reports.any(report => report is :misplaced(_, _, _)) {
     @note_turned_up(
       position,
       suspects.other_part,
@@ -435,15 +435,17 @@ pub fn Rack.receive(edit self, delivery: Delivery) {
     if succeeds and named is some(event) and event.bin == at {
       before = was.stock_before(event.tick)
       @belief(at).takes_delivery((old self).belief(at), before, delivery.count)
+    } else if succeeds and named?.report is some(:misplaced(_, _, _)) {
+      @bins[at].differs_by_handfuls(was)
     } else {
       @bins[at] == was
     }
   }
 
-  // Only an addition that could weigh that much is received, and only for its bin's open order.
+  // Only a gain that could weigh that much is received, and only for its bin's open order.
   claim if succeeds {
     named is some(event)
-      and event.report is :added(_, gain)
+      and event.report is :added(_, gain) | :misplaced(_, _, some(gain))
       and gain.part_weight.could_weigh(delivery.count, gain.mg)
       and if delivery.order is some(number) {
         (old @journal.orders.all).get(number - 1) is some(order)
@@ -453,9 +455,9 @@ pub fn Rack.receive(edit self, delivery: Delivery) {
   }
 
   if not 1 <= delivery.event <= @journal.latest() { fail Refusal.no_such_event }
-  addition = @journal.event(delivery.event)
-  position = addition.bin
-  :added(_, gain) = addition.report else fail Refusal.not_an_addition
+  arrival = copy @journal.event(delivery.event)
+  position = arrival.bin
+  gain = arrival.report.receivable_gain() else fail Refusal.not_an_addition
   if @journal.is_received(delivery.event) { fail Refusal.already_received }
   if delivery.order is some(number) {
     order = @journal.orders.get(number) else fail Refusal.no_such_order
@@ -464,8 +466,11 @@ pub fn Rack.receive(edit self, delivery: Delivery) {
   }
 
   if not gain.could_be(delivery.count) { fail Refusal.weight_disagrees }
-  reports = @bins[position].receive(delivery, addition.tick)
+  reports = @bins[position].receive(delivery, arrival.tick)
   publish(edit @journal, @tick, position, @bins[position], reports)
+  if arrival.report is :misplaced(_, _, _) and reports.any(report => report is :cleared(_)) {
+    @note_strays_gone(position, gain.mg)
+  }
 }
 
 pub fn Rack.cancel_order(edit self, number: Size) {

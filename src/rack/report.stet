@@ -5,7 +5,7 @@ import ./level { Level }
 import ./origin { Origin }
 import ./part_weight { PartWeight }
 
-// The weight of an addition, and of one of its bin's parts as that was then learned.
+// The weight that a bin gained, and of one of its parts as that was then learned.
 pub data Gain { mg: Estimate, part_weight: PartWeight }
 
 pub fn Gain.could_be(self, count: Quantity) -> Bool {
@@ -14,28 +14,28 @@ pub fn Gain.could_be(self, count: Quantity) -> Bool {
   @part_weight.count_in(@mg) is some(parts) and parts.allows(count)
 }
 
-// Someone's word that the addition numbered `event` was just `count` of its bin's own parts.
+// Someone's word that the gain numbered `event` was just `count` of its bin's own parts.
 pub data Delivery { event: Size, count: Quantity, order: Size? }
 
 pub type Report =
-  | opened(Estimate)          // The bin's count began here.
-  | withdrawn(Estimate)       // Parts were taken, so this is negative.
-  | added(Estimate, Gain)     // This many parts were put in.
-  | corrected(Int)            // The bin's weight showed that an uncertain count was off.
-  | recounted(Int)            // Someone counted the bin by hand.
+  | opened(Estimate)  // The bin's count began here.
+  | withdrawn(Estimate)  // Parts were taken, so this is negative.
+  | added(Estimate, Gain)  // This many parts were put in.
+  | corrected(Int)  // The bin's weight showed that an uncertain count was off.
+  | recounted(Int)  // Someone counted the bin by hand.
   | reached(Level, Estimate)  // The bin is at a new level, with this count.
-  | misplaced(Int, Origin?)   // This many milligrams of something else are in the bin.
-  | cleared(Int)              // This many of those milligrams are gone.
-  | ordered(Size, Size)       // The order with this number was opened, for this many parts.
-  | cancelled(Size, Size)     // The order with this number was cancelled, with this many to come.
-  | received(Delivery, Int)   // Someone vouched for an addition, which changed the count this much.
+  | misplaced(Int, Origin?, Gain?)  // A gain, or else a recount, showed this many mg of strays.
+  | cleared(Int)  // This many of those milligrams are gone.
+  | ordered(Size, Size)  // The order with this number was opened, for this many parts.
+  | cancelled(Size, Size)  // This order was cancelled, with this many to come.
+  | received(Delivery, Int)  // Someone vouched for a gain, which changed the count this much.
 
 // How much this changed the bin's count.
 pub fn Report.change(self) -> Int {
   match self {
     :withdrawn(parts) | :added(parts, _) => parts.best
     :corrected(change) | :recounted(change) | :received(_, change) => change
-    :opened(_) | :reached(_, _) | :misplaced(_, _) | :cleared(_) => 0
+    :opened(_) | :reached(_, _) | :misplaced(_, _, _) | :cleared(_) => 0
     :ordered(_, _) | :cancelled(_, _) => 0
   }
 }
@@ -49,8 +49,17 @@ pub fn Report.order(self) -> Size? {
   }
 }
 
-pub spec fn Report.receives(self, addition: Int) -> Bool {
-  self is :received(delivery, _) and delivery.event == addition
+// The gain that this reports, if it could be a delivery of the bin's own parts.
+pub fn Report.receivable_gain(self) -> Gain? {
+  match self {
+    :added(_, gain) => gain
+    :misplaced(_, _, some(gain)) if gain.part_weight.count_in(gain.mg) is not none => gain
+    else => none
+  }
+}
+
+pub spec fn Report.receives(self, gain: Int) -> Bool {
+  self is :received(delivery, _) and delivery.event == gain
 }
 
 // Whether none of these is about an order or a delivery.

@@ -7,7 +7,7 @@ import ./explanation
 import ./gauge { is_one_touch, max_drift_in, usual_margin_mg }
 import ./origin { Origin, Suspects }
 import ./part_weight { PartWeight }
-import ./report { Gain, Report, has_no_procurement, total_change }
+import ./report { Delivery, Gain, Report, has_no_procurement, total_change }
 import ./strays { Strays }
 
 pub type Stock {
@@ -99,7 +99,7 @@ pub fn Stock.weigh(
   // **Returns.** A gain that fits the bin's own parts while that many are out is never misplaced.
   claim if step_mg.low > 0 and suspects.is_return and @part_weight.count_in(step_mg) is not none {
     result.any(report => report is :added(parts, _) and parts.best > 0)
-      and result.all(report => report is not :misplaced(_, _))
+      and result.all(report => report is not :misplaced(_, _, _))
   }
 
   // **Ranges.** If a bin with no strays has its real count in range, it still does after its own
@@ -155,8 +155,9 @@ pub fn Stock.weigh(
   @count = by_steps.without_negatives().checked_by(by_weight)
   @fewest_left = @count.low
   if moved.best < 0 { @count = @corrected_count(net_mg.best) }
-  changes(moved, Gain { mg: step_mg, part_weight: @part_weight }, @count.best - by_steps.best)
-    + stray_reports(stray_change_mg, suspects.other_part)
+  gain = Gain { mg: step_mg, part_weight: @part_weight }
+  changes(moved, gain, @count.best - by_steps.best)
+    + stray_reports(stray_change_mg, suspects.other_part, gain)
 }
 
 // A step that's taken for drift could still have some parts in its margin.
@@ -239,8 +240,8 @@ fn changes(moved: Estimate, gain: Gain, correction: Int) -> List<Report> {
   reports
 }
 
-fn stray_reports(gained_mg: Int, source: Origin? = none) -> List<Report> {
-  if gained_mg > 0 { return [:misplaced(gained_mg, source)] }
+fn stray_reports(gained_mg: Int, source: Origin? = none, gain: Gain? = none) -> List<Report> {
+  if gained_mg > 0 { return [:misplaced(gained_mg, source, gain)] }
   if gained_mg < 0 { [:cleared(-gained_mg)] } else { [] }
 }
 
@@ -305,10 +306,14 @@ fn Stock.set_by_hand(edit self, count: HandCount, strays: Strays) -> List<Report
   reports + stray_reports(gained_mg)
 }
 
-// Takes it that `count` of the bin's own parts, and nothing else, have gone in since `before`.
-// Returns the estimate's change.
-pub fn Stock.confirm_gain(edit self, before: Stock, count: Quantity) -> Int {
-  claim if succeeds { @count.best == old @count.best + result } else { self == old self }
+// Takes it that the delivery, and nothing else, has gone in since `before`.
+pub fn Stock.confirm_gain(edit self, before: Stock, delivery: Delivery) -> List<Report> {
+  spec count = delivery.count
+  claim if succeeds {
+    @count.best == old @count.best + total_change(result)
+  } else {
+    self == old self
+  }
 
   // The range is the counts that both the old one and the delivery allow, and there has to be one.
   claim every real: Int {
@@ -324,11 +329,13 @@ pub fn Stock.confirm_gain(edit self, before: Stock, count: Quantity) -> Int {
     }
   }
 
-  vouched = before.count.plus(exactly(count))
+  vouched = before.count.plus(exactly(delivery.count))
   if not vouched.overlaps(@count) { fail Refusal.weight_disagrees }
   was = @count.best
   @count = vouched.checked_by(@count)
   @fewest_left = @count.low
+  reports: List<Report> = [:received(delivery, @count.best - was)]
+  gained_mg = before.strays.mg.best - @strays.mg.best
   @strays = before.strays
-  @count.best - was
+  reports + stray_reports(gained_mg)
 }

@@ -38,9 +38,12 @@ test "a step that may be drift widens the count, and reports nothing" {
 
 test "strays that are weighed in and out on a drifting scale leave none behind" {
   var stock = ten_bolts()
-  expect stock.weigh(around(3760, 150), around(53_760, 300)) == [:misplaced(3760, none)]
+  expect stock.weigh(around(3760, 150), around(53_760, 300))[..]
+    is [:misplaced(3760, none, some(_))]
   expect stock.weigh(around(-3640, 150), around(50_120, 450)) == [:cleared(3760)]
 }
+
+fn delivery_of(count: Quantity) -> Delivery { Delivery { event: 1, count, order: none } }
 
 test "a confirmed gain is cut to fit the present range, and its estimate is the nearest in it" {
   var stock = ten_bolts()
@@ -51,9 +54,9 @@ test "a confirmed gain is cut to fit the present range, and its estimate is the 
   expect stock.count == Estimate { low: 11, best: 13, high: 13 }
 
   var fewer = copy stock
-  expect fewer.confirm_gain(before, 2) == -1
+  expect fewer.confirm_gain(before, delivery_of(2)) == [:received(delivery_of(2), -1)]
   expect fewer.count == Estimate { low: 11, best: 12, high: 12 }
-  expect stock.confirm_gain(before, 8) fails Refusal.weight_disagrees
-  expect stock.confirm_gain(before, 6) == 0
+  expect stock.confirm_gain(before, delivery_of(8)) fails Refusal.weight_disagrees
+  expect stock.confirm_gain(before, delivery_of(6)) == [:received(delivery_of(6), 0)]
   expect stock.count == Estimate { low: 12, best: 13, high: 13 }
 }
