@@ -659,3 +659,26 @@ test "stock and an unsettled scale are refused first, whatever is vouched for" {
 }
 
 expect Refusal.not_empty.message.contains("no_parts")
+
+test "an empty bin whose liner was pulled out can be recounted as 0, and then zeroed" {
+  var bench = Bench()
+  bench.send("add_part", `"part":"liner","grams":30`)
+  bench.send("add_part", `"part":"shim","grams":0.1`)
+  bench.on("L", "add_bin", `"part":"shim"`)
+  bench.move("L", "put", 1, "liner")
+  bench.on("L", "zero", `"no_parts":true`)
+  for op in ["put", "learn"] { bench.act("L", op, 500) }
+
+  bench.move("L", "take", 1, "liner")
+  bench.act("L", "take", 500)
+  bench.on("L", "bump")
+  bench.wait()
+  expect bench.bin("L").range == Range { low: 0, high: 1, estimate: 0 }
+  expect bench.act("L", "recount", 1) fails Refusal.weight_disagrees
+  expect bench.on("L", "zero") fails Refusal.holds_stock
+
+  bench.on("L", "recount", "\"count\":0,\"no_strays\":{each(false, true)}")
+  expect bench.bin("L").count == 0
+  expect bench.on("L", "zero") fails Refusal.not_empty
+  expect bench.on("L", "zero", `"no_parts":true`) == `{}`
+}
