@@ -129,6 +129,12 @@ pub fn Bin.recount(edit self, count: HandCount, no_strays: Bool) -> List<Report>
     }
   }
 
+  // **Emptying.** Whatever the rack believes of a bin that may weigh nothing, or less, it can be
+  // recounted as 0. With `no_strays`, it can then be zeroed.
+  claim if count == 0 and @gauge.is_settled() and @stock is not none and @gauge.net_mg.low <= 0 {
+    succeeds and @stock?.count.high == 0 and (not no_strays or @can_be_zeroed(no_parts: true))
+  }
+
   if not @gauge.is_settled() { fail Refusal.unsettled }
   edit stock = @stock else fail Refusal.not_learned
   reports = stock.recount(count, no_strays, @gauge.net_mg)
