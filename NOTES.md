@@ -27,7 +27,7 @@
 - A bin reports nothing until it's learned. Its part can't be changed.
 - A bin whose range includes 0 but goes higher can't be zeroed until it's recounted.
 - A scale can't follow its drift while it's disturbed, so each second of a lean adds 10 mg of doubt. A step inside that doubt widens the range and isn't reported. A larger loss is booked without the doubtful part, so its estimate may be too small.
-- A recount that the bin is too light for is refused. If the bin is too heavy for it, the rest is reported as misplaced.
+- A recount that the bin is too light for is refused, unless it's of 0, which then also clears any strays. If the bin is too heavy for it, the rest is reported as misplaced.
 - After a recount that's outside the bin's range, it may hold as many strays as its weight could hide. Withdrawals that could be those are ranges, until a `recount` with `no_strays`.
 - A `put` uses parts that were lately taken: a whole handful of just that many if there is one, or else the latest ones, and then new ones.
 - A part is missing if it was taken in the last five minutes, from any of its bins, and hasn't turned up. An origin's `evidence` is about one bin, so parts that were gathered from several may be `weight_only`.

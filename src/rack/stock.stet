@@ -284,6 +284,9 @@ pub fn Stock.recount(
     }
   }
 
+  // An empty bin weighs less than nothing once it loses something that it was zeroed with.
+  if count == 0 and net_mg.high < 0 { return @set_by_hand(0, Strays()) }
+
   surplus_mg = net_mg.minus(@part_weight.times(count))
   if surplus_mg.high < 0 or (no_strays and surplus_mg.low > 0) { fail Refusal.weight_disagrees }
   if no_strays { return @set_by_hand(count, Strays()) }
