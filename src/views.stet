@@ -62,12 +62,13 @@ pub data BinView is Json {
 }
 
 // Whether this has the bin's name and weight, and once it's learned, its opening count, its count,
-// its level, how it orders and what's on order, and says whether it holds strays.
+// its level, how it orders and what's on order, and the weight of any strays.
 spec fn BinView.shows(self, rack: Rack, position: Int) -> Bool {
   bin = rack.bins.get(position) else return false
   @bin == bin.name
     and @grams.units == bin.gauge.net_mg.best
     and (@stray_grams is not none) == bin.shows_strays()
+    and (@stray_grams?.units else 0) == rack.journal.stray_mg_for(position)
     and if bin.stock is some(stock) {
       @opening == stock.opening
         and @counted.value.shows(stock.count)
@@ -193,7 +194,7 @@ fn of_origin(rack: Rack, source: Origin) -> OriginView {
   }
 }
 
-// Whether this names the event's bin, and has its change, and any level, opening count or order.
+// Whether this names the event's bin, and has its change, and any level, count, grams or order.
 spec fn EventView.tells_of(self, rack: Rack, event: Event) -> Bool {
   detail = @detail.value
   rack.bins.get(event.bin)?.name == @bin and match event.report {
@@ -204,8 +205,8 @@ spec fn EventView.tells_of(self, rack: Rack, event: Event) -> Bool {
     :corrected(change) => @change == change and detail.kind is :correction
     :recounted(change) => @change == change and detail.kind is :recount
     :reached(level, _) => @change == 0 and detail.kind is :level and detail.level == level
-    :misplaced(_, _, _) => @change == 0 and detail.kind is :misplaced
-    :cleared(_) => @change == 0 and detail.kind is :cleared
+    :misplaced(mg, _, _) => @change == 0 and detail.kind is :misplaced and detail.grams?.units == mg
+    :cleared(mg) => @change == 0 and detail.kind is :cleared and detail.grams?.units == mg
     :ordered(order, quantity) => @change == 0
       and detail == Detail { kind: :ordered, order, quantity }
     :cancelled(order, quantity) => @change == 0

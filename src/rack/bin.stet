@@ -9,7 +9,7 @@ import ./handfuls { Handfuls, Missing }
 import ./level { Level }
 import ./origin { Origin, Suspects, max_leftovers }
 import ./part_weight
-import ./report { Delivery, Report, has_no_procurement, level_after, total_change }
+import ./report { Delivery, Report, has_no_procurement, level_after, total_change, total_stray_mg }
 import ./sightings { Sighting, Sightings }
 import ./stock { Stock }
 
@@ -52,6 +52,8 @@ pub spec fn Bin.change_since_opening(self) -> Int {
   if @stock is some(stock) { stock.count.best - stock.opening } else { 0 }
 }
 
+pub spec fn Bin.stray_mg(self) -> Int { @stock?.strays.mg.best else 0 }
+
 // Whether it has the same name as it had, and if it had an opening count, the same one.
 pub spec fn Bin.continues(self, was: Bin) -> Bool {
   @name == was.name and (was.stock is none or @stock?.opening == was.stock?.opening)
@@ -62,6 +64,7 @@ pub fn Bin.observe(edit self, reading_mg: Int) -> Estimate? { @gauge.observe(rea
 
 pub fn Bin.weigh(edit self, step_mg: Estimate, suspects: Suspects, now: Size) -> List<Report> {
   claim @change_since_opening() == (old self).change_since_opening() + total_change(result)
+  claim @stray_mg() == (old self).stray_mg() + total_stray_mg(result)
   claim @level == level_after(old @level, result)
   claim has_no_procurement(result)
   claim if @stock is not none and @gauge.is_settled() { @stock_before(now) == old @stock }
@@ -84,6 +87,7 @@ pub fn Bin.learn(
 ) -> List<Report> {
   claim @change_since_opening()
     == (old self).change_since_opening() + if succeeds { total_change(result) } else { 0 }
+  claim @stray_mg() == (old self).stray_mg() + if succeeds { total_stray_mg(result) } else { 0 }
   claim @level == if succeeds { level_after(old @level, result) } else { old @level }
   claim if old @gauge.is_settled()
       and (no_strays or not (old self).shows_strays())
@@ -118,6 +122,7 @@ pub fn Bin.learn(
 pub fn Bin.recount(edit self, count: HandCount, no_strays: Bool) -> List<Report> {
   claim @change_since_opening()
     == (old self).change_since_opening() + if succeeds { total_change(result) } else { 0 }
+  claim @stray_mg() == (old self).stray_mg() + if succeeds { total_stray_mg(result) } else { 0 }
   claim @level == if succeeds { level_after(old @level, result) } else { old @level }
   claim if succeeds { has_no_procurement(result) }
   claim every real: Contents {
@@ -176,6 +181,7 @@ pub fn Bin.stock_before(self, tick: Size) -> Stock? {
 pub fn Bin.receive(edit self, delivery: Delivery, gained_at: Size) -> List<Report> {
   claim @change_since_opening()
     == (old self).change_since_opening() + if succeeds { total_change(result) } else { 0 }
+  claim @stray_mg() == (old self).stray_mg() + if succeeds { total_stray_mg(result) } else { 0 }
   claim if succeeds { @level == level_after(old @level, result) } else { self == old self }
   claim if succeeds {
     result.first() is some(:received(told, _))
@@ -251,6 +257,7 @@ fn with_level(
   reorder_at: HandCount,
 ) -> List<Report> {
   claim total_change(result) == total_change(old reports)
+  claim total_stray_mg(result) == total_stray_mg(old reports)
   claim if (old reports).all(report => report is not :reached(_, _)) {
     level == level_after(old level, result)
   }

@@ -2,7 +2,7 @@
 import shared_state { Table, Visitor }
 import ./level { Level }
 import ./orders { Order, Orders, outstanding_in }
-import ./report { Delivery, Report, level_after, total_change }
+import ./report { Delivery, Report, level_after, total_change, total_stray_mg }
 
 // `bin` is a position in the rack.
 pub data Event { tick: Size, bin: Size, report: Report }
@@ -62,6 +62,11 @@ pub spec fn Journal.total_for(self, bin: Int) -> Int {
   @history.sum(event => if event.bin == bin { event.report.change() } else { 0 })
 }
 
+// The weight that a bin has reported as misplaced, less what it has reported as cleared.
+pub spec fn Journal.stray_mg_for(self, bin: Int) -> Int {
+  @history.sum(event => if event.bin == bin { event.report.stray_change_mg() } else { 0 })
+}
+
 // How many of a bin's events are about anything but its level.
 pub spec fn Journal.stock_events_for(self, bin: Int) -> Int {
   @history.count(event => event.bin == bin and event.report is not :reached(_, _))
@@ -78,6 +83,7 @@ pub spec fn Journal.level_for(self, bin: Int) -> Level { last_level(@history, bi
 
 pub spec fn Journal.says_the_same_of(self, bin: Int, was: Journal) -> Bool {
   @total_for(bin) == was.total_for(bin)
+    and @stray_mg_for(bin) == was.stray_mg_for(bin)
     and @level_for(bin) == was.level_for(bin)
     and @stock_events_for(bin) == was.stock_events_for(bin)
     and @outstanding_for(bin) == was.outstanding_for(bin)
@@ -95,6 +101,11 @@ pub fn Journal.record(edit self, tick: Size, bin: Size, reports: [Report]) {
   claim every other: Int {
     @total_for(other)
       == (old self).total_for(other) + if other == bin { total_change(reports) } else { 0 }
+  }
+
+  claim every other: Int {
+    @stray_mg_for(other)
+      == (old self).stray_mg_for(other) + if other == bin { total_stray_mg(reports) } else { 0 }
   }
 
   claim every other: Int {
@@ -126,6 +137,7 @@ pub fn Journal.open_order(edit self, tick: Size, bin: Size, quantity: Size) {
   claim @orders.all == old @orders.all + [Order { bin, tick, quantity }]
   claim every other: Int {
     @total_for(other) == (old self).total_for(other)
+      and @stray_mg_for(other) == (old self).stray_mg_for(other)
       and @level_for(other) == (old self).level_for(other)
       and @stock_events_for(other)
         == (old self).stock_events_for(other) + if other == bin { 1 } else { 0 }

@@ -9,7 +9,7 @@ import ./estimate { Estimate }
 import ./handfuls { Missing }
 import ./journal { Journal, times_received }
 import ./origin { Suspects }
-import ./report { Delivery, Report, has_no_procurement, level_after, total_change }
+import ./report { Delivery, Report, has_no_procurement, level_after, total_change, total_stray_mg }
 import ./sightings { Sighting }
 
 pub type Rack {
@@ -21,6 +21,12 @@ pub type Rack {
   claim every position: Int {
     @journal.total_for(position)
       == if 0 <= position < @bins.size { @bins[position].change_since_opening() } else { 0 }
+  }
+
+  // **Strays.** A bin's misplaced weight less its cleared weight is the weight of its strays.
+  claim every position: Int {
+    @journal.stray_mg_for(position)
+      == if 0 <= position < @bins.size { @bins[position].stray_mg() } else { 0 }
   }
 
   // **Low bins.** A bin's level is the one that was last reported, so no alert is missed.
@@ -104,6 +110,7 @@ fn publish(edit journal: Journal, tick: Size, position: Size, bin: Bin, reports:
   spec was = old journal
   claim was.history.is_prefix_of(journal.history)
   claim journal.total_for(position) == was.total_for(position) + total_change(reports)
+  claim journal.stray_mg_for(position) == was.stray_mg_for(position) + total_stray_mg(reports)
   claim journal.level_for(position) == level_after(was.level_for(position), reports)
   claim every other: Int { other == position or journal.says_the_same_of(other, was) }
 

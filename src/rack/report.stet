@@ -69,6 +69,19 @@ pub spec fn has_no_procurement(reports: [Report]) -> Bool {
 
 pub spec fn total_change(reports: [Report]) -> Int { reports.sum(report => report.change()) }
 
+// How much this changed the weight of the bin's strays.
+pub spec fn Report.stray_change_mg(self) -> Int {
+  match self {
+    :misplaced(mg, _, _) => mg
+    :cleared(mg) => -mg
+    else => 0
+  }
+}
+
+pub spec fn total_stray_mg(reports: [Report]) -> Int {
+  reports.sum(report => report.stray_change_mg())
+}
+
 // The level that a client would have on its books after these reports.
 pub spec fn level_after(before: Level, reports: [Report]) -> Level {
   claim if reports.all(report => report is not :reached(_, _)) { result == before }

@@ -7,7 +7,7 @@ import ./explanation
 import ./gauge { is_one_touch, max_drift_in, usual_margin_mg }
 import ./origin { Origin, Suspects }
 import ./part_weight { PartWeight }
-import ./report { Delivery, Gain, Report, has_no_procurement, total_change }
+import ./report { Delivery, Gain, Report, has_no_procurement, total_change, total_stray_mg }
 import ./strays { Strays }
 
 pub type Stock {
@@ -82,8 +82,12 @@ pub fn Stock.weigh(
   suspects: Suspects = Suspects {},
 ) -> List<Report> {
   claim @count.best == old @count.best + total_change(result)
+  claim @strays.mg.best == old @strays.mg.best + total_stray_mg(result)
   claim result.all(report => report is not :reached(_, _))
   claim has_no_procurement(result)
+
+  // **Receiving.** A gain has only one event that it could be received by.
+  claim result.count(report => report is :added(_, _) | :misplaced(_, _, _)) <= 1
 
   // **Drift.** A step that may be nothing is never reported.
   claim if step_mg.low <= 0 <= step_mg.high { result.is_empty() }
@@ -250,6 +254,7 @@ fn stray_reports(gained_mg: Int, source: Origin? = none, gain: Gain? = none) -> 
 // Starts again from a new sample, which is all that the bin holds.
 pub fn Stock.relearn(edit self, part_weight: PartWeight, count: Quantity) -> List<Report> {
   claim @count.best == old @count.best + total_change(result)
+  claim @strays.mg.best == old @strays.mg.best + total_stray_mg(result)
 
   @part_weight = part_weight
   @set_by_hand(count, Strays())
@@ -264,6 +269,10 @@ pub fn Stock.recount(
   net_mg: Estimate,
 ) -> List<Report> {
   claim @count.best == old @count.best + if succeeds { total_change(result) } else { 0 }
+  claim if succeeds {
+    @strays.mg.best == old @strays.mg.best + total_stray_mg(result)
+  }
+
   claim if succeeds { @count == exactly(count) } else { self == old self }
 
   // **Ranges.** A true count is always accepted, and leaves the strays' real weight in range.
@@ -312,6 +321,10 @@ fn Stock.set_by_hand(edit self, count: HandCount, strays: Strays) -> List<Report
 // Takes it that the delivery, and nothing else, has gone in since `before`.
 pub fn Stock.confirm_gain(edit self, before: Stock, delivery: Delivery) -> List<Report> {
   spec count = delivery.count
+  claim if succeeds {
+    @strays.mg.best == old @strays.mg.best + total_stray_mg(result)
+  }
+
   claim if succeeds {
     @count.best == old @count.best + total_change(result)
   } else {

@@ -10,8 +10,13 @@ pub type Strays {
   pub readonly mg: Estimate,
   kind: PartWeight? = none,  // none unless they all seem to be the same part
 }
+  claim @mg.best >= 0
 
-pub fn Strays.new(mg: Estimate = exactly(0)) -> Strays { Strays { mg } }
+pub fn Strays.new(mg: Estimate = exactly(0)) -> Strays {
+  require mg.best >= 0
+
+  Strays { mg }
+}
 
 // If this is false and `mg.high` is above zero, they're only possible.
 pub fn Strays.are_likely(self) -> Bool { @mg.best > 0 }
@@ -35,6 +40,8 @@ pub fn Strays.could_weigh(self, mg: Estimate) -> Bool {
 }
 
 pub fn Strays.add(edit self, mg: Estimate, kind: PartWeight?) {
+  require mg.best >= 0
+
   if mg.high == 0 { return }
   @kind = if @mg.high == 0 or @kind == kind { kind } else { none }
   @mg = @mg.plus(mg)
