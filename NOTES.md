@@ -31,7 +31,7 @@
 - After a recount that's outside the bin's range, it may hold as many strays as its weight could hide. Withdrawals that could be those are ranges, until a `recount` with `no_strays`.
 - A `put` uses parts that were lately taken: a whole handful of just that many if there is one, or else the latest ones, and then new ones.
 - A part is missing if it was taken in the last five minutes, from any of its bins, and hasn't turned up. An origin's `evidence` is about one bin, so parts that were gathered from several may be `weight_only`.
-- A handful is all back only once its count or its weight rules out that a whole part is left. So one that was taken during a long lean, or was too large to count exactly and went back in many pieces, may leave a few parts missing for the rest of its five minutes.
+- A handful is all back only once its count or its weight rules out that a whole part is left. So one that was taken during a long lean, or was too large to count exactly and went back in so many pieces that drift could hide a part, may leave a few parts missing for the rest of its five minutes.
 - Parts that turned up in a wrong bin are missing again once that bin loses weight that may be them. That lasts until five minutes after their part was last taken from its own bins, and they're never a `same_handful` by themselves.
 - A gain's range allows for parts that were taken up to five minutes before its bin was first disturbed. Its kind and origin go by the five minutes before the bin settled.
 - Weight that seems to turn up, but could be another missing part, is still allowed for in ranges, for as long as any of its part is missing. Nothing turns up in a bin that isn't learned.

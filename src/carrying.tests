@@ -52,6 +52,18 @@ test "new screws aren't doubted if they outweigh the bolts that are still out" {
   expect bench.bin("A").count == 20 + screws
 }
 
+test "a handful that was too large to count exactly is all back when its weight is" {
+  var bench = three_bins(100)
+
+  // As the scales cool, 55 returns weigh so little that one bolt may be left.
+  (celsius, returned, low) =
+    each((20, 55, 22), (80, 55, 22), (-40, 55, 20), (20, 54, 20), (80, 54, 20), (-40, 54, 20))
+  bench.send("temperature", "\"celsius\":{celsius}")
+  bench.take_and_put_back("B", 55, singly: returned)
+  bench.act("A", "put", 2)
+  expect bench.span("A") == (low, 22)
+}
+
 test "five washers are allowed for after 15 have gone back one at a time" {
   var bench = three_bins(20)
   bench.send("add_part", `"part":"washer","grams":0.5`)

@@ -11,9 +11,9 @@ pub fn Amount.new(mg: Estimate, part_weight: PartWeight) -> Amount {
 
 pub fn Amount.is_surely_some(self) -> Bool { @count.low > 0 or @mg.low > 0 }
 
-// This is false if it's only a doubt, and too small for a whole part.
-pub fn Amount.may_be_some(self, part_weight: PartWeight) -> Bool {
-  @is_surely_some() or (@count.high > 0 and part_weight.most_within(@mg.high) > 0)
+// This is false if it's only a doubt, and too small for a whole part once `noise_mg` is left out.
+pub fn Amount.may_be_some(self, part_weight: PartWeight, noise_mg: Int = 0) -> Bool {
+  @is_surely_some() or (@count.high > 0 and part_weight.most_within(@mg.high - noise_mg) > 0)
 }
 
 pub fn Amount.could_be(self, other: Amount) -> Bool {

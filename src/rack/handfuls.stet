@@ -1,22 +1,29 @@
 // What has been taken from a bin lately, and hasn't been seen since.
-import /src/datasheet { tick_ms }
+import /src/datasheet { max_noise_mg, tick_ms }
 import ./amount { Amount }
 import ./origin { Evidence, max_leftovers }
 import ./part_weight { PartWeight }
 
 const memory_ticks = 5m.ms() / tick_ms
 
-// How much of one part is missing. `unsure` did turn up, but may have been another part.
-pub data Missing { unseen: Amount = Amount {}, unsure: Amount = Amount {} }
+// How much of one part is missing.
+pub data Missing {
+  unseen: Amount = Amount {},
+  unsure: Amount = Amount {},  // what did turn up, but may have been another part
+  gains: Size = 0,             // how many gains the rest turned up in
+}
 
 pub fn Missing.add(edit self, other: Missing) {
   @unseen = @unseen.plus(other.unseen)
   @unsure = @unsure.plus(other.unsure)
+  @gains += other.gains
 }
 
 // Any doubt ends once all of the part seems to have turned up, and no whole one can be left.
 pub fn Missing.covers(self, found: Amount, part_weight: PartWeight) -> Bool {
-  @unseen.may_be_some(part_weight) and @unseen.plus(@unsure).could_include(found)
+  // Drift adds up over many gains, but their noise averages out.
+  noise_mg = @gains * 2 * max_noise_mg
+  @unseen.may_be_some(part_weight, noise_mg) and @unseen.plus(@unsure).could_include(found)
 }
 
 pub type Source =
@@ -29,6 +36,7 @@ data Handful {
   taken: Amount,
   unseen: Amount,  // what hasn't turned up, even once it's taken as found
   unsure: Amount = Amount {},
+  gains: Size = 0,
   is_found: Bool = false,
   taken_at: Size,
 }
@@ -51,6 +59,7 @@ fn Handful.reduce(edit self, found: Amount, is_sure: Bool) -> Amount {
   if @unseen.count.high == 0 and not @unseen.is_surely_some() { return found }
   if not is_sure { @unsure = @unsure.plus(found.at_most(@unseen)) }
   surplus = found.less(@unseen)
+  if found.mg.low > 0 and surplus.mg.low == 0 { @gains += 1 }  // A gain counts where it runs out.
   @unseen = @unseen.less(found)
   surplus
 }
@@ -80,7 +89,7 @@ pub fn Handfuls.perhaps_missing(self, since: Size) -> Missing {
   var missing = Missing {}
   for handful in @oldest_first.value {
     if not handful.is_recent(since) { continue }
-    missing.add(Missing { unseen: handful.unseen, unsure: handful.unsure })
+    missing.add(Missing { unseen: handful.unseen, unsure: handful.unsure, gains: handful.gains })
   }
 
   missing
@@ -91,7 +100,7 @@ pub fn Handfuls.reported_missing(self, now: Size) -> Missing {
   var missing = Missing {}
   for handful in @oldest_first.value {
     if not handful.is_recent(now) or handful.source is :doubtful { continue }
-    missing.add(Missing { unseen: handful.unseen })
+    missing.add(Missing { unseen: handful.unseen, gains: handful.gains })
   }
 
   missing
