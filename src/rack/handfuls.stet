@@ -108,21 +108,22 @@ pub fn Handfuls.reported_missing(self, now: Size) -> Missing {
 
 // Why a gain that weighs like some of the bin's parts may be them, and when they were taken.
 pub fn Handfuls.evidence_for(self, found: Amount, now: Size) -> (Evidence, Size?) {
-  recent = @oldest_first.value.filter(handful => handful.is_sought(now))
-  var missing = Amount {}
-  for handful in recent { missing = missing.plus(handful.rest()) }
+  var missing = Amount {}, all_withdrawn = true
+  var latest: Size? = none, latest_match: Size? = none
+  for handful in @oldest_first.value {
+    if not handful.is_sought(now) { continue }
+    missing = missing.plus(handful.rest())
+    latest = handful.taken_at
+    if handful.source is not :withdrawn {
+      all_withdrawn = false
+    } else if handful.matches(found) {
+      latest_match = handful.taken_at
+    }
+  }
 
   if not missing.could_include(found) { return (:weight_only, none) }
-  if recent.last_where(handful => handful.matches(found) and handful.source is :withdrawn)
-      is some(same) {
-    return (:same_handful, same.taken_at)
-  }
-
-  latest = recent.last()?.taken_at
-  if found.mg.allows(missing.mg.best) and recent.all(handful => handful.source is :withdrawn) {
-    return (:same_handful, latest)
-  }
-
+  if latest_match is not none { return (:same_handful, latest_match) }
+  if all_withdrawn and found.mg.allows(missing.mg.best) { return (:same_handful, latest) }
   (if found.count.low <= max_leftovers { :leftovers } else { :recent_withdrawal }, latest)
 }
 

@@ -7,27 +7,29 @@ import ./part_weight { PartWeight }
 
 pub data Sighting { part: Name, part_weight: PartWeight, amount: Amount }
 
-// Every request and tick copies the bins, so their copies share this list.
-pub type Sightings { one_per_part: Frozen<List<Sighting>> }
+// Every request and tick copies the bins, so their copies share this list, and most have none.
+pub type Sightings { one_per_part: Frozen<List<Sighting>>? }
 
-pub fn Sightings.new(take one_per_part: List<Sighting> = []) -> Sightings {
-  Sightings { one_per_part: Frozen.of(one_per_part) }
+pub fn Sightings.new(take sightings: List<Sighting> = []) -> Sightings {
+  Sightings { one_per_part: if sightings.is_empty() { none } else { Frozen.of(sightings) } }
 }
 
-pub fn Sightings.add(edit self, new: Sighting) {
-  @one_per_part.edit_value(sightings => {
-    if edit sightings.first_where(one => one.part == new.part) is some(same) {
-      same.amount = same.amount.plus(new.amount)
-    } else {
-      sightings.push(new)
-    }
-  })
+pub fn Sightings.add(edit self, sighting: Sighting) {
+  var sightings: List<Sighting> = @one_per_part?.value else []
+  if edit sightings.first_where(one => one.part == sighting.part) is some(same) {
+    same.amount = same.amount.plus(sighting.amount)
+  } else {
+    sightings.push(sighting)
+  }
+
+  self = Sightings(sightings)
 }
 
 // Takes a loss off every part, since it could be any of them. Returns what may have left of each.
 pub fn Sightings.remove(edit self, mg: Estimate) -> List<Sighting> {
+  sightings = @one_per_part else return []
   var gone = List<Sighting>(), kept = List<Sighting>()
-  for seen in @one_per_part.value {
+  for seen in sightings.value {
     lost = Amount(mg, seen.part_weight)
     gone.push(Sighting { ..seen, amount: seen.amount.at_most(lost) })
     rest = seen.amount.less(lost)
