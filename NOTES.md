@@ -35,7 +35,7 @@
 - Parts that turned up in a wrong bin are missing again once that bin loses weight that may be them. That lasts until five minutes after their part was last taken from its own bins, and they're never a `same_handful` by themselves.
 - A gain's range allows for parts that were taken up to five minutes before its bin was first disturbed. Its kind and origin go by the five minutes before the bin settled.
 - Weight that seems to turn up, but could be another missing part, is still allowed for in ranges, for as long as any of its part is missing. Nothing turns up in a bin that isn't learned.
-- A gain that fits the bin's own parts, and also another bin's whole handful, is reported as misplaced, unless at least that much of the bin's own part is missing, not counting weight that was reported as `cleared`. One that could be any number of another part that's missing is an addition, and so is one that could be up to ten parts from a bin that's still being disturbed. In each case the range allows for both.
+- A gain that fits the bin's own parts, and also another bin's whole handful, is reported as misplaced, unless at least that much of the bin's own part is missing, not counting weight which that part's bins reported as `cleared`. One that could be any number of another part that's missing is an addition, and so is one that could be up to ten parts from a bin that's still being disturbed. In each case the range allows for both.
 - Misplaced parts count as one kind only if no other part fits, among the missing parts if one bin is short of that much. Otherwise any withdrawal that could be them is a range, and they leave about 0.3 g of doubt behind each time they come and go. Once that adds up to one of the bin's own parts, small withdrawals are ranges, until a `recount` with `no_strays`.
 - Strays that are tipped out among many of a bin's own parts are cleared only if its net weight, with all its doubt, rules them out. Otherwise it takes a `recount` with `no_strays`.
 - A low bin stays low while its estimate is at or below the reorder point, even if its range widens. `low_only` includes `maybe_low`.
