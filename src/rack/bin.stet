@@ -2,6 +2,7 @@
 import /src/refusal { Refusal }
 import /src/units { HandCount, Name, Quantity, Tolerance }
 import ./amount { Amount }
+import ./belief { Belief }
 import ./contents { Contents }
 import ./estimate { Estimate }
 import ./gauge { Gauge }
@@ -50,6 +51,10 @@ pub fn Bin.new(name: Name, part: Name, reading_mg: Int) -> Bin {
 // How far the count is from the opening count.
 pub spec fn Bin.change_since_opening(self) -> Int {
   if @stock is some(stock) { stock.count.best - stock.opening } else { 0 }
+}
+
+pub spec fn Bin.belief(self, stock_events: Int) -> Belief {
+  Belief { gauge: @gauge, stock: @stock, stock_events }
 }
 
 pub spec fn Bin.stray_mg(self) -> Int { @stock?.strays.mg.best else 0 }
@@ -190,6 +195,11 @@ pub fn Bin.receive(edit self, delivery: Delivery, gained_at: Size) -> List<Repor
       and every at in 1..result.size {
         result[at] is :misplaced(_, _, none) | :cleared(_) | :reached(_, _)
       }
+  }
+
+  claim if succeeds {
+    @belief(0)
+      .takes_delivery((old self).belief(0), (old self).stock_before(gained_at), delivery.count)
   }
 
   before = @stock_before(gained_at) else return [:received(delivery, 0)]

@@ -79,8 +79,7 @@ pub fn Rack.position_of(self, name: Name) -> Size {
 spec fn Rack.belief(self, position: Int) -> Belief {
   require 0 <= position < @bins.size
 
-  bin = @bins[position]
-  Belief { gauge: bin.gauge, stock: bin.stock, stock_events: @journal.stock_events_for(position) }
+  @bins[position].belief(@journal.stock_events_for(position))
 }
 
 spec fn Rack.needed_its_orders_since(self, was: Rack) -> Bool {
