@@ -1,25 +1,17 @@
 # Notes
 
-## Open questions
-- Should a run of picks with no pause be exempt from rule 14, as a lean is? I took it that it should, if it lasts over about five seconds, because the rack can't tell the two apart and a lean's drift must never be booked. So the estimate of a bin that's mostly used in that way can still creep.
-
 ## Rules that must always hold
-1. Slow drift never becomes a withdrawal, and neither does a bump or a lean.
-2. A bin's opening count plus its reported changes equals its current count.
-3. Zeroing a bin that's believed to hold stock is refused, whatever I add to the request.
+1. Slow drift never becomes a withdrawal, and neither does a bump or a lean. None of them ever orders anything.
+2. The events add up to what the rack shows. A bin's opening count plus its reported changes is its current count, and its `misplaced` grams less its `cleared` grams are its `stray_grams`. I can rebuild every order from the events alone, and a bin's `on_order` is the sum of its orders' `outstanding`.
+3. Zeroing a bin that's believed to hold stock is refused, whatever I add to the request. Unless I vouch for it, the rack never zeroes away more than a gram, or learns from a bin that it believes holds strays.
 4. A count that's too uncertain to trust is given as a range, and the real count is inside it.
-5. When I poll, I miss no change and get none under two numbers.
-6. A request that I send again because its reply was lost is carried out only once.
-7. However many parts I carry from their own bin to a wrong one within five minutes, that bin's real count is in its range, apart from the limits that README.md gives.
-8. The rack never learns from a bin that it believes holds strays, or zeroes away more than a gram, unless I vouch for it.
-9. With ordering on, I never see a learned bin's position at or below its reorder point, and no order opens while it's above. So drift, bumps, leans and retries never order anything.
-10. A bin's `on_order` is the sum of its orders' `outstanding`, and I can rebuild every order from the events alone. No gain is received twice.
-11. A true `receive` never widens a range. It keeps the real count in range, if the rack was right about the bin before the gain.
-12. With ordering on, no reported withdrawal leaves a cautious bin perhaps empty with nothing on order.
-13. Being cautious changes no count, range or level, and a bin that isn't cautious orders by its estimate.
-14. A bin that has only ever had its own parts put in and taken out keeps its estimate close to its weight, however long it's used. Drift that bumps or leans may have hidden is exempt.
-15. A part that I'm still carrying is allowed for throughout its five minutes, however the rest of its handful got home.
-16. A bin's `misplaced` grams less its `cleared` grams are its `stray_grams`.
+5. Parts that I take from their own bin are allowed for throughout their five minutes. However many of them I put in a wrong bin, and however the rest of their handful got home, that bin's real count is in its range, apart from the limits that README.md gives.
+6. When I poll, I miss no change and get none under two numbers.
+7. A request that I send again because its reply was lost is carried out only once, so a retry never orders anything.
+8. With ordering on, I never see a learned bin's position at or below its reorder point, and no order opens while it's above.
+9. With ordering on, no reported withdrawal leaves a cautious bin perhaps empty with nothing on order. Being cautious changes no count, range or level.
+10. No gain is received twice. A true `receive` never widens a range, and it keeps the real count in range if the rack was right about the bin before the gain.
+11. A bin that has only ever had its own parts put in and taken out keeps its estimate close to its weight, however long it's used. Drift is exempt if it may have been hidden by bumps, by leans, or by a run of picks with no pause that lasted over about five seconds.
 
 ## Other rules
 - There's room for 1,000 parts, 500 bins of 100 kg each, and 500,000 commands with ids in a minute.
