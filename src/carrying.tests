@@ -1,5 +1,5 @@
 // Parts that are still being carried when the rest of their handful has gone home.
-import ./bench { Bench }
+import ./bench { Bench, Range }
 
 // A has 20 screws, B has this many bolts and C has 20 nuts. A is cautious, with a target of 30.
 fn three_bins(bolts: Int, reorder_at: Int = 10) -> Bench {
@@ -102,6 +102,18 @@ test "eleven bolts are allowed for after the twelfth is fished out of the nuts a
   expect bench.span("A") == (20, 42)
   bench.act("A", "take", 20)
   expect bench.span("A") == (0, 22) and bench.bin("A").on_order == 30
+}
+
+test "bolts that are fished out of the nuts and put with the screws are allowed for" {
+  var bench = three_bins(20)
+  bench.act("B", "take", 2)
+  for op in ["put", "take"] { bench.move("C", op, 2, "bolt") }
+
+  bench.poll()
+  bench.move("A", "put", 2, "bolt")
+  expect bench.poll().map(event => (event.kind, event.change, event.change_range))
+    == [("addition", 4, some(Range { low: 0, high: 4, estimate: 4 }))]
+  expect bench.bin("A").range == Range { low: 20, high: 24, estimate: 24 }
 }
 
 test "the rest of such a handful is an addition in its own bin" {

@@ -1,4 +1,4 @@
-import ./bench { Bench, Range }
+import ./bench { Bench, Range, SeenOrigin }
 import ./refusal { Refusal }
 
 // ## The simulated shelves
@@ -203,6 +203,16 @@ test "a recount can't be used to zero a full bin" {
   expect bench.on("A", "zero") fails Refusal.holds_stock
 }
 
+test "a recount needs a bin that has settled, and then one that has been learned" {
+  var bench = three_bins()
+  bench.on("D", "add_bin", `"part":"screw"`)
+  bench.on("D", "put", `"count":10`)
+  expect bench.act("D", "recount", 10) fails Refusal.unsettled
+  bench.wait()
+  expect bench.act("D", "recount", each(10, 0)) fails Refusal.not_learned
+  expect bench.news() == ""
+}
+
 test "a recount makes a range exact, unless the bin is too light for it" {
   var bench = screws()
   bench.act("A", "put", 500)
@@ -255,6 +265,14 @@ test "bins are listed in pages, and the low ones can be listed alone" {
   expect bench.list("") == (copy names[..20], some("B19"))
   expect bench.list(`"after":"B19"`) == (["B20", "B21"], none)
   expect bench.list(`"low_only":true`) == (["B21"], none)
+}
+
+test "a bin that isn't learned isn't listed as low, and a page can only follow a real bin" {
+  var bench = three_bins()
+  bench.on("D", "add_bin", `"part":"screw"`)
+  bench.act("D", "put", 10)
+  expect bench.list(each(`"low_only":true`, `"after":"D"`)) == ([], none)
+  expect bench.list(`"after":"Z"`) fails Refusal.no_such_bin
 }
 
 // ## Misplaced parts
@@ -321,6 +339,19 @@ test "strays are traced to the bin that they were just taken from" {
   expect bench.news() == "{source} withdrawal -{taken}, A misplaced from {source} ({evidence})"
   expect bench.send("events").contains(`"part":"nut","count":3,"evidence"`)
   expect bench.bin("A").count == 20
+}
+
+test "up to ten of a larger handful are its leftovers, and more are only a recent withdrawal" {
+  var bench = three_bins()
+  bench.send("add_part", `"part":"bracket","grams":100`)
+  bench.open("D", "bracket", 5)
+  bench.act("N", "take", 15)
+  bench.poll()
+  (count, evidence) = each((10, "leftovers"), (11, "recent_withdrawal"))
+  bench.move("D", "put", count, "nut")
+  expect bench.poll().map(event => (event.bin, event.kind, event.origin))
+    == [("D", "misplaced", some(SeenOrigin { bin: "N", part: "nut", count, evidence }))]
+  expect bench.bin("D").count == 5
 }
 
 test "putting strays back where they belong restores both bins" {
@@ -570,6 +601,27 @@ test "bolts are misplaced if no screws are out, even just after others were fish
   }
 }
 
+test "a return may be called misplaced until its withdrawal is reported, and can be received" {
+  var bench = three_bins()
+  bench.open("B2", "bolt", 20)
+  bench.act("A", "take", 4)
+  bench.poll()
+  bench.on("B", "lean", `"seconds":10`)
+  bench.on("B", "take", `"count":2`)
+  bench.wait(1)
+  bench.on("B2", "put", `"count":2`)
+  bench.wait(15)
+  events = bench.poll()
+  expect events.map(event => (event.bin, event.kind, event.change))
+    == [("B2", "misplaced", 0), ("B", "withdrawal", -2)]
+  expect events[0].origin
+    == SeenOrigin { bin: "A", part: "screw", count: 4, evidence: "same_handful" }
+  expect bench.bin("B2").range == Range { low: 20, high: 22, estimate: 20 }
+
+  bench.receive(events[0].number, 2)
+  expect bench.news() == "B2 received 2, B2 cleared" and bench.bin("B2").count == 22
+}
+
 // ## Careless learning and zeroing
 
 fn Bench.knows_screws(edit self, bin: Str) -> Bool {
@@ -681,4 +733,25 @@ test "an empty bin whose liner was pulled out can be recounted as 0, and then ze
   expect bench.bin("L").count == 0
   expect bench.on("L", "zero") fails Refusal.not_empty
   expect bench.on("L", "zero", `"no_parts":true`) == `{}`
+}
+
+test "a recount of 0 clears the strays of a bin that weighs less than nothing" {
+  var bench = three_bins()
+  bench.send("add_part", `"part":"liner","grams":30`)
+  bench.on("L", "add_bin", `"part":"screw"`)
+  bench.move("L", "put", 1, "liner")
+  bench.on("L", "zero", `"no_parts":true`)
+  for op in ["put", "learn", "take"] { bench.act("L", op, 20) }
+
+  bench.move("L", "take", 1, "liner")
+  bench.poll()
+  bench.move("L", "put", 1, "nut")
+  [gain] = bench.poll()[..] else panic("expected one event")
+  expect gain.kind == "misplaced"
+
+  bench.act("L", "recount", 0)
+  expect bench.poll().map(event => (event.kind, event.change, event.grams))
+    == [("recount", 0, none), ("cleared", 0, gain.grams)]
+  expect bench.bin("L").stray_grams is none
+  expect bench.on("L", "zero") fails Refusal.not_empty
 }

@@ -49,6 +49,14 @@ test "a datagram that isn't a request gets no reply" {
   })
 }
 
+test "a request of 1,024 bytes is answered, and a longer one gets no reply" {
+  with_server(() => {
+    request = `{"op":"bins"}`
+    expect send("ann", request.pad_end(1024)) == `{"ok":true,"result":{"latest":0,"bins":[]}}`
+    expect send("ann", request.pad_end(1025)) == ""
+  })
+}
+
 test "the server stops when it's told to" {
   with_server(() => {
     since = checkpoint()
@@ -112,6 +120,20 @@ test "an id is free again after a minute, and a later command's is still remembe
     for request in [first, second, first] { expect send("ann", request).contains(`"ok":true`) }
 
     expect count_by("peek") == 5
+  })
+}
+
+test "a query is answered afresh, even with an id that it has had before" {
+  with_screws(["--manual-clock"], () => {
+    query = `{"id":"q","op":"bin","bin":"A"}`
+    for (move, count) in [
+      (`{"op":"put","bin":"A","count":10}`, 20),
+      (`{"op":"take","bin":"A","count":3}`, 17),
+    ] {
+      expect send("ann", move) == done
+      expect send("ann", `{"op":"advance","seconds":5}`) == done
+      expect json.parse(send("ann", query)).at("result").at("count").int() == count
+    }
   })
 }
 

@@ -193,6 +193,14 @@ test "an order stays open until it has its quantity, and keeps any more" {
   expect bench.send("cancel_order", `"order":1`) fails Refusal.order_closed
 }
 
+test "a delivery that's received for no order leaves the order open, and can't fill it later" {
+  var bench = awaiting_22()
+  addition = bench.deliver("A", 22)
+  bench.receive(addition, 22)
+  expect bench.bin("A").count == 30 and bench.progress() == ["open, 0 in, 22 to come"]
+  expect bench.receive(addition, 22, 1) fails Refusal.already_received
+}
+
 test "a range orders by its estimate, and only its bin's additions can fill the order" {
   var bench = two_bins()
   bench.act("B", "take", 2)
