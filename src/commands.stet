@@ -49,7 +49,7 @@ data Peeked is Json { count: Int }
 pub fn result_of(state: State, op: Op) -> RawJson {
   match op {
     :peek(args) => json.encode_raw(Peeked { count: state.shelves.peek(args.bin, args.part) })
-    :bin(args) => json.encode_raw(views.of_bin(state.rack, state.rack.position_of(args.bin)))
+    :bin(args) => json.encode_raw(views.of_bin(state.rack, state.rack.index_of(args.bin)))
     :bins(args) => json.encode_raw(views.bins_after(state.rack, args.after, args.low_only))
     :events(args) => json.encode_raw(views.events_after(state.rack, state.run, args.after))
     :orders(args) => json.encode_raw(views.orders_after(state.rack, args.after, args.open_only))

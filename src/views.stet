@@ -63,12 +63,12 @@ pub data BinView is Json {
 
 // Whether this has the bin's name and weight, and once it's learned, its opening count, its count,
 // its level, how it orders and what's on order, and the weight of any strays.
-spec fn BinView.shows(self, rack: Rack, position: Int) -> Bool {
-  bin = rack.bins.get(position) else return false
+spec fn BinView.shows(self, rack: Rack, index: Int) -> Bool {
+  bin = rack.bins.get(index) else return false
   @bin == bin.name
     and @grams.units == bin.gauge.net_mg.best
     and (@stray_grams is not none) == bin.shows_strays()
-    and (@stray_grams?.units else 0) == rack.journal.stray_mg_for(position)
+    and (@stray_grams?.units else 0) == rack.journal.stray_mg_for(index)
     and if bin.stock is some(stock) {
       @opening == stock.opening
         and @counted.value.shows(stock.count)
@@ -77,17 +77,17 @@ spec fn BinView.shows(self, rack: Rack, position: Int) -> Bool {
         and @order_up_to == bin.target
         and @pack == bin.pack
         and @cautious == bin.is_cautious
-        and @on_order == rack.journal.outstanding_for(position)
+        and @on_order == rack.journal.outstanding_for(index)
     } else {
       @opening is none and @counted.value == CountView {} and @level is none
     }
 }
 
-pub fn of_bin(rack: Rack, position: Int) -> BinView {
-  require 0 <= position < rack.bins.size
-  claim result.shows(rack, position)
+pub fn of_bin(rack: Rack, index: Int) -> BinView {
+  require 0 <= index < rack.bins.size
+  claim result.shows(rack, index)
 
-  bin = rack.bins[position]
+  bin = rack.bins[index]
   var view = BinView {
     bin: bin.name,
     part: bin.part,
@@ -104,7 +104,7 @@ pub fn of_bin(rack: Rack, position: Int) -> BinView {
     view.order_up_to = bin.target
     view.pack = bin.pack
     view.cautious = bin.is_cautious
-    view.on_order = rack.journal.orders.on_order(position)
+    view.on_order = rack.journal.orders.on_order(index)
     if stock.strays.are_likely() { view.stray_grams = Grams.units(stock.strays.mg.best) }
   }
 
@@ -114,7 +114,7 @@ pub fn of_bin(rack: Rack, position: Int) -> BinView {
 // These counts include every event up to `latest`. `next` is the following page's `after`.
 pub data BinPage is Json { latest: Int, bins: List<BinView>, next: Name? }
 
-// The positions in `from..to` of the bins that are asked for.
+// The indexes in `from..to` of the bins that are asked for.
 spec fn listed_bins(rack: Rack, from: Int, to: Int, low_only: Bool) -> List<Int> {
   range_list(from, to).filter(at => not low_only or rack.bins.get(at)?.level != :stocked)
 }
@@ -132,7 +132,7 @@ pub fn bins_after(rack: Rack, after: Name?, low_only: Bool) -> BinPage {
       and if rest.size > 20 { result.next == result.bins[19].bin } else { result.next is none }
   }
 
-  start = if after is some(name) { rack.position_of(name) + 1 } else { 0 }
+  start = if after is some(name) { rack.index_of(name) + 1 } else { 0 }
   var wanted = List<Int>()
   for at in start..rack.bins.size {
     invariant wanted == listed_bins(rack, start, at, low_only)
@@ -187,7 +187,7 @@ data OriginView { bin: Name, part: Name, counted: Flat<CountView>, evidence: Evi
 
 fn of_origin(rack: Rack, source: Origin) -> OriginView {
   OriginView {
-    bin: rack.bins[source.position].name,
+    bin: rack.bins[source.bin].name,
     part: source.part,
     counted: Flat(of_count(source.count)),
     evidence: source.evidence,

@@ -1,4 +1,5 @@
-// What the rack believes about one bin. Each method that changes it returns the reports to publish.
+// What the rack believes about one bin, and how it orders. A method that can change its count, its
+// strays or its level returns reports, which the rack has to publish.
 import /src/refusal { Refusal }
 import /src/units { HandCount, Name, Quantity, Tolerance }
 import ./amount { Amount }
@@ -197,9 +198,12 @@ pub fn Bin.receive(edit self, delivery: Delivery, gained_at: Size) -> List<Repor
       }
   }
 
+  // A belief includes how many events the bin has had, which only the rack knows. This rule doesn't
+  // look at that, so any number will do.
+  spec any_events = 0
   claim if succeeds {
-    @belief(0)
-      .takes_delivery((old self).belief(0), (old self).stock_before(gained_at), delivery.count)
+    was = (old self).belief(any_events)
+    @belief(any_events).takes_delivery(was, (old self).stock_before(gained_at), delivery.count)
   }
 
   before = @stock_before(gained_at) else return [:received(delivery, 0)]
@@ -231,7 +235,7 @@ fn check_target(target: HandCount, reorder_at: HandCount) {
   if 0 < target <= reorder_at { fail Refusal.target_too_low }
 }
 
-// The parts that its position counts, besides those on order.
+// A bin orders by its position, which is these parts plus those on order.
 spec fn Bin.on_hand(self) -> Int {
   stock = @stock else return 0
   if @is_cautious { stock.fewest_left } else { stock.count.best }
@@ -254,9 +258,9 @@ pub fn Bin.quantity_to_order(self, on_order: Int) -> Size? {
   claim if result is some(quantity) { @needs(quantity, on_order) } else { not @is_short(on_order) }
 
   stock = try @stock
-  stock_position = on_order + if @is_cautious { stock.fewest_left } else { stock.count.best }
-  if @target == 0 or stock_position > @reorder_at { return none }
-  (@target - stock_position).round_up(@pack)
+  position = on_order + if @is_cautious { stock.fewest_left } else { stock.count.best }
+  if @target == 0 or position > @reorder_at { return none }
+  (@target - position).round_up(@pack)
 }
 
 // Updates the level, and if it has changed, adds a report of that to the others.
@@ -315,14 +319,14 @@ pub fn Bin.note_turned_up(edit self, found: Amount, is_sure: Bool, now: Size) ->
 
 // Returns none if the weight can't be this bin's parts. `missing` is from all of its part's
 // bins.
-pub fn Bin.as_origin(self, position: Size, mg: Estimate, missing: Missing, now: Size) -> Origin? {
+pub fn Bin.as_origin(self, index: Size, mg: Estimate, missing: Missing, now: Size) -> Origin? {
   weight = try @stock?.part_weight
   count = try weight.count_in(mg)
   (evidence, taken_at) = @handfuls.evidence_for(Amount { count, mg }, now)
   is_missing = missing.covers(Amount { count, mg }, weight)
   is_pending = count.low <= max_leftovers and @gauge.may_hide_loss()
   Origin {
-    position,
+    bin: index,
     part: @part,
     part_weight: weight,
     count,

@@ -4,22 +4,22 @@ import ./level { Level }
 import ./orders { Order, Orders, outstanding_in }
 import ./report { Delivery, Report, level_after, total_change, total_stray_mg }
 
-// `bin` is a position in the rack.
+// `bin` is an index in the rack.
 pub data Event { tick: Size, bin: Size, report: Report }
 
 spec fn Event.parts_for(self, order: Int) -> Int {
   if @report is :received(delivery, _) and delivery.order == order { delivery.count } else { 0 }
 }
 
-pub spec fn times_received(events: [Event], gain: Int) -> Int {
-  events.count(event => event.report.receives(gain))
+pub spec fn times_received(events: [Event], event_number: Int) -> Int {
+  events.count(event => event.report.receives(event_number))
 }
 
 pub type Journal {
   events: Table<Int, Event> = Table(),                            // by number
   pub readonly history: ProofOnly<List<Event>> = proof_only([]),  // for claims to read
   pub readonly orders: Orders = Orders(),
-  deliveries: Table<Int, Delivery> = Table(),  // by their gains' numbers
+  deliveries: Table<Int, Delivery> = Table(),  // by the numbers of their gains' events
 }
   // **Polling.** The stored events are the history, numbered from 1 with no gaps.
   claim @events.size() == @history.size
@@ -44,8 +44,8 @@ pub type Journal {
       == @history.any(event => event.report is :cancelled(order, _) and order == number)
   }
 
-  claim every gain: Int {
-    @deliveries.has(gain) == (times_received(@history, gain) > 0)
+  claim every event_number: Int {
+    @deliveries.has(event_number) == (times_received(@history, event_number) > 0)
   }
 
   // No event is ever changed, removed or given another number.
@@ -119,9 +119,10 @@ pub fn Journal.record(edit self, tick: Size, bin: Size, reports: [Report]) {
     }
   }
 
-  claim every gain: Int {
-    times_received(@history, gain)
-      == times_received(old @history, gain) + reports.count(report => report.receives(gain))
+  claim every event_number: Int {
+    times_received(@history, event_number)
+      == times_received(old @history, event_number)
+        + reports.count(report => report.receives(event_number))
   }
 
   claim @orders.all.size == old @orders.all.size
@@ -143,8 +144,8 @@ pub fn Journal.open_order(edit self, tick: Size, bin: Size, quantity: Size) {
         == (old self).stock_events_for(other) + if other == bin { 1 } else { 0 }
   }
 
-  claim every gain: Int {
-    times_received(@history, gain) == times_received(old @history, gain)
+  claim every event_number: Int {
+    times_received(@history, event_number) == times_received(old @history, event_number)
   }
 
   @append(Event { tick, bin, report: :ordered(@orders.latest() + 1, quantity) })
@@ -173,10 +174,10 @@ pub fn Journal.event(self, number: Int) -> read Event {
   @events.get(number) else panic("the numbers have no gaps")
 }
 
-pub fn Journal.is_received(self, gain: Int) -> Bool {
-  claim result == (times_received(@history, gain) > 0)
+pub fn Journal.is_received(self, event_number: Int) -> Bool {
+  claim result == (times_received(@history, event_number) > 0)
 
-  @deliveries.has(gain)
+  @deliveries.has(event_number)
 }
 
 pub fn Journal.visit_tables(edit self, edit visitor: Visitor) {

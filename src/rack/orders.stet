@@ -2,7 +2,7 @@
 import shared_state { Table, Visitor }
 import ./report { Report }
 
-// `bin` is a position in the rack, and `tick` is when the order was opened.
+// `bin` is an index in the rack, and `tick` is when the order was opened.
 pub data Order {
   bin: Size,
   tick: Size,

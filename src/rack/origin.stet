@@ -15,7 +15,7 @@ pub table Evidence  | strength: Int {
 }
 
 pub data Origin {
-  position: Size,
+  bin: Size,  // an index in the rack
   part: Name,
   part_weight: PartWeight,
   count: Estimate,

@@ -18,31 +18,30 @@ pub type Rack {
   tick: Size = 0,
 }
   // **The books balance.** A bin's opening count plus its reported changes is its current count.
-  claim every position: Int {
-    @journal.total_for(position)
-      == if 0 <= position < @bins.size { @bins[position].change_since_opening() } else { 0 }
+  claim every index: Int {
+    @journal.total_for(index)
+      == if 0 <= index < @bins.size { @bins[index].change_since_opening() } else { 0 }
   }
 
   // **Strays.** A bin's misplaced weight less its cleared weight is the weight of its strays.
-  claim every position: Int {
-    @journal.stray_mg_for(position)
-      == if 0 <= position < @bins.size { @bins[position].stray_mg() } else { 0 }
+  claim every index: Int {
+    @journal.stray_mg_for(index)
+      == if 0 <= index < @bins.size { @bins[index].stray_mg() } else { 0 }
   }
 
   // **Low bins.** A bin's level is the one that was last reported, so no alert is missed.
-  claim every position: Int {
-    @journal.level_for(position)
-      == if 0 <= position < @bins.size { @bins[position].level } else { :stocked }
+  claim every index: Int {
+    @journal.level_for(index) == if 0 <= index < @bins.size { @bins[index].level } else { :stocked }
   }
 
   // **Ordering.** With ordering on, a learned bin's position is always above its reorder point.
-  claim every position, bin in @bins { not bin.is_short(@journal.outstanding_for(position)) }
+  claim every index, bin in @bins { not bin.is_short(@journal.outstanding_for(index)) }
 
   // No order opens while it's above, and each is for the fewest packs that reach the target.
   claim every method { @needed_its_orders_since(old self) }
 
   // **Receiving.** No gain is received twice.
-  claim every gain: Int { times_received(@journal.history, gain) <= 1 }
+  claim every event_number: Int { times_received(@journal.history, event_number) <= 1 }
 
   // A client tells bins apart by name.
   claim every a in 0..@bins.size {
@@ -53,7 +52,7 @@ pub type Rack {
   claim every method {
     (old @journal.history).is_prefix_of(@journal.history)
       and old @bins.size <= @bins.size
-      and every position, was in old @bins { @bins[position].continues(was) }
+      and every index, was in old @bins { @bins[index].continues(was) }
   }
 
 pub fn Rack.new() -> Rack { Rack {} }
@@ -69,17 +68,17 @@ pub fn Rack.add_bin(edit self, take bin: Bin) {
   @bins.push(bin)
 }
 
-pub fn Rack.position_of(self, name: Name) -> Size {
+pub fn Rack.index_of(self, name: Name) -> Size {
   claim succeeds == @bins.any(bin => bin.name == name)
   claim if succeeds { @bins.get(result)?.name == name }
 
   @bins.find_where(bin => bin.name == name) else fail Refusal.no_such_bin
 }
 
-spec fn Rack.belief(self, position: Int) -> Belief {
-  require 0 <= position < @bins.size
+spec fn Rack.belief(self, index: Int) -> Belief {
+  require 0 <= index < @bins.size
 
-  @bins[position].belief(@journal.stock_events_for(position))
+  @bins[index].belief(@journal.stock_events_for(index))
 }
 
 spec fn Rack.needed_its_orders_since(self, was: Rack) -> Bool {
@@ -91,50 +90,51 @@ spec fn Rack.needed_its_orders_since(self, was: Rack) -> Bool {
 }
 
 // Whether any new orders are for this bin, and nothing has changed that another bin orders by.
-spec fn Rack.reorders_only_for(self, position: Int, was: Rack) -> Bool {
+spec fn Rack.reorders_only_for(self, index: Int, was: Rack) -> Bool {
   (before, now) = (was.journal.orders.all, @journal.orders.all)
   before.is_prefix_of(now)
-    and (every at in before.size..now.size { now[at].bin == position })
+    and (every at in before.size..now.size { now[at].bin == index })
     and @bins.size == was.bins.size
     and every at, bin in was.bins {
-      at == position
+      at == index
         or (@bins[at].differs_by_handfuls(bin)
           and @journal.outstanding_for(at) == was.journal.outstanding_for(at))
     }
 }
 
 // Records a bin's reports, and then any order that it needs.
-fn publish(edit journal: Journal, tick: Size, position: Size, bin: Bin, reports: [Report]) {
+fn publish(edit journal: Journal, tick: Size, index: Size, bin: Bin, reports: [Report]) {
   proved require reports.all(report => report is not :ordered(_, _))
   spec was = old journal
   claim was.history.is_prefix_of(journal.history)
-  claim journal.total_for(position) == was.total_for(position) + total_change(reports)
-  claim journal.stray_mg_for(position) == was.stray_mg_for(position) + total_stray_mg(reports)
-  claim journal.level_for(position) == level_after(was.level_for(position), reports)
-  claim every other: Int { other == position or journal.says_the_same_of(other, was) }
+  claim journal.total_for(index) == was.total_for(index) + total_change(reports)
+  claim journal.stray_mg_for(index) == was.stray_mg_for(index) + total_stray_mg(reports)
+  claim journal.level_for(index) == level_after(was.level_for(index), reports)
+  claim every other: Int { other == index or journal.says_the_same_of(other, was) }
 
-  claim every gain: Int {
-    times_received(journal.history, gain)
-      == times_received(was.history, gain) + reports.count(report => report.receives(gain))
+  claim every event_number: Int {
+    times_received(journal.history, event_number)
+      == times_received(was.history, event_number)
+        + reports.count(report => report.receives(event_number))
   }
 
   claim if has_no_procurement(reports) { was.orders.all.is_prefix_of(journal.orders.all) }
-  claim not bin.is_short(journal.outstanding_for(position))
+  claim not bin.is_short(journal.outstanding_for(index))
   claim if journal.orders_since(was) != 0 {
     journal.orders_since(was) == 1
       and journal.orders.all.last() is some(order)
-      and order.bin == position
-      and bin.needs(order.quantity, journal.outstanding_for(position) - order.quantity)
+      and order.bin == index
+      and bin.needs(order.quantity, journal.outstanding_for(index) - order.quantity)
   }
 
   claim if reports.all(report => report is :reached(_, _)) {
-    journal.stock_events_for(position) == was.stock_events_for(position) + journal.orders_since(was)
-      and (journal.orders_since(was) == 0 or bin.is_short(was.outstanding_for(position)))
+    journal.stock_events_for(index) == was.stock_events_for(index) + journal.orders_since(was)
+      and (journal.orders_since(was) == 0 or bin.is_short(was.outstanding_for(index)))
   }
 
-  journal.record(tick, position, reports)
-  if bin.quantity_to_order(journal.orders.on_order(position)) is some(quantity) {
-    journal.open_order(tick, position, quantity)
+  journal.record(tick, index, reports)
+  if bin.quantity_to_order(journal.orders.on_order(index)) is some(quantity) {
+    journal.open_order(tick, index, quantity)
   }
 }
 
@@ -144,103 +144,94 @@ fn publish(edit journal: Journal, tick: Size, position: Size, bin: Bin, reports:
 pub fn Rack.observe(edit self, readings_mg: [Int]) {
   require readings_mg.size == @bins.size
   claim @bins.size == old @bins.size
-  claim every position, mg in readings_mg {
-    @belief(position).takes_reading((old self).belief(position), mg)
+  claim every index, mg in readings_mg {
+    @belief(index).takes_reading((old self).belief(index), mg)
   }
 
   // **Caution.** With ordering on, no reported withdrawal, or other news of its stock, leaves a
   // cautious bin perhaps empty with nothing on order.
-  claim every position, bin in @bins {
-    has_news = @journal.stock_events_for(position) != (old @journal).stock_events_for(position)
+  claim every index, bin in @bins {
+    has_news = @journal.stock_events_for(index) != (old @journal).stock_events_for(index)
     if has_news and bin.is_cautious and bin.target > 0 and bin.stock is some(stock) {
-      not stock.count.includes(0) or @journal.outstanding_for(position) > 0
+      not stock.count.includes(0) or @journal.outstanding_for(index) > 0
     }
   }
 
   @tick += 1
-  for position, mg in readings_mg {
+  for index, mg in readings_mg {
     invariant every at in 0..@bins.size {
       was = (old self).belief(at)
-      if at < position {
-        @belief(at).takes_reading(was, readings_mg[at])
-      } else {
-        @belief(at) == was
-      }
+      if at < index { @belief(at).takes_reading(was, readings_mg[at]) } else { @belief(at) == was }
     }
 
     invariant @needed_its_orders_since(old self)
     invariant every at in old @journal.orders.all.size..@journal.orders.all.size {
-      @journal.orders.all[at].bin < position
+      @journal.orders.all[at].bin < index
     }
 
-    @observe_bin(position, mg)
+    @observe_bin(index, mg)
   }
 }
 
-fn Rack.observe_bin(edit self, position: Size, reading_mg: Int) {
-  require position < @bins.size
+fn Rack.observe_bin(edit self, index: Size, reading_mg: Int) {
+  require index < @bins.size
   claim @bins.size == old @bins.size
-  claim every at in 0..@bins.size { at == position or @belief(at) == (old self).belief(at) }
-  claim @reorders_only_for(position, old self)
-  claim @belief(position).ignores_drift((old self).belief(position), reading_mg)
-  claim @belief(position).ignores_disturbances((old self).belief(position), reading_mg)
-  claim @belief(position).stays_true((old self).belief(position), reading_mg)
-  claim @belief(position).is_left_with_its_low((old self).belief(position))
+  claim every at in 0..@bins.size { at == index or @belief(at) == (old self).belief(at) }
+  claim @reorders_only_for(index, old self)
+  claim @belief(index).ignores_drift((old self).belief(index), reading_mg)
+  claim @belief(index).ignores_disturbances((old self).belief(index), reading_mg)
+  claim @belief(index).stays_true((old self).belief(index), reading_mg)
+  claim @belief(index).is_left_with_its_low((old self).belief(index))
 
-  unsettled_ticks = @bins[position].gauge.unsettled_ticks
-  if @bins[position].observe(reading_mg) is some(step_mg) {
-    @weigh(position, step_mg, @tick - unsettled_ticks)
+  unsettled_ticks = @bins[index].gauge.unsettled_ticks
+  if @bins[index].observe(reading_mg) is some(step_mg) {
+    @weigh(index, step_mg, @tick - unsettled_ticks)
   }
 }
 
 // The weight may have moved at any tick from `since` on.
-fn Rack.weigh(edit self, position: Size, step_mg: Estimate, since: Size) {
-  require position < @bins.size
+fn Rack.weigh(edit self, index: Size, step_mg: Estimate, since: Size) {
+  require index < @bins.size
   claim @bins.size == old @bins.size
-  claim every at in 0..@bins.size { at == position or @belief(at) == (old self).belief(at) }
-  claim @reorders_only_for(position, old self)
-  claim @belief(position).takes_step((old self).belief(position), step_mg)
-  claim @belief(position).is_left_with_its_low((old self).belief(position))
+  claim every at in 0..@bins.size { at == index or @belief(at) == (old self).belief(at) }
+  claim @reorders_only_for(index, old self)
+  claim @belief(index).takes_step((old self).belief(index), step_mg)
+  claim @belief(index).is_left_with_its_low((old self).belief(index))
 
-  suspects = if step_mg.low > 0 { @suspects_for(position, step_mg, since) } else { Suspects {} }
-  reports = @bins[position].weigh(step_mg, suspects, @tick)
-  publish(edit @journal, @tick, position, @bins[position], reports)
+  suspects = if step_mg.low > 0 { @suspects_for(index, step_mg, since) } else { Suspects {} }
+  reports = @bins[index].weigh(step_mg, suspects, @tick)
+  publish(edit @journal, @tick, index, @bins[index], reports)
 
-  @track_handfuls(position, step_mg, suspects, reports)
+  @track_handfuls(index, step_mg, suspects, reports)
 }
 
 // Notes what a step took, or what turned up in it.
 fn Rack.track_handfuls(
   edit self,
-  position: Size,
+  index: Size,
   step_mg: Estimate,
   suspects: Suspects,
   reports: [Report],
 ) {
-  require position < @bins.size
+  require index < @bins.size
   claim @bins.size == old @bins.size
   claim every at, was in old @bins { @bins[at].differs_by_handfuls(was) }
 
   were_own_parts = reports.any(report => report is :withdrawn(_) | :added(_, _))
   if step_mg.low > 0 and were_own_parts {
-    @note_turned_up(position, suspects.same_part, step_mg, is_sure: not suspects.any_carried)
+    @note_turned_up(index, suspects.same_part, step_mg, is_sure: not suspects.any_carried)
   } else if step_mg.low > 0 and reports.any(report => report is :misplaced(_, _, _)) {
-    @note_turned_up(
-      position,
-      suspects.other_part,
-      step_mg,
-      is_sure: suspects.stray_kind is not none,
-    )
+    @note_turned_up(index, suspects.other_part, step_mg, is_sure: suspects.stray_kind is not none)
   } else if were_own_parts {
-    @bins[position].note_taken(step_mg.negated(), @tick)
+    @bins[index].note_taken(step_mg.negated(), @tick)
   } else if step_mg.high < 0 {
-    @bins[position].note_cleared(step_mg.negated(), @tick)
+    @bins[index].note_cleared(step_mg.negated(), @tick)
   }
 
-  if step_mg.high < 0 and @bins[position].stock_before(@tick) is some(before) {
+  if step_mg.high < 0 and @bins[index].stock_before(@tick) is some(before) {
     loss_mg = step_mg.negated()
     if before.strays.could_weigh(loss_mg) or reports.any(report => report is :cleared(_)) {
-      @note_strays_gone(position, loss_mg)
+      @note_strays_gone(index, loss_mg)
     }
   }
 
@@ -250,15 +241,15 @@ fn Rack.track_handfuls(
     longest_unsettled = max(longest_unsettled, bin.gauge.unsettled_ticks)
   }
 
-  @bins[position].forget_old_handfuls(@tick - longest_unsettled)
+  @bins[index].forget_old_handfuls(@tick - longest_unsettled)
 }
 
 fn Rack.suspects_for(self, gainer: Size, mg: Estimate, since: Size) -> Suspects {
   by_part = @missing_by_part(since)
   var origins = List<origin.Origin>()
-  for position, bin in @bins {
+  for index, bin in @bins {
     missing = by_part.get(bin.part) else Missing {}
-    if bin.as_origin(position, mg, missing, @tick) is some(found) { origins.push(found) }
+    if bin.as_origin(index, mg, missing, @tick) is some(found) { origins.push(found) }
   }
 
   part = @bins[gainer].part
@@ -304,7 +295,7 @@ fn Rack.note_turned_up(
   found = source else return
   amount = Amount { count: found.count, mg }
   if found.evidence is not :weight_only {
-    @bins[found.position].note_turned_up(amount, is_sure, @tick)
+    @bins[found.bin].note_turned_up(amount, is_sure, @tick)
   } else if @awaits(found, mg) {
     // They were gathered from several bins.
     var rest = amount
@@ -327,12 +318,12 @@ fn Rack.note_turned_up(
 }
 
 // Parts that turned up in this bin are missing again, if they may be among the strays that it lost.
-fn Rack.note_strays_gone(edit self, position: Size, mg: Estimate) {
-  require position < @bins.size
+fn Rack.note_strays_gone(edit self, index: Size, mg: Estimate) {
+  require index < @bins.size
   claim @bins.size == old @bins.size
   claim every at, was in old @bins { @bins[at].differs_by_handfuls(was) }
 
-  for gone in @bins[position].end_sightings(mg) {
+  for gone in @bins[index].end_sightings(mg) {
     home = @bins.find_max_by(bin => (bin.part == gone.part, bin.handfuls.last_taken_at() else 0))
       else panic("the rack has a bin")
     @bins[home].note_fished_out(gone.amount)
@@ -355,9 +346,9 @@ pub fn Rack.learn(edit self, name: Name, count: Quantity, tolerance: Tolerance, 
     }
   }
 
-  position = @position_of(name)
-  reports = @bins[position].learn(count, tolerance, no_strays)
-  publish(edit @journal, @tick, position, @bins[position], reports)
+  index = @index_of(name)
+  reports = @bins[index].learn(count, tolerance, no_strays)
+  publish(edit @journal, @tick, index, @bins[index], reports)
 }
 
 pub fn Rack.recount(edit self, name: Name, count: HandCount, no_strays: Bool) {
@@ -369,9 +360,9 @@ pub fn Rack.recount(edit self, name: Name, count: HandCount, no_strays: Bool) {
     }
   }
 
-  position = @position_of(name)
-  reports = @bins[position].recount(count, no_strays)
-  publish(edit @journal, @tick, position, @bins[position], reports)
+  index = @index_of(name)
+  reports = @bins[index].recount(count, no_strays)
+  publish(edit @journal, @tick, index, @bins[index], reports)
 }
 
 pub fn Rack.zero(edit self, name: Name, no_parts: Bool) {
@@ -389,16 +380,16 @@ pub fn Rack.zero(edit self, name: Name, no_parts: Bool) {
     }
   }
 
-  @bins[@position_of(name)].zero(no_parts)
+  @bins[@index_of(name)].zero(no_parts)
 }
 
 // Whether a bin is believed to be as it was, and has reported nothing but levels and new orders.
-spec fn Rack.only_ordered(self, was: Rack, position: Int) -> Bool {
-  require 0 <= position < @bins.size and position < was.bins.size
+spec fn Rack.only_ordered(self, was: Rack, index: Int) -> Bool {
+  require 0 <= index < @bins.size and index < was.bins.size
 
-  before = was.belief(position)
+  before = was.belief(index)
   new_orders = @journal.orders_since(was.journal)
-  @belief(position) == Belief { ..before, stock_events: before.stock_events + new_orders }
+  @belief(index) == Belief { ..before, stock_events: before.stock_events + new_orders }
 }
 
 pub fn Rack.set_reorder_point(edit self, name: Name, count: HandCount) {
@@ -412,9 +403,9 @@ pub fn Rack.set_reorder_point(edit self, name: Name, count: HandCount) {
     }
   }
 
-  position = @position_of(name)
-  reports = @bins[position].set_reorder_point(count)
-  publish(edit @journal, @tick, position, @bins[position], reports)
+  index = @index_of(name)
+  reports = @bins[index].set_reorder_point(count)
+  publish(edit @journal, @tick, index, @bins[index], reports)
 }
 
 pub fn Rack.set_target(edit self, name: Name, count: HandCount, pack: Quantity, is_cautious: Bool) {
@@ -430,9 +421,9 @@ pub fn Rack.set_target(edit self, name: Name, count: HandCount, pack: Quantity, 
     }
   }
 
-  position = @position_of(name)
-  @bins[position].set_target(count, pack, is_cautious)
-  publish(edit @journal, @tick, position, @bins[position], [])
+  index = @index_of(name)
+  @bins[index].set_target(count, pack, is_cautious)
+  publish(edit @journal, @tick, index, @bins[index], [])
 }
 
 pub fn Rack.receive(edit self, delivery: Delivery) {
@@ -462,20 +453,20 @@ pub fn Rack.receive(edit self, delivery: Delivery) {
 
   if not 1 <= delivery.event <= @journal.latest() { fail Refusal.no_such_event }
   arrival = copy @journal.event(delivery.event)
-  position = arrival.bin
+  index = arrival.bin
   gain = arrival.report.receivable_gain() else fail Refusal.not_an_addition
   if @journal.is_received(delivery.event) { fail Refusal.already_received }
   if delivery.order is some(number) {
     order = @journal.orders.get(number) else fail Refusal.no_such_order
-    if order.bin != position { fail Refusal.wrong_bin }
+    if order.bin != index { fail Refusal.wrong_bin }
     if order.status() is not :open { fail Refusal.order_closed }
   }
 
   if not gain.could_be(delivery.count) { fail Refusal.weight_disagrees }
-  reports = @bins[position].receive(delivery, arrival.tick)
-  publish(edit @journal, @tick, position, @bins[position], reports)
+  reports = @bins[index].receive(delivery, arrival.tick)
+  publish(edit @journal, @tick, index, @bins[index], reports)
   if arrival.report is :misplaced(_, _, _) and reports.any(report => report is :cleared(_)) {
-    @note_strays_gone(position, gain.mg)
+    @note_strays_gone(index, gain.mg)
   }
 }
 

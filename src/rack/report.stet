@@ -14,7 +14,7 @@ pub fn Gain.could_be(self, count: Quantity) -> Bool {
   @part_weight.count_in(@mg) is some(parts) and parts.allows(count)
 }
 
-// Someone's word that the gain numbered `event` was just `count` of its bin's own parts.
+// Someone's word that the gain in event number `event` was just `count` of its bin's own parts.
 pub data Delivery { event: Size, count: Quantity, order: Size? }
 
 pub type Report =
@@ -58,8 +58,8 @@ pub fn Report.receivable_gain(self) -> Gain? {
   }
 }
 
-pub spec fn Report.receives(self, gain: Int) -> Bool {
-  self is :received(delivery, _) and delivery.event == gain
+pub spec fn Report.receives(self, event_number: Int) -> Bool {
+  self is :received(delivery, _) and delivery.event == event_number
 }
 
 // Whether none of these is about an order or a delivery.

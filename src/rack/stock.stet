@@ -1,4 +1,5 @@
-// The count of one bin's parts. Each method that changes it returns the reports that say so.
+// The count of one bin's parts, and the weight of its strays. A method that can change the best
+// estimate of either returns the reports that say so.
 import /src/refusal { Refusal }
 import /src/units { HandCount, Quantity }
 import ./contents { Contents }
@@ -143,9 +144,9 @@ pub fn Stock.weigh(
 
   stray_mg_before = @strays.mg.best
   moved = if step_mg.low > 0 {
-    @gain(step_mg, suspects)
+    @explain_gain(step_mg, suspects)
   } else {
-    @lose(without_hidden_drift(step_mg.negated()), net_mg).negated()
+    @explain_loss(without_hidden_drift(step_mg.negated()), net_mg).negated()
   }
 
   stray_change_mg = @strays.mg.best - stray_mg_before
@@ -194,7 +195,7 @@ fn without_hidden_drift(loss_mg: Estimate) -> Estimate {
 }
 
 // These two update the strays, and return how many of the bin's own parts moved.
-fn Stock.gain(edit self, mg: Estimate, suspects: Suspects) -> Estimate {
+fn Stock.explain_gain(edit self, mg: Estimate, suspects: Suspects) -> Estimate {
   require mg.low > 0
   claim @part_weight == old @part_weight and @count == old @count
   claim every had: Contents {
@@ -213,7 +214,7 @@ fn Stock.gain(edit self, mg: Estimate, suspects: Suspects) -> Estimate {
   gained.parts
 }
 
-fn Stock.lose(edit self, mg: Estimate, net_mg: Estimate) -> Estimate {
+fn Stock.explain_loss(edit self, mg: Estimate, net_mg: Estimate) -> Estimate {
   require mg.low > 0
   claim every had: Contents {
     every has: Contents {

@@ -17,8 +17,8 @@ const capacity_mg = 100_000_000
 const max_warming_per_tick = 2
 
 data Bin {
-  part: Name,      // the part that belongs here
-  position: Size,  // of its load cell
+  part: Name,  // the part that belongs here
+  cell: Size,  // the index of its load cell
 }
 
 data CatalogEntry { part: Part, hands: Hands = Hands() }
@@ -58,7 +58,7 @@ pub fn Shelves.add_bin(edit self, name: Name, part: Name, drift: DriftRate) -> I
   if not @catalog.has(part) { fail Refusal.no_such_part }
   if @bins.size() >= max_bins { fail Refusal.too_many_bins }
   cell = LoadCell(drift, @warmth, edit @rng)
-  @bins.put(name, Bin { part, position: @cells.size })
+  @bins.put(name, Bin { part, cell: @cells.size })
   @cells.push(cell)
   cell.reading_mg
 }
@@ -87,12 +87,12 @@ pub fn Shelves.set_temperature(edit self, room: Celsius) { @room_warmth = (room.
 
 pub fn Shelves.bump(edit self, name: Name, mg: Int) {
   bin = @bin(name)
-  @cells[bin.position].bump(mg)
+  @cells[bin.cell].bump(mg)
 }
 
 pub fn Shelves.lean(edit self, name: Name, mg: Int, ticks: Size) {
   bin = @bin(name)
-  @cells[bin.position].lean(mg, ticks)
+  @cells[bin.cell].lean(mg, ticks)
 }
 
 // ## Moving parts
@@ -104,9 +104,9 @@ pub fn Shelves.put_parts(edit self, name: Name, part: Name?, count: Quantity) {
   edit entry = @catalog.get_to_edit(kind) else fail Refusal.no_such_part
 
   added = entry.hands.put_down(count, entry.part, edit @rng)
-  if @cells[bin.position].load_mg + added.mg > capacity_mg { fail Refusal.too_heavy }
+  if @cells[bin.cell].load_mg + added.mg > capacity_mg { fail Refusal.too_heavy }
   @piles.get_or_insert((name, kind), Pile {}).add(added)
-  @cells[bin.position].add_load(added.mg, edit @rng)
+  @cells[bin.cell].add_load(added.mg, edit @rng)
 }
 
 pub fn Shelves.take_parts(edit self, name: Name, part: Name?, count: Quantity) {
@@ -119,7 +119,7 @@ pub fn Shelves.take_parts(edit self, name: Name, part: Name?, count: Quantity) {
   taken = source.draw(count, entry.part, edit @rng)
   entry.hands.pick_up(taken, @now)
   if source.count == 0 { @piles.remove((name, kind)) }
-  @cells[bin.position].add_load(-taken.mg, edit @rng)
+  @cells[bin.cell].add_load(-taken.mg, edit @rng)
 }
 
 // How many of a part are really in a bin.
