@@ -8,7 +8,7 @@ const memory_ticks = 5m.ms() / tick_ms
 
 // How much of one part is missing.
 pub data Missing {
-  unseen: Amount = Amount {},
+  unseen: Amount = Amount {},  // what hasn't turned up
   unsure: Amount = Amount {},  // what did turn up, but may have been another part
   gains: Size = 0,             // how many gains the rest turned up in
 }
@@ -26,6 +26,16 @@ pub fn Missing.covers(self, found: Amount, part_weight: PartWeight) -> Bool {
   @unseen.may_be_some(part_weight, noise_mg) and @unseen.plus(@unsure).could_include(found)
 }
 
+// Takes off what has turned up. Returns what's left of `found`.
+fn Missing.reduce(edit self, found: Amount, is_sure: Bool) -> Amount {
+  if @unseen.count.high == 0 and not @unseen.is_surely_some() { return found }
+  if not is_sure { @unsure = @unsure.plus(found.at_most(@unseen)) }
+  surplus = found.less(@unseen)
+  if found.mg.low > 0 and surplus.mg.low == 0 { @gains += 1 }  // A gain counts where it runs out.
+  @unseen = @unseen.less(found)
+  surplus
+}
+
 pub type Source =
   | withdrawn
   | doubtful    // It was more likely strays than the bin's own parts.
@@ -34,16 +44,14 @@ pub type Source =
 data Handful {
   source: Source,
   taken: Amount,
-  unseen: Amount,  // what hasn't turned up, even once it's taken as found
-  unsure: Amount = Amount {},
-  gains: Size = 0,
-  is_found: Bool = false,
+  missing: Missing,        // Ranges go by this, even once the handful is taken as found.
+  is_found: Bool = false,  // A gain has matched all of it, or all that was left of it.
   taken_at: Size,
 }
 
 // A rest that may be nothing is allowed for in ranges, but is no evidence of an origin.
 fn Handful.rest(self) -> Amount {
-  if @unseen.is_surely_some() { @unseen } else { Amount {} }
+  if @missing.unseen.is_surely_some() { @missing.unseen } else { Amount {} }
 }
 
 fn Handful.matches(self, found: Amount) -> Bool {
@@ -54,14 +62,9 @@ fn Handful.is_recent(self, now: Size) -> Bool { now - @taken_at <= memory_ticks 
 
 fn Handful.is_sought(self, now: Size) -> Bool { @is_recent(now) and not @is_found }
 
-// Returns what's left of `found`.
-fn Handful.reduce(edit self, found: Amount, is_sure: Bool) -> Amount {
-  if @unseen.count.high == 0 and not @unseen.is_surely_some() { return found }
-  if not is_sure { @unsure = @unsure.plus(found.at_most(@unseen)) }
-  surplus = found.less(@unseen)
-  if found.mg.low > 0 and surplus.mg.low == 0 { @gains += 1 }  // A gain counts where it runs out.
-  @unseen = @unseen.less(found)
-  surplus
+// What's missing, if each loss and each gain was just what it was reported as.
+fn Handful.awaited(self) -> Missing {
+  if @source is :doubtful { Missing {} } else { Missing { ..@missing, unsure: Amount {} } }
 }
 
 // Every request and tick copies the bins, so their copies share this list.
@@ -74,7 +77,7 @@ fn of(take oldest_first: List<Handful>) -> Handfuls {
 }
 
 pub fn Handfuls.add(edit self, source: Source, taken: Amount, taken_at: Size) {
-  handful = Handful { source, taken, unseen: taken, taken_at }
+  handful = Handful { source, taken, missing: Missing { unseen: taken }, taken_at }
   @oldest_first.edit_value(handfuls => handfuls.push(handful))
 }
 
@@ -85,25 +88,17 @@ pub fn Handfuls.forget_old(edit self, as_of: Size) {
 }
 
 // This counts each handful that was recent at any tick from `since` on.
-pub fn Handfuls.perhaps_missing(self, since: Size) -> Missing {
-  var missing = Missing {}
+pub fn Handfuls.missing(self, since: Size) -> Missing { @total(since, handful => handful.missing) }
+
+pub fn Handfuls.awaited(self, now: Size) -> Missing { @total(now, handful => handful.awaited()) }
+
+fn Handfuls.total(self, as_of: Size, share_of: fn(Handful) -> Missing) -> Missing {
+  var total = Missing {}
   for handful in @oldest_first.value {
-    if not handful.is_recent(since) { continue }
-    missing.add(Missing { unseen: handful.unseen, unsure: handful.unsure, gains: handful.gains })
+    if handful.is_recent(as_of) { total.add(share_of(handful)) }
   }
 
-  missing
-}
-
-// This takes each withdrawal and each gain to be what it was reported as.
-pub fn Handfuls.reported_missing(self, now: Size) -> Missing {
-  var missing = Missing {}
-  for handful in @oldest_first.value {
-    if not handful.is_recent(now) or handful.source is :doubtful { continue }
-    missing.add(Missing { unseen: handful.unseen, gains: handful.gains })
-  }
-
-  missing
+  total
 }
 
 // Why a gain that weighs like some of the bin's parts may be them, and when they were taken.
@@ -134,11 +129,13 @@ pub fn Handfuls.remove(edit self, found: Amount, is_sure: Bool, now: Size) -> Am
   var handfuls = copy @oldest_first.value, left = found
   if edit handfuls.last_where(one => one.is_sought(now) and one.matches(found)) is some(whole) {
     whole.is_found = true
-    left = whole.reduce(left, is_sure)
+    left = whole.missing.reduce(left, is_sure)
   }
 
   for edit handful in handfuls {
-    if left.is_surely_some() and handful.is_recent(now) { left = handful.reduce(left, is_sure) }
+    if left.is_surely_some() and handful.is_recent(now) {
+      left = handful.missing.reduce(left, is_sure)
+    }
   }
 
   self = of(handfuls)

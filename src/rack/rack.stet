@@ -267,7 +267,7 @@ fn Rack.suspects_for(self, gainer: Size, mg: Estimate, since: Size) -> Suspects 
 fn Rack.missing_by_part(self, since: Size) -> Map<Name, Missing> {
   var by_part = Map<Name, Missing>()
   for bin in @bins {
-    missing = bin.handfuls.perhaps_missing(since)
+    missing = bin.handfuls.missing(since)
     if missing != Missing {} { by_part.get_or_insert(bin.part, Missing {}).add(missing) }
   }
 
@@ -278,7 +278,7 @@ fn Rack.missing_by_part(self, since: Size) -> Map<Name, Missing> {
 fn Rack.awaits(self, source: origin.Origin, mg: Estimate) -> Bool {
   var missing = Missing {}
   for bin in @bins {
-    if bin.part == source.part { missing.add(bin.handfuls.reported_missing(@tick)) }
+    if bin.part == source.part { missing.add(bin.handfuls.awaited(@tick)) }
   }
 
   missing.covers(Amount { count: source.count, mg }, source.part_weight)
