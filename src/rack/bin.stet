@@ -2,17 +2,14 @@
 // strays or its level returns reports, which the rack has to publish.
 import /src/refusal { Refusal }
 import /src/units { HandCount, Name, Quantity, Tolerance }
-import ./amount { Amount }
 import ./belief { Belief }
 import ./contents { Contents }
 import ./estimate { Estimate }
 import ./gauge { Gauge }
-import ./handfuls { Handfuls, Missing }
 import ./level { Level }
-import ./origin { Origin, Suspects, max_leftovers }
+import ./origin { Suspects }
 import ./part_weight
 import ./report { Delivery, Report, has_no_procurement, level_after, total_change, total_stray_mg }
-import ./sightings { Sighting, Sightings }
 import ./stock { Stock }
 
 const max_empty_mg = 1000
@@ -30,8 +27,6 @@ pub type Bin {
   pub readonly pack: Quantity = 1,
   pub readonly is_cautious: Bool = false,
   pub readonly level: Level = :stocked,
-  pub readonly handfuls: Handfuls = Handfuls(),
-  sightings: Sightings = Sightings(),
   last_weighing: Weighing? = none,  // none if it has been learned, recounted or zeroed since
 }
   // **Low bins.** The level always agrees with the count and the reorder point.
@@ -77,7 +72,6 @@ pub fn Bin.weigh(edit self, step_mg: Estimate, suspects: Suspects, now: Size) ->
 
   edit stock = @stock else return []
   @last_weighing = Weighing { tick: now, before: stock }
-  if stock.strays.mg.high == 0 { @sightings = Sightings() }  // Someone may have vouched for that.
   reports = stock.weigh(step_mg, @gauge.net_mg, suspects)
   with_level(reports, edit @level, stock.count, @reorder_at)
 }
@@ -280,59 +274,4 @@ fn with_level(
   if updated != level { reports.push(:reached(updated, count)) }
   level = updated
   reports
-}
-
-// ## Tracing parts that turn up elsewhere
-
-pub spec fn Bin.differs_by_handfuls(self, was: Bin) -> Bool {
-  self == Bin { ..was, handfuls: @handfuls, sightings: @sightings }
-}
-
-pub fn Bin.note_taken(edit self, mg: Estimate, now: Size) {
-  weight = @stock?.part_weight else panic("only a learned bin reports a withdrawal")
-  @handfuls.add(:withdrawn, Amount(mg, weight), now)
-}
-
-// What seemed to be strays going out may have been the bin's own parts, if it weighs like them.
-pub fn Bin.note_cleared(edit self, mg: Estimate, now: Size) {
-  count = @stock?.part_weight.count_in(mg) else return
-  @handfuls.add(:doubtful, Amount { count, mg }, now)
-}
-
-pub fn Bin.note_sighting(edit self, sighting: Sighting) { @sightings.add(sighting) }
-
-// Returns the missing parts that had turned up here, and may have gone with this weight of strays.
-pub fn Bin.end_sightings(edit self, mg: Estimate) -> List<Sighting> { @sightings.remove(mg) }
-
-// They're missing for as long as the bin's latest handful is, since they were taken no later.
-pub fn Bin.note_fished_out(edit self, parts: Amount) {
-  taken_at = @handfuls.last_taken_at() else return
-  @handfuls.add(:fished_out, parts, taken_at)
-}
-
-pub fn Bin.forget_old_handfuls(edit self, as_of: Size) { @handfuls.forget_old(as_of) }
-
-// Returns what wasn't missing from this bin.
-pub fn Bin.note_turned_up(edit self, found: Amount, is_sure: Bool, now: Size) -> ignorable Amount {
-  @handfuls.remove(found, is_sure, now)
-}
-
-// Returns none if the weight can't be this bin's parts. `missing` is from all of its part's
-// bins.
-pub fn Bin.as_origin(self, index: Size, mg: Estimate, missing: Missing, now: Size) -> Origin? {
-  weight = try @stock?.part_weight
-  count = try weight.count_in(mg)
-  (evidence, taken_at) = @handfuls.evidence_for(Amount { count, mg }, now)
-  is_missing = missing.covers(Amount { count, mg }, weight)
-  is_pending = count.low <= max_leftovers and @gauge.may_hide_loss()
-  Origin {
-    bin: index,
-    part: @part,
-    part_weight: weight,
-    count,
-    evidence,
-    taken_at,
-    is_missing,
-    is_pending,
-  }
 }

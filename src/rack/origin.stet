@@ -59,7 +59,7 @@ pub data Suspects {
   other_part: Origin? = none,
   stray_kind: PartWeight? = none,  // Counts will rely on this, so a likely guess won't do.
   any_carried: Bool = false,       // among all the bins of other parts
-  is_return: Bool = false,         // At least this much of the same part is out.
+  is_return: Bool = false,         // At least this much of the same part is awaited.
 }
 
 // Whether the weight is any number of another part that's missing from its bins, or may turn out to

@@ -2,19 +2,17 @@
 import shared_state { Visitor }
 import /src/refusal { Refusal }
 import /src/units { HandCount, Name, Quantity, Tolerance }
-import ./amount { Amount }
 import ./belief { Belief }
 import ./bin { Bin }
 import ./estimate { Estimate }
-import ./handfuls { Missing }
 import ./journal { Journal, times_received }
-import ./origin { Suspects }
 import ./report { Delivery, Report, has_no_procurement, level_after, total_change, total_stray_mg }
-import ./sightings { Sighting }
+import ./tracing/tracer { Step, Tracer }
 
 pub type Rack {
   pub readonly bins: List<Bin> = [],
   pub readonly journal: Journal = Journal(),
+  tracer: Tracer = Tracer(),
   tick: Size = 0,
 }
   // **The books balance.** A bin's opening count plus its reported changes is its current count.
@@ -43,6 +41,8 @@ pub type Rack {
   // **Receiving.** No gain is received twice.
   claim every event_number: Int { times_received(@journal.history, event_number) <= 1 }
 
+  claim @tracer.trails.size == @bins.size
+
   // A client tells bins apart by name.
   claim every a in 0..@bins.size {
     every b in 0..a { @bins[a].name != @bins[b].name }
@@ -63,9 +63,11 @@ pub fn Rack.add_bin(edit self, take bin: Bin) {
   require bin.stock is none
   claim succeeds == (old @bins).all(other => other.name != old bin.name)
   claim @bins == if succeeds { old @bins + [old bin] } else { old @bins }
+  claim (old @tracer.trails).is_prefix_of(@tracer.trails)
 
   if @bins.any(other => other.name == bin.name) { fail Refusal.name_taken }
   @bins.push(bin)
+  @tracer.add_bin()
 }
 
 pub fn Rack.index_of(self, name: Name) -> Size {
@@ -97,8 +99,7 @@ spec fn Rack.reorders_only_for(self, index: Int, was: Rack) -> Bool {
     and @bins.size == was.bins.size
     and every at, bin in was.bins {
       at == index
-        or (@bins[at].differs_by_handfuls(bin)
-          and @journal.outstanding_for(at) == was.journal.outstanding_for(at))
+        or (@bins[at] == bin and @journal.outstanding_for(at) == was.journal.outstanding_for(at))
     }
 }
 
@@ -189,8 +190,7 @@ fn Rack.observe_bin(edit self, index: Size, reading_mg: Int) {
   }
 }
 
-// The weight may have moved at any tick from `since` on.
-fn Rack.weigh(edit self, index: Size, step_mg: Estimate, since: Size) {
+fn Rack.weigh(edit self, index: Size, step_mg: Estimate, disturbed_at: Size) {
   require index < @bins.size
   claim @bins.size == old @bins.size
   claim every at in 0..@bins.size { at == index or @belief(at) == (old self).belief(at) }
@@ -198,136 +198,11 @@ fn Rack.weigh(edit self, index: Size, step_mg: Estimate, since: Size) {
   claim @belief(index).takes_step((old self).belief(index), step_mg)
   claim @belief(index).is_left_with_its_low((old self).belief(index))
 
-  suspects = if step_mg.low > 0 { @suspects_for(index, step_mg, since) } else { Suspects {} }
+  step = Step { bin: index, mg: step_mg, disturbed_at, settled_at: @tick }
+  suspects = @tracer.suspects_for(@bins, step)
   reports = @bins[index].weigh(step_mg, suspects, @tick)
   publish(edit @journal, @tick, index, @bins[index], reports)
-
-  @track_handfuls(index, step_mg, suspects, reports)
-}
-
-// Notes what a step took, or what turned up in it.
-fn Rack.track_handfuls(
-  edit self,
-  index: Size,
-  step_mg: Estimate,
-  suspects: Suspects,
-  reports: [Report],
-) {
-  require index < @bins.size
-  claim @bins.size == old @bins.size
-  claim every at, was in old @bins { @bins[at].differs_by_handfuls(was) }
-
-  were_own_parts = reports.any(report => report is :withdrawn(_) | :added(_, _))
-  if step_mg.low > 0 and were_own_parts {
-    @note_turned_up(index, suspects.same_part, step_mg, is_sure: not suspects.any_carried)
-  } else if step_mg.low > 0 and reports.any(report => report is :misplaced(_, _, _)) {
-    @note_turned_up(index, suspects.other_part, step_mg, is_sure: suspects.stray_kind is not none)
-  } else if were_own_parts {
-    @bins[index].note_taken(step_mg.negated(), @tick)
-  } else if step_mg.high < 0 {
-    @bins[index].note_cleared(step_mg.negated(), @tick)
-  }
-
-  if step_mg.high < 0 and @bins[index].stock_before(@tick) is some(before) {
-    loss_mg = step_mg.negated()
-    if before.strays.could_weigh(loss_mg) or reports.any(report => report is :cleared(_)) {
-      @note_strays_gone(index, loss_mg)
-    }
-  }
-
-  // An old handful may still be lying in a bin that hasn't settled since it landed.
-  var longest_unsettled = 0
-  for bin in @bins {
-    longest_unsettled = max(longest_unsettled, bin.gauge.unsettled_ticks)
-  }
-
-  @bins[index].forget_old_handfuls(@tick - longest_unsettled)
-}
-
-fn Rack.suspects_for(self, gainer: Size, mg: Estimate, since: Size) -> Suspects {
-  by_part = @missing_by_part(since)
-  var origins = List<origin.Origin>()
-  for index, bin in @bins {
-    missing = by_part.get(bin.part) else Missing {}
-    if bin.as_origin(index, mg, missing, @tick) is some(found) { origins.push(found) }
-  }
-
-  part = @bins[gainer].part
-  others = origins.filter(found => found.part != part)
-  same_part = origin.likeliest(origins.filter(found => found.part == part))
-  Suspects {
-    same_part,
-    other_part: origin.likeliest(others),
-    stray_kind: origin.only_kind(others),
-    any_carried: others.any(found => found.may_be_carried()),
-    is_return: same_part is some(source) and @awaits(source, mg),
-  }
-}
-
-fn Rack.missing_by_part(self, since: Size) -> Map<Name, Missing> {
-  var by_part = Map<Name, Missing>()
-  for bin in @bins {
-    missing = bin.handfuls.missing(since)
-    if missing != Missing {} { by_part.get_or_insert(bin.part, Missing {}).add(missing) }
-  }
-
-  by_part
-}
-
-// Whether at least this much of a part was lately withdrawn from its bins, and hasn't turned up.
-fn Rack.awaits(self, source: origin.Origin, mg: Estimate) -> Bool {
-  var missing = Missing {}
-  for bin in @bins {
-    if bin.part == source.part { missing.add(bin.handfuls.awaited(@tick)) }
-  }
-
-  missing.covers(Amount { count: source.count, mg }, source.part_weight)
-}
-
-// Parts that have turned up can't explain a second gain.
-fn Rack.note_turned_up(
-  edit self,
-  gainer: Size,
-  source: origin.Origin?,
-  mg: Estimate,
-  is_sure: Bool,
-) {
-  found = source else return
-  amount = Amount { count: found.count, mg }
-  if found.evidence is not :weight_only {
-    @bins[found.bin].note_turned_up(amount, is_sure, @tick)
-  } else if @awaits(found, mg) {
-    // They were gathered from several bins.
-    var rest = amount
-    for edit bin in @bins {
-      if bin.part == found.part and rest.is_surely_some() {
-        rest = bin.note_turned_up(rest, is_sure, @tick)
-      }
-    }
-  } else {
-    return
-  }
-
-  if found.part != @bins[gainer].part {
-    @bins[gainer].note_sighting(Sighting {
-      part: found.part,
-      part_weight: found.part_weight,
-      amount,
-    })
-  }
-}
-
-// Parts that turned up in this bin are missing again, if they may be among the strays that it lost.
-fn Rack.note_strays_gone(edit self, index: Size, mg: Estimate) {
-  require index < @bins.size
-  claim @bins.size == old @bins.size
-  claim every at, was in old @bins { @bins[at].differs_by_handfuls(was) }
-
-  for gone in @bins[index].end_sightings(mg) {
-    home = @bins.find_max_by(bin => (bin.part == gone.part, bin.handfuls.last_taken_at() else 0))
-      else panic("the rack has a bin")
-    @bins[home].note_fished_out(gone.amount)
-  }
+  @tracer.note_step(@bins, step, suspects, reports)
 }
 
 // ## What operators say
@@ -346,6 +221,8 @@ pub fn Rack.learn(edit self, name: Name, count: Quantity, tolerance: Tolerance, 
     }
   }
 
+  claim @tracer == old @tracer
+
   index = @index_of(name)
   reports = @bins[index].learn(count, tolerance, no_strays)
   publish(edit @journal, @tick, index, @bins[index], reports)
@@ -359,6 +236,8 @@ pub fn Rack.recount(edit self, name: Name, count: HandCount, no_strays: Bool) {
       @bins[at] == was
     }
   }
+
+  claim @tracer == old @tracer
 
   index = @index_of(name)
   reports = @bins[index].recount(count, no_strays)
@@ -379,6 +258,8 @@ pub fn Rack.zero(edit self, name: Name, no_parts: Bool) {
       @bins[at] == was
     }
   }
+
+  claim @tracer == old @tracer
 
   @bins[@index_of(name)].zero(no_parts)
 }
@@ -403,6 +284,8 @@ pub fn Rack.set_reorder_point(edit self, name: Name, count: HandCount) {
     }
   }
 
+  claim @tracer == old @tracer
+
   index = @index_of(name)
   reports = @bins[index].set_reorder_point(count)
   publish(edit @journal, @tick, index, @bins[index], reports)
@@ -421,6 +304,8 @@ pub fn Rack.set_target(edit self, name: Name, count: HandCount, pack: Quantity, 
     }
   }
 
+  claim @tracer == old @tracer
+
   index = @index_of(name)
   @bins[index].set_target(count, pack, is_cautious)
   publish(edit @journal, @tick, index, @bins[index], [])
@@ -432,12 +317,12 @@ pub fn Rack.receive(edit self, delivery: Delivery) {
     if succeeds and named is some(event) and event.bin == at {
       before = was.stock_before(event.tick)
       @belief(at).takes_delivery((old self).belief(at), before, delivery.count)
-    } else if succeeds and named?.report is some(:misplaced(_, _, _)) {
-      @bins[at].differs_by_handfuls(was)
     } else {
       @bins[at] == was
     }
   }
+
+  claim @tracer == old @tracer or (succeeds and named?.report is some(:misplaced(_, _, _)))
 
   // Only a gain that could weigh that much is received, and only for its bin's open order.
   claim if succeeds {
@@ -466,7 +351,7 @@ pub fn Rack.receive(edit self, delivery: Delivery) {
   reports = @bins[index].receive(delivery, arrival.tick)
   publish(edit @journal, @tick, index, @bins[index], reports)
   if arrival.report is :misplaced(_, _, _) and reports.any(report => report is :cleared(_)) {
-    @note_strays_gone(index, gain.mg)
+    @tracer.note_strays_gone(@bins, index, gain.mg)
   }
 }
 

@@ -2,12 +2,12 @@
 // again, or going home would count as turning up twice.
 import /src/units { Name }
 import ./amount { Amount }
-import ./estimate { Estimate }
-import ./part_weight { PartWeight }
+import ../estimate { Estimate }
+import ../part_weight { PartWeight }
 
 pub data Sighting { part: Name, part_weight: PartWeight, amount: Amount }
 
-// Every request and tick copies the bins, so their copies share this list, and most have none.
+// Every request and tick copies the rack, so its copies share this list. Most bins have none.
 pub type Sightings { one_per_part: Frozen<List<Sighting>>? }
 
 pub fn Sightings.new(take sightings: List<Sighting> = []) -> Sightings {

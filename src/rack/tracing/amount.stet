@@ -1,7 +1,7 @@
 // Some of one part, both counted and weighed. Each catches what the other can't: a few parts are
 // counted exactly however often they're weighed, and many are weighed better than they're counted.
-import ./estimate { Estimate, exactly }
-import ./part_weight { PartWeight }
+import ../estimate { Estimate, exactly }
+import ../part_weight { PartWeight }
 
 pub data Amount { count: Estimate = exactly(0), mg: Estimate = exactly(0) }
 

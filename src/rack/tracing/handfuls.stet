@@ -1,8 +1,9 @@
-// What has been taken from a bin lately, and hasn't been seen since.
+// What has been taken from a bin lately, and hasn't been seen since. tracer.stet tells a handful's
+// life, and what "missing", "awaited" and "sought" mean.
 import /src/datasheet { max_noise_mg, tick_ms }
 import ./amount { Amount }
-import ./origin { Evidence, max_leftovers }
-import ./part_weight { PartWeight }
+import ../origin { Evidence, max_leftovers }
+import ../part_weight { PartWeight }
 
 const memory_ticks = 5m.ms() / tick_ms
 
@@ -67,7 +68,7 @@ fn Handful.awaited(self) -> Missing {
   if @source is :doubtful { Missing {} } else { Missing { ..@missing, unsure: Amount {} } }
 }
 
-// Every request and tick copies the bins, so their copies share this list.
+// Every request and tick copies the rack, so its copies share this list.
 pub type Handfuls { oldest_first: Frozen<List<Handful>> }
 
 pub fn Handfuls.new() -> Handfuls { of([]) }
