@@ -12,8 +12,10 @@ import ./tracing/tracer { Step, Tracer }
 pub type Rack {
   pub readonly bins: List<Bin> = [],
   pub readonly journal: Journal = Journal(),
-  tracer: Tracer = Tracer(),
   tick: Size = 0,
+
+  // Every command and tick copies the rack, and most leave this alone, so the copies share it.
+  tracer: Frozen<Tracer> = Frozen.of(Tracer()),
 }
   // **The books balance.** A bin's opening count plus its reported changes is its current count.
   claim every index: Int {
@@ -67,7 +69,7 @@ pub fn Rack.add_bin(edit self, take bin: Bin) {
 
   if @bins.any(other => other.name == bin.name) { fail Refusal.name_taken }
   @bins.push(bin)
-  @tracer.add_bin()
+  @tracer.edit_value(tracer => tracer.add_bin())
 }
 
 pub fn Rack.index_of(self, name: Name) -> Size {
@@ -202,7 +204,7 @@ fn Rack.weigh(edit self, index: Size, step_mg: Estimate, disturbed_at: Size) {
   suspects = @tracer.suspects_for(@bins, step)
   reports = @bins[index].weigh(step_mg, suspects, @tick)
   publish(edit @journal, @tick, index, @bins[index], reports)
-  @tracer.note_step(@bins, step, suspects, reports)
+  @tracer.edit_value(tracer => tracer.note_step(@bins, step, suspects, reports))
 }
 
 // ## What operators say
@@ -351,7 +353,7 @@ pub fn Rack.receive(edit self, delivery: Delivery) {
   reports = @bins[index].receive(delivery, arrival.tick)
   publish(edit @journal, @tick, index, @bins[index], reports)
   if arrival.report is :misplaced(_, _, _) and reports.any(report => report is :cleared(_)) {
-    @tracer.note_strays_gone(@bins, index, gain.mg)
+    @tracer.edit_value(tracer => tracer.note_strays_gone(@bins, index, gain.mg))
   }
 }
 

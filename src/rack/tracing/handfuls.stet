@@ -1,9 +1,9 @@
 // What has been taken from a bin lately, and hasn't been seen since. tracer.stet tells a handful's
 // life, and what "missing", "awaited" and "sought" mean.
 import /src/datasheet { max_noise_mg, tick_ms }
-import ./amount { Amount }
 import ../origin { Evidence, max_leftovers }
 import ../part_weight { PartWeight }
+import ./amount { Amount }
 
 const memory_ticks = 5m.ms() / tick_ms
 
@@ -68,7 +68,7 @@ fn Handful.awaited(self) -> Missing {
   if @source is :doubtful { Missing {} } else { Missing { ..@missing, unsure: Amount {} } }
 }
 
-// Every request and tick copies the rack, so its copies share this list.
+// The tracer is copied whenever a command or tick changes it, so its copies share this list.
 pub type Handfuls { oldest_first: Frozen<List<Handful>> }
 
 pub fn Handfuls.new() -> Handfuls { of([]) }

@@ -1,13 +1,13 @@
 // Missing parts that turned up in a bin where they don't belong. If they leave it, they're missing
 // again, or going home would count as turning up twice.
 import /src/units { Name }
-import ./amount { Amount }
 import ../estimate { Estimate }
 import ../part_weight { PartWeight }
+import ./amount { Amount }
 
 pub data Sighting { part: Name, part_weight: PartWeight, amount: Amount }
 
-// Every request and tick copies the rack, so its copies share this list. Most bins have none.
+// The tracer's copies share this list, and most bins have none.
 pub type Sightings { one_per_part: Frozen<List<Sighting>>? }
 
 pub fn Sightings.new(take sightings: List<Sighting> = []) -> Sightings {

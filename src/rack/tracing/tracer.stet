@@ -3,8 +3,8 @@
 //
 // This is the life of a handful:
 // 1. It begins when a learned bin loses weight that may be its own parts (`note_loss`).
-// 2. For five minutes, any gain that weighs like some of it has it as a suspect (`suspects_for`).
-// 3. A gain that's put down to it is taken off it, since those parts have turned up (`note_gain`).
+// 2. For five minutes, it's a suspect for any gain that weighs like some of it (`suspects_for`).
+// 3. When a gain is traced to it, that much has turned up and is taken off it (`note_gain`).
 //    If they're now in a bin for another part, that's remembered as a sighting.
 // 4. If that bin loses them again, or someone vouches that its gain was a delivery, they become a
 //    new handful of their own part (`note_strays_gone`).
