@@ -5,7 +5,7 @@ import /src/units { Quantity, Tolerance }
 import ./contents { Contents, RealPart }
 import ./estimate { Estimate, between, exactly }
 
-const ug_per_mg = 1000
+pub const ug_per_mg = 1000
 
 // The bounds hold for every single part, and not just for the average one.
 pub type PartWeight { pub readonly ug: Estimate } where ug.low >= 1
@@ -98,17 +98,10 @@ pub fn PartWeight.likely_weight_of(self, count: Estimate) -> Estimate {
   }
 }
 
-// Keeps a count that's within one part plus 2% of what some weight in `mg` suggests. Otherwise
-// returns what the nearest one suggests.
-pub fn PartWeight.corrected(self, count: Int, mg: Estimate) -> Int {
-  if (count - 1) * @ug.best * 100 > mg.high * ug_per_mg * 102 { return @nearest_to(mg.high) }
-  if (count + 1) * @ug.best * 100 < mg.low * ug_per_mg * 98 { @nearest_to(mg.low) } else { count }
-}
-
 fn PartWeight.fewest_reaching(self, mg: Int) -> Int { max((mg * ug_per_mg).ceil_div(@ug.high), 0) }
 
 pub fn PartWeight.most_within(self, mg: Int) -> Int { (mg * ug_per_mg).floor_div(@ug.low) }
 
-fn PartWeight.nearest_to(self, mg: Int) -> Int {
+pub fn PartWeight.nearest_to(self, mg: Int) -> Int {
   (mg * ug_per_mg + @ug.best / 2).floor_div(@ug.best)
 }

@@ -7,9 +7,12 @@ import ./estimate { Estimate, between, exactly }
 import ./explanation
 import ./gauge { is_one_touch, max_drift_in, usual_margin_mg }
 import ./origin { Origin, Suspects }
-import ./part_weight { PartWeight }
+import ./part_weight { PartWeight, ug_per_mg }
 import ./report { Delivery, Gain, Report, has_no_procurement, total_change, total_stray_mg }
 import ./strays { Strays }
+
+// After a withdrawal, an estimate is within one part plus this much of what the weight suggests.
+const estimate_slack_percent = 2
 
 pub type Stock {
   pub readonly part_weight: PartWeight,
@@ -136,62 +139,44 @@ pub fn Stock.weigh(
   }
 
   if step_mg.allows(0) {
-    unnoticed = @parts_hidden_in(step_mg)
-    @count = @count.plus(unnoticed).without_negatives()
-    @note_hidden_drift(step_mg, unnoticed)
+    @take_for_drift(step_mg)
     return []
   }
 
+  // The order matters. The strays come first, since the later stages leave their weight out. Drift
+  // is set aside before the count is updated, or it could be booked as a correction.
+  moved = @explain(step_mg, net_mg, suspects)
+  if not is_one_touch(step_mg) {
+    @note_hidden_drift(step_mg.minus(exactly(moved.stray_mg)), moved.parts)
+  }
+
+  correction = @update_count(moved.parts, net_mg)
+  gain = Gain { mg: step_mg, part_weight: @part_weight }
+  count_reports(moved.parts, gain, correction)
+    + stray_reports(moved.stray_mg, suspects.other_part, gain)
+}
+
+// ## What moved
+
+// The change in a bin's own parts, and in the likeliest weight of its strays. A loss is negative.
+data Move { parts: Estimate, stray_mg: Int }
+
+// Splits a step between the bin's own parts and strays, and updates the strays.
+fn Stock.explain(edit self, step_mg: Estimate, net_mg: Estimate, suspects: Suspects) -> Move {
   stray_mg_before = @strays.mg.best
-  moved = if step_mg.low > 0 {
+  parts = if step_mg.low > 0 {
     @explain_gain(step_mg, suspects)
   } else {
-    @explain_loss(without_hidden_drift(step_mg.negated()), net_mg).negated()
+    @explain_loss(bookable_loss(step_mg.negated()), net_mg).negated()
   }
 
-  stray_change_mg = @strays.mg.best - stray_mg_before
-  if not is_one_touch(step_mg) {
-    @note_hidden_drift(step_mg.minus(exactly(stray_change_mg)), moved)
-  }
-
-  // Each uncertain step widens the count, but the net weight narrows it again as the bin empties.
-  by_steps = @count.plus(moved)
-  by_weight = @part_weight.rough_count_in(net_mg.minus(@strays.mg))
-  @count = by_steps.without_negatives().checked_by(by_weight)
-  @fewest_left = @count.low
-  if moved.best < 0 { @count = @corrected_count(net_mg.best) }
-  gain = Gain { mg: step_mg, part_weight: @part_weight }
-  changes(moved, gain, @count.best - by_steps.best)
-    + stray_reports(stray_change_mg, suspects.other_part, gain)
+  Move { parts, stray_mg: @strays.mg.best - stray_mg_before }
 }
 
-// A step that's taken for drift could still have some parts in its margin.
-fn Stock.parts_hidden_in(self, step_mg: Estimate) -> Estimate {
-  between(-@part_weight.most_within(-step_mg.low), @part_weight.most_within(step_mg.high), 0)
-}
-
-// What the parts that moved don't explain may be drift, if there was time for it. Going by the time
-// alone would soon exempt a bin that's often bumped from any correction.
-fn Stock.note_hidden_drift(edit self, step_mg: Estimate, moved: Estimate) {
-  unexplained_mg = exactly(step_mg.best).minus(@part_weight.likely_weight_of(moved))
-  most_mg = max_drift_in(step_mg)
-  @hidden_drift_mg = @hidden_drift_mg.plus(unexplained_mg.clamped(-most_mg, most_mg))
-}
-
-// Large steps are booked a few parts off, and often the same way, so left alone those would add up.
-fn Stock.corrected_count(self, net_mg: Int) -> Estimate {
-  own_mg = exactly(net_mg - @strays.mg.best)
-  best = @part_weight.corrected(@count.best, own_mg.or_perhaps(own_mg.minus(@hidden_drift_mg)))
-  between(@count.low, @count.high, best)
-}
-
-// Zeroing takes the drift out of the net weight.
-pub fn Stock.forget_hidden_drift(edit self) { @hidden_drift_mg = exactly(0) }
-
-// After a long disturbance, much of a loss may be drift. That part can widen a withdrawal's range,
+// After a long disturbance, much of a loss is in doubt. That part can widen a withdrawal's range,
 // but mustn't add to the quantity that's booked.
-fn without_hidden_drift(loss_mg: Estimate) -> Estimate {
-  Estimate { ..loss_mg, best: min(loss_mg.best, loss_mg.low + usual_margin_mg) }
+fn bookable_loss(mg: Estimate) -> Estimate {
+  Estimate { ..mg, best: min(mg.best, mg.low + usual_margin_mg) }
 }
 
 // These two update the strays, and return how many of the bin's own parts moved.
@@ -235,8 +220,70 @@ fn Stock.explain_loss(edit self, mg: Estimate, net_mg: Estimate) -> Estimate {
   lost.parts
 }
 
+// ## Hidden drift
+
+// A step that may be nothing leaves the estimate alone, but could have some parts in its margin.
+fn Stock.take_for_drift(edit self, step_mg: Estimate) {
+  require step_mg.allows(0)
+
+  unnoticed =
+    between(-@part_weight.most_within(-step_mg.low), @part_weight.most_within(step_mg.high), 0)
+  @count = @count.plus(unnoticed).without_negatives()
+  @note_hidden_drift(step_mg, unnoticed)
+}
+
+// What the parts that moved don't explain may be drift, if there was time for it. Going by the time
+// alone would soon exempt a bin that's often bumped from any correction.
+fn Stock.note_hidden_drift(edit self, step_mg: Estimate, moved: Estimate) {
+  unexplained_mg = exactly(step_mg.best).minus(@part_weight.likely_weight_of(moved))
+  most_mg = max_drift_in(step_mg)
+  @hidden_drift_mg = @hidden_drift_mg.plus(unexplained_mg.clamped(-most_mg, most_mg))
+}
+
+// Zeroing takes the drift out of the net weight.
+pub fn Stock.forget_hidden_drift(edit self) { @hidden_drift_mg = exactly(0) }
+
+// ## The new count
+
+// Adds the parts that moved, and checks the sum against the bin's weight. Returns how much that
+// check changed the estimate.
+fn Stock.update_count(edit self, moved: Estimate, net_mg: Estimate) -> Int {
+  // Each uncertain step widens the count, but the net weight narrows it again as the bin empties.
+  by_steps = @count.plus(moved)
+  by_weight = @part_weight.rough_count_in(net_mg.minus(@strays.mg))
+  @count = by_steps.without_negatives().checked_by(by_weight)
+  @fewest_left = @count.low
+
+  // This comes last, since the estimate has to stay inside the narrowed range.
+  if moved.best < 0 {
+    @count = between(@count.low, @count.high, @corrected_estimate(net_mg.best))
+  }
+
+  @count.best - by_steps.best
+}
+
+// Large steps are booked a few parts off, and often the same way, so left alone those would add up.
+// An estimate is kept if it's near what the bin's weight suggests, with any of the hidden drift
+// left out. Otherwise it becomes what the nearest such weight suggests.
+fn Stock.corrected_estimate(self, net_mg: Int) -> Int {
+  with_drift = exactly(net_mg - @strays.mg.best)
+  own_mg = with_drift.or_perhaps(with_drift.minus(@hidden_drift_mg))
+  part_ug = @part_weight.ug.best
+  if (@count.best - 1) * part_ug * 100 > own_mg.high * ug_per_mg * (100 + estimate_slack_percent) {
+    return @part_weight.nearest_to(own_mg.high)
+  }
+
+  if (@count.best + 1) * part_ug * 100 < own_mg.low * ug_per_mg * (100 - estimate_slack_percent) {
+    return @part_weight.nearest_to(own_mg.low)
+  }
+
+  @count.best
+}
+
+// ## Reports
+
 // A correction upward comes first, so that a client's running total never dips below zero.
-fn changes(moved: Estimate, gain: Gain, correction: Int) -> List<Report> {
+fn count_reports(moved: Estimate, gain: Gain, correction: Int) -> List<Report> {
   var reports = List<Report>()
   if correction > 0 { reports.push(:corrected(correction)) }
   if moved.best > 0 { reports.push(:added(moved, gain)) }
