@@ -2,6 +2,7 @@
 import json
 import ./commands
 import ./protocol
+import ./refusal { Refusal }
 import ./state { State }
 
 pub data Bench { state: State, last_seen: Int = 0 }
@@ -54,9 +55,55 @@ pub fn Bench.open(edit self, bin: Str, part: Str, count: Int, drift: Int = 500) 
   @act(bin, "learn", count)
 }
 
+// Adds a bin, and zeroes it with one of a new part, "liner", in it.
+pub fn Bench.add_lined_bin(edit self, bin: Str, part: Str, liner_grams: Int) {
+  @send("add_part", "\"part\":\"liner\",\"grams\":{liner_grams}")
+  @on(bin, "add_bin", "\"part\":\"{part}\"")
+  @move(bin, "put", 1, "liner")
+  expect @on(bin, "zero") fails Refusal.not_empty
+  @on(bin, "zero", `"no_parts":true`)
+}
+
+pub fn Bench.order_cautiously(edit self, bin: Str, target: Int) {
+  @on(bin, "order_up_to", "\"count\":{target},\"cautious\":true")
+}
+
+// Puts in some of a bin's own parts, and returns the number of their addition.
+pub fn Bench.deliver(edit self, bin: Str, count: Int) -> Int {
+  @act(bin, "put", count)
+  @latest("addition")
+}
+
 pub fn Bench.receive(edit self, event: Int, count: Int, order: Int? = none) {
   for_order = if order is some(number) { ",\"order\":{number}" } else { "" }
   @send("receive", "\"event\":{event},\"count\":{count}{for_order}")
+}
+
+// ## Racks to start from
+// Each has been polled, so there's no news.
+
+// A has 20 screws.
+pub fn one_bin(seed: Int = 1) -> Bench {
+  var bench = Bench(seed)
+  bench.open("A", "screw", 20)
+  bench.poll()
+  bench
+}
+
+// A has 20 screws, and B has bolts.
+pub fn two_bins(bolts: Int = 20, seed: Int = 1) -> Bench {
+  var bench = one_bin(seed)
+  bench.open("B", "bolt", bolts)
+  bench.poll()
+  bench
+}
+
+// A has 20 screws, B has bolts, and C has 20 nuts.
+pub fn three_bins(bolts: Int = 20, seed: Int = 1) -> Bench {
+  var bench = two_bins(bolts, seed)
+  bench.open("C", "nut", 20)
+  bench.poll()
+  bench
 }
 
 // ## Replies, as a client reads them
@@ -147,14 +194,26 @@ pub data SeenEvent {
 pub data SeenOrigin { bin: Text, part: Text, count: Int?, evidence: Text }
 data Page is json.Json { latest: Int, events: List<SeenEvent> }
 
-// Returns the events since the last poll.
-pub fn Bench.poll(edit self) -> ignorable List<SeenEvent> {
+// Returns the events on all of the pages, whether or not they've been polled.
+pub fn Bench.events(edit self, after: Int = 0) -> List<SeenEvent> {
   var events = List<SeenEvent>()
   loop {
-    page = json.decode<Page>(@send("events", "\"after\":{@last_seen}"))
-    @last_seen = (page.events.last() else return events).number
+    page = json.decode<Page>(@send("events", "\"after\":{events.last()?.number else after}"))
+    if page.events.is_empty() { return events }
     events.extend(page.events)
   }
+}
+
+// Returns the events since the last poll.
+pub fn Bench.poll(edit self) -> ignorable List<SeenEvent> {
+  events = @events(after: @last_seen)
+  if events.last() is some(event) { @last_seen = event.number }
+  events
+}
+
+// Polls, and returns the number of the latest event of this kind.
+pub fn Bench.latest(edit self, kind: Str) -> Int {
+  @poll().last_where(event => event.kind == kind)?.number else panic("expected such an event")
 }
 
 // Polls, and describes the events in one line.

@@ -1,14 +1,11 @@
 // Parts that are still being carried when the rest of their handful has gone home.
-import ./bench { Bench, Range }
+import ./bench { Bench, Range, three_bins }
 
 // A has 20 screws, B has this many bolts and C has 20 nuts. A is cautious, with a target of 30.
-fn three_bins(bolts: Int, reorder_at: Int = 10) -> Bench {
-  var bench = Bench(each(1..=5))
-  bench.open("A", "screw", 20)
-  bench.open("B", "bolt", bolts)
-  bench.open("C", "nut", 20)
+fn with_cautious_screws(bolts: Int, reorder_at: Int = 10) -> Bench {
+  var bench = three_bins(bolts, seed: each(1..=5))
   bench.act("A", "reorder_at", reorder_at)
-  bench.on("A", "order_up_to", `"count":30,"cautious":true`)
+  bench.order_cautiously("A", 30)
   bench
 }
 
@@ -27,7 +24,7 @@ fn Bench.take_and_put_back(edit self, bin: Str, taken: Int, singly: Int) {
 }
 
 test "the last bolt is allowed for after 39 have gone back one at a time" {
-  var bench = three_bins(100, reorder_at: 1)
+  var bench = with_cautious_screws(bolts: 100, reorder_at: 1)
   bench.take_and_put_back("B", 40, singly: 39)
   bench.move("A", "put", 1, "bolt")
   expect bench.span("A") == (20, 22)
@@ -37,7 +34,7 @@ test "the last bolt is allowed for after 39 have gone back one at a time" {
 }
 
 test "it's an addition in its own bin, though someone has screws that weigh the same" {
-  var bench = three_bins(100, reorder_at: 1)
+  var bench = with_cautious_screws(bolts: 100, reorder_at: 1)
   bench.take_and_put_back("B", 40, singly: 39)
   bench.act("A", "take", 2)
   bench.act("B", "put", 1)
@@ -45,7 +42,7 @@ test "it's an addition in its own bin, though someone has screws that weigh the 
 }
 
 test "new screws aren't doubted if they outweigh the bolts that are still out" {
-  var bench = three_bins(100, reorder_at: 1)
+  var bench = with_cautious_screws(bolts: 100, reorder_at: 1)
   (returned, screws) = each((40, 2), (39, 4))
   bench.take_and_put_back("B", 40, singly: returned)
   bench.act("A", "put", screws)
@@ -53,7 +50,7 @@ test "new screws aren't doubted if they outweigh the bolts that are still out" {
 }
 
 test "a handful that was too large to count exactly is all back when its weight is" {
-  var bench = three_bins(100)
+  var bench = with_cautious_screws(bolts: 100)
 
   // As the scales cool, 55 returns weigh so little that one bolt may be left.
   (celsius, returned, low) =
@@ -65,7 +62,7 @@ test "a handful that was too large to count exactly is all back when its weight 
 }
 
 test "five washers are allowed for after 15 have gone back one at a time" {
-  var bench = three_bins(20)
+  var bench = with_cautious_screws(bolts: 20)
   bench.send("add_part", `"part":"washer","grams":0.5`)
   bench.open("W", "washer", 100)
   bench.take_and_put_back("W", 20, singly: 15)
@@ -74,7 +71,7 @@ test "five washers are allowed for after 15 have gone back one at a time" {
 }
 
 test "so is the last bolt of a handful that was taken during a long lean" {
-  var bench = three_bins(20)
+  var bench = with_cautious_screws(bolts: 20)
   bench.send("temperature", "\"celsius\":{each(20, 0, 40)}")
   bench.on("B", "lean", `"seconds":600`)
   bench.wait(598)
@@ -95,7 +92,7 @@ fn Bench.send_a_bolt_through_the_nuts(edit self) {
 }
 
 test "eleven bolts are allowed for after the twelfth is fished out of the nuts and put back" {
-  var bench = three_bins(20)
+  var bench = with_cautious_screws(bolts: 20)
   bench.act("B", "take", 12)
   bench.send_a_bolt_through_the_nuts()
   bench.move("A", "put", 11, "bolt")
@@ -105,7 +102,7 @@ test "eleven bolts are allowed for after the twelfth is fished out of the nuts a
 }
 
 test "bolts that are fished out of the nuts and put with the screws are allowed for" {
-  var bench = three_bins(20)
+  var bench = with_cautious_screws(bolts: 20)
   bench.act("B", "take", 2)
   for op in ["put", "take"] { bench.move("C", op, 2, "bolt") }
 
@@ -117,7 +114,7 @@ test "bolts that are fished out of the nuts and put with the screws are allowed 
 }
 
 test "the rest of such a handful is an addition in its own bin" {
-  var bench = three_bins(20)
+  var bench = with_cautious_screws(bolts: 20)
   bench.act("B", "take", 3)
   bench.send_a_bolt_through_the_nuts()
   bench.act("A", "take", 4)
@@ -127,7 +124,7 @@ test "the rest of such a handful is an addition in its own bin" {
 }
 
 test "new screws aren't doubted once every bolt is at home or among the nuts" {
-  var bench = three_bins(20)
+  var bench = with_cautious_screws(bolts: 20)
   bench.act("B", "take", 3)
   if each(true, false) {
     bench.send_a_bolt_through_the_nuts()
@@ -142,7 +139,7 @@ test "new screws aren't doubted once every bolt is at home or among the nuts" {
 }
 
 test "nor once a handful's five minutes are over, however late one of them was fished out" {
-  var bench = three_bins(20)
+  var bench = with_cautious_screws(bolts: 20)
   bench.act("B", "take", 3)
   bench.move("C", "put", 1, "bolt")
   bench.wait(each(280, 600))

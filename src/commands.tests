@@ -1,4 +1,4 @@
-import ./bench { Bench, Range, SeenOrigin }
+import ./bench { Bench, Range, SeenOrigin, one_bin, three_bins }
 import ./refusal { Refusal }
 
 // ## The simulated shelves
@@ -40,16 +40,8 @@ test "a bin is unsettled as soon as it's touched, and then shows its new weight"
 
 // ## Counting
 
-// Bin A has 20 screws, and there's no news.
-fn screws() -> Bench {
-  var bench = Bench()
-  bench.open("A", "screw", 20)
-  bench.poll()
-  bench
-}
-
 test "withdrawals and additions are reported with numbers" {
-  var bench = screws()
+  var bench = one_bin()
   bench.act("A", "take", 3)
   bench.act("A", "put", 1)
   expect bench.poll().map(event => (event.number, event.change)) == [(2, -3), (3, 1)]
@@ -61,7 +53,7 @@ test "withdrawals and additions are reported with numbers" {
 }
 
 test "a long history comes in pages, with no gaps" {
-  var bench = screws()
+  var bench = one_bin()
   for _ in 0..45 { bench.act("A", "put", 1) }
 
   expect bench.send("events").count(`"number"`) == 20
@@ -69,7 +61,7 @@ test "a long history comes in pages, with no gaps" {
 }
 
 test "a full history refuses commands, and still reports what was under way" {
-  var bench = screws()
+  var bench = one_bin()
   bench.on("A", "take", `"count":3`)
   bench.state.max_events = 1
   expect bench.act("A", "take", 1) fails Refusal.history_full
@@ -86,7 +78,7 @@ test "a sample has to be there, and at rest" {
 }
 
 test "a cold night is no withdrawal, and doesn't hide one" {
-  var bench = screws()
+  var bench = one_bin()
   bench.send("temperature", `"celsius":-40`)  // The scale loses the weight of 12 screws.
   bench.wait(1500)
   bench.act("A", "take", 1)
@@ -95,7 +87,7 @@ test "a cold night is no withdrawal, and doesn't hide one" {
 }
 
 test "a bump or a lean is no change, even if it weighs a whole number of parts" {
-  var bench = screws()
+  var bench = one_bin()
   grams = each(10, 25, 100_000)
   bench.on("A", "bump", "\"grams\":{grams}")
   bench.wait()
@@ -107,7 +99,7 @@ test "a bump or a lean is no change, even if it weighs a whole number of parts" 
 }
 
 test "nor is a long burst of them" {
-  var bench = screws()
+  var bench = one_bin()
   (op, fields) = each(("bump", `"grams":25`), ("lean", `"grams":25,"seconds":0.1`))
   for _ in 0..40 { bench.on("A", op, fields) }
 
@@ -116,7 +108,7 @@ test "nor is a long burst of them" {
 }
 
 test "parts that are taken during a lean are counted when it ends" {
-  var bench = screws()
+  var bench = one_bin()
   bench.on("A", "lean", `"seconds":30`)
   bench.act("A", "take", 2)
   expect bench.news() == ""
@@ -125,7 +117,7 @@ test "parts that are taken during a lean are counted when it ends" {
 }
 
 test "drift that a long lean hides makes the count a range, and isn't a withdrawal" {
-  var bench = screws()
+  var bench = one_bin()
   bench.send("temperature", `"celsius":0`)
   bench.on("A", "lean", `"seconds":600`)
   bench.wait(610)
@@ -134,7 +126,7 @@ test "drift that a long lean hides makes the count a range, and isn't a withdraw
 }
 
 test "drift that a long lean hides isn't added to a real withdrawal" {
-  var bench = screws()
+  var bench = one_bin()
   bench.send("temperature", `"celsius":0`)
   bench.on("A", "lean", `"seconds":900`)
   bench.act("A", "take", 3)
@@ -144,7 +136,7 @@ test "drift that a long lean hides isn't added to a real withdrawal" {
 }
 
 test "a large delivery is a range, and the last few parts are exact again" {
-  var bench = screws()
+  var bench = one_bin()
   bench.act("A", "put", 500)
   range = bench.bin("A").range else panic("expected a range")
   expect 505 <= range.low < 520 < range.high <= 535 and bench.bin("A").count is none
@@ -166,11 +158,7 @@ test "learning again mends a miscounted sample" {
 
 test "zeroing keeps a liner out of the sample" {
   var bench = Bench()
-  bench.send("add_part", `"part":"liner","grams":31`)
-  bench.on("A", "add_bin", `"part":"screw"`)
-  bench.on("A", "put", `"count":1,"part":"liner"`)
-  bench.wait()
-  bench.on("A", "zero", `"no_parts":true`)
+  bench.add_lined_bin("A", "screw", liner_grams: 31)
   bench.act("A", "put", 10)
   bench.act("A", "learn", 10)
   bench.act("A", "take", 7)
@@ -178,7 +166,7 @@ test "zeroing keeps a liner out of the sample" {
 }
 
 test "a bin can't be zeroed until its last part is gone, or while one is landing" {
-  var bench = screws()
+  var bench = one_bin()
   bench.act("A", "take", 19)
   expect bench.on("A", "zero") fails Refusal.holds_stock
   bench.act("A", "take", 1)
@@ -188,7 +176,7 @@ test "a bin can't be zeroed until its last part is gone, or while one is landing
 }
 
 test "a bin that only may hold stock needs a recount before it's zeroed" {
-  var bench = screws()
+  var bench = one_bin()
   bench.act("A", "take", 20)
   bench.on("A", "lean", `"seconds":600`)
   bench.wait(610)
@@ -198,7 +186,7 @@ test "a bin that only may hold stock needs a recount before it's zeroed" {
 }
 
 test "a recount can't be used to zero a full bin" {
-  var bench = screws()
+  var bench = one_bin()
   bench.act("A", "recount", 0)
   expect bench.on("A", "zero") fails Refusal.holds_stock
 }
@@ -214,7 +202,7 @@ test "a recount needs a bin that has settled, and then one that has been learned
 }
 
 test "a recount makes a range exact, unless the bin is too light for it" {
-  var bench = screws()
+  var bench = one_bin()
   bench.act("A", "put", 500)
   estimate = bench.bin("A").range?.estimate else panic("expected a range")
   bench.poll()
@@ -226,7 +214,7 @@ test "a recount makes a range exact, unless the bin is too light for it" {
 // ## Low bins
 
 test "a bin is reported once as it reaches its reorder point, and again when it's restocked" {
-  var bench = screws()
+  var bench = one_bin()
   bench.act("A", "reorder_at", 10)
   bench.act("A", "take", 9)
   expect bench.news() == "A withdrawal -9"
@@ -240,7 +228,7 @@ test "a bin is reported once as it reaches its reorder point, and again when it'
 }
 
 test "a range around the reorder point may be low, but doesn't end an alert" {
-  var bench = screws()
+  var bench = one_bin()
   (reorder_at, news) = each((19, "A maybe_low"), (20, "A low"))
   bench.act("A", "reorder_at", reorder_at)
   bench.on("A", "lean", `"seconds":600`)
@@ -278,7 +266,7 @@ test "a bin that isn't learned isn't listed as low, and a page can only follow a
 // ## Misplaced parts
 
 test "a nut among the screws isn't counted, going in or coming out" {
-  var bench = screws()
+  var bench = one_bin()
   bench.move("A", "put", 1, "nut")
   expect bench.news() == "A misplaced" and bench.on("A", "bin").contains(`"stray_grams":3.`)
   bench.act("A", "take", 4)
@@ -288,7 +276,7 @@ test "a nut among the screws isn't counted, going in or coming out" {
 }
 
 test "a bin with only strays in it can't be zeroed" {
-  var bench = screws()
+  var bench = one_bin()
   bench.move("A", "put", 1, "nut")
   bench.act("A", "take", 20)
   expect bench.bin("A").count == 0
@@ -298,7 +286,7 @@ test "a bin with only strays in it can't be zeroed" {
 }
 
 test "tipping a bin out removes its parts and its strays together" {
-  var bench = screws()
+  var bench = one_bin()
   bench.move("A", "put", 1, "nut")
   bench.on("A", "take", `"count":20`)
   bench.move("A", "take", 1, "nut")
@@ -307,7 +295,7 @@ test "tipping a bin out removes its parts and its strays together" {
 }
 
 test "a recount keeps the strays that are known, and finds those that passed for parts" {
-  var bench = screws()
+  var bench = one_bin()
   bench.move("A", "put", 1, "nut")
   bench.act("A", "recount", 20)
   expect bench.news() == "A misplaced, A recount"
@@ -319,20 +307,11 @@ test "a recount keeps the strays that are known, and finds those that passed for
 
 // ## Origins
 
-// A has 20 screws, B has 20 bolts and N has 20 nuts.
-fn three_bins() -> Bench {
-  var bench = screws()
-  bench.open("B", "bolt", 20)
-  bench.open("N", "nut", 20)
-  bench.poll()
-  bench
-}
-
 test "strays are traced to the bin that they were just taken from" {
   var bench = three_bins()
-  bench.open("N2", "nut", 20)
+  bench.open("C2", "nut", 20)
   bench.poll()
-  source = each("N", "N2")
+  source = each("C", "C2")
   (taken, evidence) = each((3, "same_handful"), (8, "leftovers"))
   bench.act(source, "take", taken)
   bench.move("A", "put", 3, "nut")
@@ -345,35 +324,35 @@ test "up to ten of a larger handful are its leftovers, and more are only a recen
   var bench = three_bins()
   bench.send("add_part", `"part":"bracket","grams":100`)
   bench.open("D", "bracket", 5)
-  bench.act("N", "take", 15)
+  bench.act("C", "take", 15)
   bench.poll()
   (count, evidence) = each((10, "leftovers"), (11, "recent_withdrawal"))
   bench.move("D", "put", count, "nut")
   expect bench.poll().map(event => (event.bin, event.kind, event.origin))
-    == [("D", "misplaced", some(SeenOrigin { bin: "N", part: "nut", count, evidence }))]
+    == [("D", "misplaced", some(SeenOrigin { bin: "C", part: "nut", count, evidence }))]
   expect bench.bin("D").count == 5
 }
 
 test "putting strays back where they belong restores both bins" {
   var bench = three_bins()
-  bench.act("N", "take", 3)
+  bench.act("C", "take", 3)
   bench.move("A", "put", 3, "nut")
   bench.poll()
   bench.act("A", "take", 1)
   for _ in 0..3 { bench.move("A", "take", 1, "nut") }
 
-  bench.act("N", "put", 3)
-  expect bench.news() == "A withdrawal -1, A cleared, A cleared, A cleared, N addition 3"
-  expect bench.bin("A").count == 19 and bench.bin("N").count == 20
+  bench.act("C", "put", 3)
+  expect bench.news() == "A withdrawal -1, A cleared, A cleared, A cleared, C addition 3"
+  expect bench.bin("A").count == 19 and bench.bin("C").count == 20
 }
 
 test "a withdrawal is no evidence once it's old, or its parts have come back" {
   var bench = three_bins()
-  bench.act("N", "take", 3)
-  if each(true, false) { bench.wait(300) } else { bench.act("N", "put", 3) }
+  bench.act("C", "take", 3)
+  if each(true, false) { bench.wait(300) } else { bench.act("C", "put", 3) }
   bench.poll()
   bench.move("A", "put", 3, "nut")
-  expect bench.news() == "A misplaced from N (weight_only)"
+  expect bench.news() == "A misplaced from C (weight_only)"
 }
 
 test "a thing that weighs like no part has no origin" {
@@ -433,21 +412,21 @@ test "a recount of a full bin keeps a doubt about strays, unless it vouches that
 test "possible strays aren't forgotten once they weigh less than one of the bin's parts" {
   var bench = three_bins()
   bench.send("add_part", `"part":"casting","grams":41,"tolerance_percent":5`)
-  bench.on("C", "add_bin", `"part":"casting"`)
-  bench.act("C", "put", 2)
-  bench.on("C", "learn", `"count":2,"tolerance_percent":5`)
+  bench.on("D", "add_bin", `"part":"casting"`)
+  bench.act("D", "put", 2)
+  bench.on("D", "learn", `"count":2,"tolerance_percent":5`)
   bench.act("B", "take", 12)
-  bench.move("C", "put", 8, "bolt")  // These weigh as much as a casting.
-  bench.move("C", "take", 1, "bolt")
-  expect bench.bin("C").range == Range { low: 2, high: 3, estimate: 3 }
+  bench.move("D", "put", 8, "bolt")  // These weigh as much as a casting.
+  bench.move("D", "take", 1, "bolt")
+  expect bench.bin("D").range == Range { low: 2, high: 3, estimate: 3 }
 }
 
 test "strays that could be either of two parts aren't assumed to be the likelier" {
   var bench = three_bins()
   bench.act("A", "take", 10)
-  bench.act("N", "take", 2)
+  bench.act("C", "take", 2)
   bench.move("B", "put", 3, "screw")  // These weigh as much as the two nuts.
-  expect bench.news().ends_with("B misplaced from N (same_handful)")
+  expect bench.news().ends_with("B misplaced from C (same_handful)")
   bench.move("B", "take", 2, "screw")  // These weigh as much as a bolt.
   expect bench.bin("B").range == Range { low: 19, high: 20, estimate: 19 }
 }
@@ -455,10 +434,10 @@ test "strays that could be either of two parts aren't assumed to be the likelier
 test "strays that were traced leave no doubt behind, however often they come and go" {
   var bench = three_bins()
   for _ in 0..20 {
-    bench.act("N", "take", 1)
+    bench.act("C", "take", 1)
     bench.move("A", "put", 1, "nut")
     bench.move("A", "take", 1, "nut")
-    bench.act("N", "put", 1)
+    bench.act("C", "put", 1)
   }
 
   bench.send("add_part", `"part":"clip","grams":1`)
@@ -516,7 +495,7 @@ test "a recount that shows that strays passed for parts doesn't forget them in a
 }
 
 test "drift that a long lean hides doesn't clear a stray, or let its bin be zeroed" {
-  var bench = screws()
+  var bench = one_bin()
   bench.move("A", "put", 1, "nut")
   bench.send("temperature", `"celsius":0`)
   bench.on("A", "lean", `"seconds":400`)
@@ -630,7 +609,7 @@ fn Bench.knows_screws(edit self, bin: Str) -> Bool {
 
 test "a bin isn't learned until its strays are taken out" {
   var bench = three_bins()
-  bench.act("N", "take", 3)
+  bench.act("C", "take", 3)
   bench.move("A", "put", 3, "nut")
   bench.poll()
   expect bench.act("A", "learn", 20) fails Refusal.holds_strays
@@ -654,7 +633,7 @@ test "a miscounted sample that makes parts look like strays is mended by vouchin
 }
 
 test "a sample's strays are refused after its being unsettled, and before its being too light" {
-  var bench = screws()
+  var bench = one_bin()
   bench.send("add_part", `"part":"clip","grams":1`)
   bench.act("A", "take", 20)
   bench.move("A", "put", 1, "clip")
@@ -688,11 +667,7 @@ test "nor can a much-used bin, after a mistaken recount of 0" {
 
 test "nor can ten screws whose liner was pulled out" {
   var bench = Bench()
-  bench.send("add_part", `"part":"liner","grams":31`)
-  bench.on("C", "add_bin", `"part":"screw"`)
-  bench.move("C", "put", 1, "liner")
-  expect bench.on("C", "zero") fails Refusal.not_empty
-  bench.on("C", "zero", `"no_parts":true`)
+  bench.add_lined_bin("C", "screw", liner_grams: 31)
   bench.act("C", "put", 10)
   bench.act("C", "learn", 10)
   bench.move("C", "take", 1, "liner")
@@ -701,7 +676,7 @@ test "nor can ten screws whose liner was pulled out" {
 }
 
 test "stock and an unsettled scale are refused first, whatever is vouched for" {
-  var bench = screws()
+  var bench = one_bin()
   fields = each("", `"no_parts":true`)
   expect bench.on("A", "zero", fields) fails Refusal.holds_stock
   bench.on("C", "add_bin", `"part":"screw"`)
@@ -714,11 +689,8 @@ expect Refusal.not_empty.message.contains("no_parts")
 
 test "an empty bin whose liner was pulled out can be recounted as 0, and then zeroed" {
   var bench = Bench()
-  bench.send("add_part", `"part":"liner","grams":30`)
   bench.send("add_part", `"part":"shim","grams":0.1`)
-  bench.on("L", "add_bin", `"part":"shim"`)
-  bench.move("L", "put", 1, "liner")
-  bench.on("L", "zero", `"no_parts":true`)
+  bench.add_lined_bin("L", "shim", liner_grams: 30)
   for op in ["put", "learn"] { bench.act("L", op, 500) }
 
   bench.move("L", "take", 1, "liner")
@@ -737,10 +709,7 @@ test "an empty bin whose liner was pulled out can be recounted as 0, and then ze
 
 test "a recount of 0 clears the strays of a bin that weighs less than nothing" {
   var bench = three_bins()
-  bench.send("add_part", `"part":"liner","grams":30`)
-  bench.on("L", "add_bin", `"part":"screw"`)
-  bench.move("L", "put", 1, "liner")
-  bench.on("L", "zero", `"no_parts":true`)
+  bench.add_lined_bin("L", "screw", liner_grams: 30)
   for op in ["put", "learn", "take"] { bench.act("L", op, 20) }
 
   bench.move("L", "take", 1, "liner")

@@ -2,14 +2,6 @@
 import random
 import ./bench { Bench, SeenBin }
 
-// Puts in what an order is for, and receives it only after the next pick.
-fn Bench.deliver_late(edit self, order: Int, count: Int) {
-  @act("A", "put", count)
-  addition = @poll().last_where(event => event.kind == "addition") else panic("expected one")
-  @act("A", "take", 10)
-  @receive(addition.number, count, order)
-}
-
 test "a bin whose deliveries are all received late is never empty with nothing on order" {
   var bench = Bench(4)
   bench.open("A", "screw", 20)
@@ -17,7 +9,9 @@ test "a bin whose deliveries are all received late is never empty with nothing o
   bench.act("A", "order_up_to", 1000)
   for _ in 0..3000 {
     if bench.orders(open_only: true).first() is some(open) {
-      bench.deliver_late(open.order, open.quantity)
+      addition = bench.deliver("A", open.quantity)
+      bench.act("A", "take", 10)
+      bench.receive(addition, open.quantity, open.order)
     } else {
       left = bench.real_count("A")
       expect left > 0
@@ -25,8 +19,7 @@ test "a bin whose deliveries are all received late is never empty with nothing o
     }
   }
 
-  bench.last_seen = 0
-  expect 20 + bench.poll().sum(event => event.change) == bench.bin("A").counted().estimate
+  expect 20 + bench.events().sum(event => event.change) == bench.bin("A").counted().estimate
 }
 
 // Whether the estimate is within one part plus 2% of what the weight suggests, or else as near as

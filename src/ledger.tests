@@ -23,7 +23,7 @@ pub fn Ledger.new() -> Ledger { Ledger {} }
 
 // Returns the events since the last audit. Every bin has to have been learned.
 pub fn Ledger.audit(edit self, edit bench: Bench) -> ignorable List<SeenEvent> {
-  events = bench.poll()
+  events = bench.events(after: @events_seen)
   bins = bench.bins()
   for event in events {
     bin = bins.first_where(seen => seen.bin == event.bin) else panic("every bin is listed")

@@ -309,7 +309,6 @@ test "what's still carried is allowed for, whichever bins the rest goes home thr
 
 test "any real delivery can be received just once, whatever it's taken for" (seed: u32) {
   var pair = Pair(seed), ledger = Ledger()
-  pair.bench.last_seen = 0
   for _ in 0..8 {
     taken = pair.rng.between(1, 40)
     pair.bench.act("heavy", "take", taken)

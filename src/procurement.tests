@@ -1,14 +1,11 @@
 // Orders and deliveries, as a client sees them.
-import ./bench { Bench, Range }
+import ./bench { Bench, Range, two_bins }
 import ./refusal { Refusal }
 
 // A has 20 screws and a reorder point of 10, B has 20 bolts, and there's no news.
-fn two_bins() -> Bench {
-  var bench = Bench()
-  bench.open("A", "screw", 20)
-  bench.open("B", "bolt", 20)
+fn reordering_at_10() -> Bench {
+  var bench = two_bins()
   bench.act("A", "reorder_at", 10)
-  bench.poll()
   bench
 }
 
@@ -20,7 +17,7 @@ fn Bench.progress(edit self) -> List<Text> {
 // ## Targets
 
 test "a learned bin shows its target and its pack" {
-  var bench = two_bins()
+  var bench = reordering_at_10()
   expect bench.bin("A").order_up_to == 0 and bench.bin("A").pack == 1
   bench.on("A", "order_up_to", `"count":400,"pack":50`)
   expect bench.bin("A").order_up_to == 400 and bench.bin("A").pack == 50
@@ -29,7 +26,7 @@ test "a learned bin shows its target and its pack" {
 }
 
 test "a target stays above the reorder point, unless it's 0" {
-  var bench = two_bins()
+  var bench = reordering_at_10()
   expect bench.act("A", "order_up_to", 10) fails Refusal.target_too_low
   bench.act("A", "order_up_to", 30)
   expect bench.act("A", "reorder_at", 30) fails Refusal.target_too_low
@@ -43,7 +40,7 @@ test "a target stays above the reorder point, unless it's 0" {
 
 // A has 6 screws left, and order 1 is for 400.
 fn awaiting_400() -> Bench {
-  var bench = two_bins()
+  var bench = reordering_at_10()
   bench.on("A", "order_up_to", `"count":400,"pack":50`)
   bench.act("A", "take", 9)
   expect bench.news() == "A withdrawal -9"
@@ -64,14 +61,14 @@ test "a bin orders whole packs once, as it reaches its reorder point" {
 }
 
 test "raising the reorder point orders at once" {
-  var bench = two_bins()
+  var bench = reordering_at_10()
   bench.act("A", "order_up_to", 30)
   bench.on("A", "reorder_at", `"count":20`)
   expect bench.news() == "A low, A ordered #1 for 10"
 }
 
 test "a bin that's still low orders again when what's coming isn't enough" {
-  var bench = two_bins()
+  var bench = reordering_at_10()
   bench.act("A", "take", 10)
   bench.poll()
   bench.on("A", "order_up_to", `"count":13`)
@@ -83,7 +80,7 @@ test "a bin that's still low orders again when what's coming isn't enough" {
 }
 
 test "learning and recounting can order, and the numbers run across the rack" {
-  var bench = two_bins()
+  var bench = reordering_at_10()
   bench.on("N", "add_bin", `"part":"nut"`)
   bench.act("N", "reorder_at", 5)
   bench.act("N", "order_up_to", 9)
@@ -101,7 +98,7 @@ test "learning and recounting can order, and the numbers run across the rack" {
 
 // A has 8 screws left and a target of 30, and order 1 is for 22.
 fn awaiting_22() -> Bench {
-  var bench = two_bins()
+  var bench = reordering_at_10()
   bench.act("A", "order_up_to", 30)
   bench.act("A", "take", 12)
   expect bench.news() == "A withdrawal -12, A low, A ordered #1 for 22"
@@ -139,7 +136,7 @@ test "orders are listed in pages, and the open ones can be listed alone" {
 }
 
 test "a full history still shows orders, and opens one for a withdrawal that was under way" {
-  var bench = two_bins()
+  var bench = reordering_at_10()
   bench.act("A", "order_up_to", 30)
   bench.on("A", "take", `"count":12`)
   bench.state.max_events = 1
@@ -149,17 +146,6 @@ test "a full history still shows orders, and opens one for a withdrawal that was
 }
 
 // ## Receiving
-
-// Polls, and returns the number of the latest event of this kind.
-fn Bench.latest(edit self, kind: Str) -> Int {
-  @poll().last_where(event => event.kind == kind)?.number else panic("expected such an event")
-}
-
-// Puts in some of a bin's own parts, and returns the number of their addition.
-fn Bench.deliver(edit self, bin: Str, count: Int) -> Int {
-  @act(bin, "put", count)
-  @latest("addition")
-}
 
 test "a delivery that's received after a withdrawal fills its order, and leaves the range" {
   var bench = awaiting_400()
@@ -202,7 +188,7 @@ test "a delivery that's received for no order leaves the order open, and can't f
 }
 
 test "a range orders by its estimate, and only its bin's additions can fill the order" {
-  var bench = two_bins()
+  var bench = reordering_at_10()
   bench.act("B", "take", 2)
   bench.move("A", "put", 2, "bolt")
   expect bench.bin("A").range == Range { low: 20, high: 24, estimate: 20 }
@@ -234,7 +220,7 @@ test "a receive with several faults is refused for the first" {
 }
 
 test "a delivery is weighed by the part as it was learned then" {
-  var bench = two_bins()
+  var bench = reordering_at_10()
   addition = bench.deliver("A", 10)
   bench.act("A", "learn", 60)  // Now 20 screws would weigh as much.
   expect bench.receive(addition, 20) fails Refusal.weight_disagrees
@@ -263,13 +249,12 @@ test "receiving a large delivery makes its count exact" {
   expect bench.progress() == ["filled, 400 in, 0 to come"]
   expect bench.receive(addition, 400, 1) fails Refusal.already_received
 
-  bench.last_seen = 0
-  changes = bench.poll().filter(event => event.bin == "A").sum(event => event.change)
+  changes = bench.events().filter(event => event.bin == "A").sum(event => event.change)
   expect bench.bin("A").opening == 406 - changes
 }
 
 test "a miscounted delivery that fits its weight is believed, until a recount" {
-  var bench = two_bins()
+  var bench = reordering_at_10()
   addition = bench.deliver("A", 400)
   range = bench.bin("A").counted()
   bench.act("A", "reorder_at", 415)
@@ -282,7 +267,7 @@ test "a miscounted delivery that fits its weight is believed, until a recount" {
 }
 
 test "a delivery that's received is no longer suspected of being strays" {
-  var bench = two_bins()
+  var bench = reordering_at_10()
   bench.act("B", "take", 15)
   addition = bench.deliver("A", 24)
   expect bench.bin("A").range == Range { low: 20, high: 44, estimate: 44 }
@@ -295,7 +280,7 @@ test "a delivery that's received is no longer suspected of being strays" {
 }
 
 test "the strays and the doubt from before a delivery are kept" {
-  var bench = two_bins()
+  var bench = reordering_at_10()
   bench.act("B", "take", 2)
   bench.move("A", "put", 2, "bolt")
   bench.receive(bench.deliver("A", 400), 400)
@@ -306,7 +291,7 @@ test "the strays and the doubt from before a delivery are kept" {
 }
 
 test "once a bin has been disturbed, a receive leaves its range, even before it settles" {
-  var bench = two_bins()
+  var bench = reordering_at_10()
   addition = bench.deliver("A", 400)
   (op, fields) = each(("bump", ""), ("lean", `"seconds":1`), ("take", `"count":1`))
   bench.on("A", op, fields)
@@ -318,7 +303,7 @@ test "once a bin has been disturbed, a receive leaves its range, even before it 
 }
 
 test "a receive doesn't overrule a later recount or sample" {
-  var bench = two_bins()
+  var bench = reordering_at_10()
   addition = bench.deliver("A", 400)
   bench.act("A", each("recount", "learn"), 419)
   bench.poll()
@@ -327,7 +312,7 @@ test "a receive doesn't overrule a later recount or sample" {
 }
 
 test "time, settings, refusals and other bins don't disturb a delivery" {
-  var bench = two_bins()
+  var bench = reordering_at_10()
   addition = bench.deliver("A", 400)
   bench.act("B", "take", 1)
   bench.act("A", "reorder_at", 50)
@@ -340,7 +325,7 @@ test "time, settings, refusals and other bins don't disturb a delivery" {
 }
 
 test "nor does receiving an earlier one" {
-  var bench = two_bins()
+  var bench = reordering_at_10()
   first = bench.deliver("A", 5)
   second = bench.deliver("A", 400)
   bench.receive(first, 5)
@@ -350,11 +335,8 @@ test "nor does receiving an earlier one" {
 }
 
 test "a count that fits the gain but not the bin's range is refused, unless it has been zeroed" {
-  var bench = two_bins()
-  bench.send("add_part", `"part":"liner","grams":31`)
-  bench.on("C", "add_bin", `"part":"screw"`)
-  bench.move("C", "put", 1, "liner")
-  bench.on("C", "zero", `"no_parts":true`)
+  var bench = reordering_at_10()
+  bench.add_lined_bin("C", "screw", liner_grams: 31)
   for op in ["put", "learn", "take"] { bench.act("C", op, 20) }
 
   // Without its liner, the bin weighs too little to hold anything, so the gain must be bolts.
@@ -371,12 +353,8 @@ test "a count that fits the gain but not the bin's range is refused, unless it h
 
 // ## Cautious bins
 
-fn Bench.order_cautiously(edit self, bin: Str, target: Int) {
-  @on(bin, "order_up_to", "\"count\":{target},\"cautious\":true")
-}
-
 test "a learned bin shows whether it's cautious, which each target sets anew" {
-  var bench = two_bins()
+  var bench = reordering_at_10()
   expect bench.order_cautiously("A", 10) fails Refusal.target_too_low
   expect bench.bin("A").cautious == false
   bench.order_cautiously("A", 30)
@@ -386,7 +364,7 @@ test "a learned bin shows whether it's cautious, which each target sets anew" {
 }
 
 test "a cautious bin with a target of 0 orders nothing" {
-  var bench = two_bins()
+  var bench = reordering_at_10()
   bench.order_cautiously("A", 0)
   expect bench.bin("A").cautious == true
   bench.act("A", "take", 20)
@@ -395,7 +373,7 @@ test "a cautious bin with a target of 0 orders nothing" {
 
 // A has 20 screws and 12 bolts, which pass for 24 more.
 fn mixed() -> Bench {
-  var bench = two_bins()
+  var bench = reordering_at_10()
   bench.act("B", "take", 15)
   bench.move("A", "put", 12, "bolt")
   expect bench.bin("A").range == Range { low: 20, high: 44, estimate: 44 }
@@ -452,7 +430,7 @@ test "raising a cautious bin's reorder point into its range orders at once" {
 }
 
 test "a cautious bin orders again after a doubtful delivery, unless that's received in time" {
-  var bench = two_bins()
+  var bench = reordering_at_10()
   bench.order_cautiously("A", 30)
   bench.act("A", "take", 12)
   expect bench.news() == "A withdrawal -12, A low, A ordered #1 for 22"
@@ -476,7 +454,7 @@ test "a cautious bin orders again after a doubtful delivery, unless that's recei
 }
 
 test "a bin can be made cautious before it's learned" {
-  var bench = two_bins()
+  var bench = reordering_at_10()
   bench.on("N", "add_bin", `"part":"nut"`)
   bench.act("N", "reorder_at", 5)
   bench.order_cautiously("N", 9)
@@ -487,7 +465,7 @@ test "a bin can be made cautious before it's learned" {
 }
 
 test "a lean's doubt orders nothing for a cautious bin, until parts next move" {
-  var bench = two_bins()
+  var bench = reordering_at_10()
   addition = bench.deliver("A", 1)
   bench.act("A", "reorder_at", 20)
   bench.order_cautiously("A", 30)
@@ -523,7 +501,7 @@ test "nor does a bump's, though it could hide a light part" {
 }
 
 test "a cautious bin orders for a loss that may be its own parts, whatever it's reported as" {
-  var bench = two_bins()
+  var bench = reordering_at_10()
   bench.act("B", "take", 5)
   bench.move("A", "put", 5, "bolt")
   bench.order_cautiously("A", 30)
@@ -548,7 +526,7 @@ fn Bench.deliver_like_bolts(edit self) -> Int {
 }
 
 test "a delivery that's called misplaced can be received, which clears it" {
-  var bench = two_bins()
+  var bench = reordering_at_10()
   misplaced = bench.deliver_like_bolts()
   stray_grams = bench.bin("A").stray_grams else panic("expected strays")
   expect bench.receive(misplaced, 25) fails Refusal.weight_disagrees
@@ -562,7 +540,7 @@ test "a delivery that's called misplaced can be received, which clears it" {
 }
 
 test "if it's received late, it counts for the order alone" {
-  var bench = two_bins()
+  var bench = reordering_at_10()
   misplaced = bench.deliver_like_bolts()
   bench.act("A", "take", 1)
   bench.poll()
@@ -573,7 +551,7 @@ test "if it's received late, it counts for the order alone" {
 }
 
 test "strays that weigh like none of the bin's parts, or that a recount found, can't be received" {
-  var bench = two_bins()
+  var bench = reordering_at_10()
   if each(true, false) {
     bench.open("C", "nut", 20)
     bench.act("C", "take", 3)
@@ -590,7 +568,7 @@ test "strays that weigh like none of the bin's parts, or that a recount found, c
 }
 
 test "the bolts that a received delivery was taken for are looked for again" {
-  var bench = two_bins()
+  var bench = reordering_at_10()
   bench.receive(bench.deliver_like_bolts(), 20, 1)
   bench.move("A", "put", 10, "bolt")
   expect bench.bin("A").range == Range { low: 30, high: 50, estimate: 50 }
