@@ -1,49 +1,11 @@
 #!/usr/bin/env python3
 """Runs the built server on a real socket, with as many bins, parts and seconds as it allows."""
-import itertools
-import json
-import os
-import socket
-import subprocess
 import time
 
-PORT = int(os.environ["PORT"])
+from client import call, events_after, listed, running_server, send
+
 BINS = [f"bin-{n:036}" for n in range(500)]
 PARTS = [f"part-{n:035}" for n in range(1000)]
-
-client = socket.socket(socket.AF_INET, socket.SOCK_DGRAM)
-client.settimeout(60)
-ids = itertools.count()
-
-
-def send(op, **fields):
-    request = {"id": f"{next(ids):040}", "op": op, **fields}
-    client.sendto(json.dumps(request).encode(), ("127.0.0.1", PORT))
-    datagram = client.recv(65536)
-    assert len(datagram) < 8192, len(datagram)
-    reply = json.loads(datagram)
-    assert reply["id"] == request["id"], reply
-    return reply
-
-
-def call(op, **fields):
-    reply = send(op, **fields)
-    assert reply["ok"], reply
-    return reply["result"]
-
-
-def events_after(number):
-    while page := call("events", after=number)["events"]:
-        yield from page
-        number = page[-1]["number"]
-
-
-def listed(op, **fields):
-    page = call(op, **fields)
-    yield from page[op]
-    while "next" in page:
-        page = call(op, after=page["next"], **fields)
-        yield from page[op]
 
 
 def fill_the_rack():
@@ -119,15 +81,9 @@ def pour_in_the_most_parts():
     assert 99_916 < call("bin", bin=BINS[0])["grams"] < 99_918
 
 
-server = subprocess.Popen([os.environ["PROGRAM"], "--port", str(PORT)], stdout=subprocess.PIPE)
-try:
-    assert server.stdout.readline() == b"ready\n"
+with running_server():
     fill_the_rack()
     withdraw_during_a_cold_hour()
     order_the_most_parts()
     order_cautiously()
     pour_in_the_most_parts()
-    server.terminate()
-    assert server.wait(10) == 0
-finally:
-    server.kill()

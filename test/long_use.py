@@ -1,34 +1,15 @@
 #!/usr/bin/env python3
 """Makes 3,000 picks from a bin of the built server, which must never run out with no order."""
-import json
-import os
-import socket
-import subprocess
 import sys
 
-PORT = int(os.environ["PORT"])
+from client import call, events_after, running_server
+
 SEEDS = sys.argv[1:] or ["1", "2", "3", "4"]
-
-client = socket.socket(socket.AF_INET, socket.SOCK_DGRAM)
-client.settimeout(60)
-
-
-def call(op, **fields):
-    client.sendto(json.dumps({"op": op, **fields}).encode(), ("127.0.0.1", PORT))
-    reply = json.loads(client.recv(65536))
-    assert reply["ok"], reply
-    return reply["result"]
 
 
 def act(op, **fields):
     call(op, bin="A", **fields)
     call("advance", seconds=5)
-
-
-def events_after(number):
-    while page := call("events", after=number)["events"]:
-        yield from page
-        number = page[-1]["number"]
 
 
 def use_a_bin(grams=2.5, handful=10, bumped=False, late=True):
@@ -68,10 +49,5 @@ def use_a_bin(grams=2.5, handful=10, bumped=False, late=True):
 for seed in SEEDS:
     for way in [{}, {"grams": 1}, {"bumped": True}, {"handful": 300, "late": False}]:
         print("seed", seed, way)
-        command = [os.environ["PROGRAM"], "--port", str(PORT), "--manual-clock", "--seed", seed]
-        with subprocess.Popen(command, stdout=subprocess.PIPE) as server:
-            try:
-                assert server.stdout.readline() == b"ready\n"
-                use_a_bin(**way)
-            finally:
-                server.kill()
+        with running_server("--manual-clock", "--seed", seed):
+            use_a_bin(**way)
