@@ -33,7 +33,7 @@ test "the last bolt is allowed for after 39 have gone back one at a time" {
   expect bench.span("A") == (0, 2) and bench.bin("A").on_order == 30
 }
 
-test "it's an addition in its own bin, though someone has screws that weigh the same" {
+test "the last of 40 bolts is an addition in its own bin, though screws of that weight are out" {
   var bench = with_cautious_screws(bolts: 100, reorder_at: 1)
   bench.take_and_put_back("B", 40, singly: 39)
   bench.act("A", "take", 2)
@@ -70,7 +70,7 @@ test "five washers are allowed for after 15 have gone back one at a time" {
   expect bench.span("A") == (20, 21)
 }
 
-test "so is the last bolt of a handful that was taken during a long lean" {
+test "the last bolt of a handful that was taken during a long lean is allowed for" {
   var bench = with_cautious_screws(bolts: 20)
   bench.send("temperature", "\"celsius\":{each(20, 0, 40)}")
   bench.on("B", "lean", `"seconds":600`)
@@ -113,7 +113,7 @@ test "bolts that are fished out of the nuts and put with the screws are allowed 
   expect bench.bin("A").range == Range { low: 20, high: 24, estimate: 24 }
 }
 
-test "the rest of such a handful is an addition in its own bin" {
+test "the rest of a handful is an addition after one bolt has gone home through the nuts" {
   var bench = with_cautious_screws(bolts: 20)
   bench.act("B", "take", 3)
   bench.send_a_bolt_through_the_nuts()
@@ -138,7 +138,7 @@ test "new screws aren't doubted once every bolt is at home or among the nuts" {
   expect bench.bin("A").count == 22
 }
 
-test "nor once a handful's five minutes are over, however late one of them was fished out" {
+test "new screws aren't doubted after five minutes, however late a bolt was fished out" {
   var bench = with_cautious_screws(bolts: 20)
   bench.act("B", "take", 3)
   bench.move("C", "put", 1, "bolt")

@@ -98,7 +98,7 @@ test "a bump or a lean is no change, even if it weighs a whole number of parts" 
   expect bench.news() == "" and bench.bin("A").settled and bench.bin("A").count == 20
 }
 
-test "nor is a long burst of them" {
+test "a long burst of bumps or leans is no change" {
   var bench = one_bin()
   (op, fields) = each(("bump", `"grams":25`), ("lean", `"grams":25,"seconds":0.1`))
   for _ in 0..40 { bench.on("A", op, fields) }
@@ -652,7 +652,7 @@ test "a full bin that isn't learned yet can't be zeroed" {
   expect bench.on("A", "zero") fails Refusal.not_empty
 }
 
-test "nor can a much-used bin, after a mistaken recount of 0" {
+test "a much-used bin that's full can't be zeroed after a mistaken recount of 0" {
   var bench = three_bins()
   for _ in 0..400 {
     bench.on("A", "bump")
@@ -665,7 +665,7 @@ test "nor can a much-used bin, after a mistaken recount of 0" {
   expect bench.on("B", "zero") == `{}`
 }
 
-test "nor can ten screws whose liner was pulled out" {
+test "a bin of ten screws can't be zeroed after its liner is pulled out" {
   var bench = Bench()
   bench.add_lined_bin("C", "screw", liner_grams: 31)
   bench.act("C", "put", 10)
@@ -675,7 +675,7 @@ test "nor can ten screws whose liner was pulled out" {
   expect bench.on("C", "zero") fails Refusal.not_empty
 }
 
-test "stock and an unsettled scale are refused first, whatever is vouched for" {
+test "zeroing is refused for stock or an unsettled scale first, whatever is vouched for" {
   var bench = one_bin()
   fields = each("", `"no_parts":true`)
   expect bench.on("A", "zero", fields) fails Refusal.holds_stock

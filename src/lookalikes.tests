@@ -148,7 +148,7 @@ test "any number of parts that are carried to the wrong bin keep its count in ra
 }
 
 // Two bins are each short of three, and the lighter three are taken for the heavier.
-test "so do the last few, after others were traced to the wrong handful" {
+test "the last few strays keep the count in range after others were traced to the wrong handful" {
   carry_to_wrong_bin(2_380_204_857)
 }
 
@@ -223,7 +223,7 @@ test "a gain is an addition while that much of its part is out, and misplaced af
   put_back(seed)
 }
 
-test "so is the last one, after lighter parts were taken for a whole handful" {
+test "the last return is an addition after lighter parts were taken for a whole handful" {
   put_back(2_019_553_887)
 }
 

@@ -187,7 +187,7 @@ test "a delivery that's received for no order leaves the order open, and can't f
   expect bench.receive(addition, 22, 1) fails Refusal.already_received
 }
 
-test "a range orders by its estimate, and only its bin's additions can fill the order" {
+test "a range orders by its estimate, and another bin's gain can't fill the order" {
   var bench = reordering_at_10()
   bench.act("B", "take", 2)
   bench.move("A", "put", 2, "bolt")
@@ -324,7 +324,7 @@ test "time, settings, refusals and other bins don't disturb a delivery" {
   expect bench.bin("A").count == 420
 }
 
-test "nor does receiving an earlier one" {
+test "receiving an earlier delivery doesn't disturb the latest one" {
   var bench = reordering_at_10()
   first = bench.deliver("A", 5)
   second = bench.deliver("A", 400)
@@ -487,7 +487,7 @@ test "a lean's doubt orders nothing for a cautious bin, until parts next move" {
   expect bench.news() == news
 }
 
-test "nor does a bump's, though it could hide a light part" {
+test "a bump's doubt orders nothing for a cautious bin, though it could hide a light part" {
   var bench = Bench()
   bench.send("add_part", `"part":"shim","grams":0.1`)
   bench.open("S", "shim", 200)
@@ -539,7 +539,7 @@ test "a delivery that's called misplaced can be received, which clears it" {
   expect bench.receive(misplaced, 20) fails Refusal.already_received
 }
 
-test "if it's received late, it counts for the order alone" {
+test "a misplaced delivery that's received late counts for its order alone" {
   var bench = reordering_at_10()
   misplaced = bench.deliver_like_bolts()
   bench.act("A", "take", 1)

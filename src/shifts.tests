@@ -192,7 +192,9 @@ test "no mix of drift, bumps and leans changes any count" (seed: u32) {
   expect shift.bench.poll().all(event => event.kind is "opened" | "level" and event.change == 0)
 }
 
-test "nor does it order anything, one part above the reorder point, cautious or not" (seed: u32) {
+test "drift, bumps and leans order nothing just above the reorder point, cautious or not" (
+  seed: u32,
+) {
   var shift = Shift(seed)
   cautious = each(false, true)
   for (bin, _, _) in parts {
@@ -206,7 +208,7 @@ test "nor does it order anything, one part above the reorder point, cautious or 
   expect shift.bench.orders().is_empty()
 }
 
-test "nor does it clear a stray, even once the bin's own parts are gone" (seed: u32) {
+test "drift, bumps and leans clear no stray, even once the bin's own parts are gone" (seed: u32) {
   var shift = Shift(seed)
   bins = ["rivet", "stud", "clip", "casting"]  // Each of these outweighs four washers.
   for bin in bins {
@@ -235,7 +237,9 @@ test "the books balance, and the real count is in range, while bins are used and
   }
 }
 
-test "the same holds when recently taken parts land in the wrong bins" (seed: u32) {
+test "the books balance, and the real count is in range, when parts land in wrong bins" (
+  seed: u32,
+) {
   var shift = Shift(seed)
   for _ in 0..40 {
     if shift.rng.chance(0.7) { shift.work() } else { shift.misplace() }
