@@ -174,6 +174,11 @@ pub fn Bench.orders(edit self, open_only: Bool = false) -> List<SeenOrder> {
   }
 }
 
+// Describes each order.
+pub fn Bench.progress(edit self) -> List<Text> {
+  @orders().map(order => "{order.status}, {order.received} in, {order.outstanding} to come")
+}
+
 pub data SeenEvent {
   number: Int,
   seconds: F64,

@@ -1,6 +1,6 @@
 // Parts that are in the wrong bin, and where the rack says that they came from.
 import ./bench { Range, SeenOrigin, one_bin, three_bins }
-import ./refusal
+import ./refusal { Refusal }
 
 // ## Strays in a bin
 
@@ -81,7 +81,7 @@ test "drift that a long lean hides doesn't clear a stray, or let its bin be zero
   bench.wait(410)
   bench.act("A", "take", 20)
   expect bench.news() == "A misplaced, A withdrawal -20, A low"
-  expect bench.on("A", "zero") fails refusal.Refusal.holds_stock
+  expect bench.on("A", "zero") fails Refusal.holds_stock
 }
 
 // ## Origins
