@@ -1,5 +1,5 @@
 // Requests that act on the simulated shelves, and those that poll the rack.
-import ./bench { Bench, Range, one_bin, three_bins }
+import ./bench { Bench, one_bin, three_bins }
 import ./refusal { Refusal }
 
 // ## The simulated shelves
