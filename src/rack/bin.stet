@@ -63,7 +63,14 @@ pub spec fn Bin.continues(self, was: Bin) -> Bool {
 // Takes the next reading. If that completes a step, pass it to `weigh`.
 pub fn Bin.observe(edit self, reading_mg: Int) -> Estimate? { @gauge.observe(reading_mg) }
 
-pub fn Bin.weigh(edit self, step_mg: Estimate, suspects: Suspects, now: Size) -> List<Report> {
+// Without `inline`, Rack.weigh is small enough to be built into the loop over every tick's
+// readings, which slows that loop.
+pub inline fn Bin.weigh(
+  edit self,
+  step_mg: Estimate,
+  suspects: Suspects,
+  now: Size,
+) -> List<Report> {
   claim @change_since_opening() == (old self).change_since_opening() + total_change(result)
   claim @stray_mg() == (old self).stray_mg() + total_stray_mg(result)
   claim @level == level_after(old @level, result)
